@@ -1,0 +1,16 @@
+test "a side that hasn't been dragged gives today's carton" (side: Side) {
+  expect Resize.unchanged(side).carton() == today
+  expect Resize.unchanged(side).change() == 0
+}
+
+test "the partner is rounded up to a tenth of a millimeter" {
+  // 193 × 280 / 196 is 275.71, 46 × 280 / 49 is 262.86, and 46 × 280 / 283 is 45.51.
+  expect Resize(:width, 196).carton() == Carton { width: 1960, depth: 460, height: 2758 }
+  expect Resize(:depth, 49).carton() == Carton { width: 1930, depth: 490, height: 2629 }
+  expect Resize(:height, 283).carton() == Carton { width: 1930, depth: 456, height: 2830 }
+}
+
+test "a drag stops at the ends of the range" {
+  expect Resize(:width, -5).size == 160
+  expect Resize(:width, 9000).size == 230
+}
