@@ -1,0 +1,137 @@
+// How identical pieces lie on a floor: cases on a pallet, or pallets in a trailer.
+
+pub type Length = Int where 1 <= it <= 20_000
+pub type Position = Int where 0 <= it <= 20_000
+
+// The outline of a floor or a piece, seen from above. Its length runs along x, and its width along
+// y.
+pub data Footprint { length: Length, width: Length }
+
+pub fn Footprint.turned_if(self, is_turned: Bool) -> Footprint {
+  if is_turned { Footprint { length: @width, width: @length } } else { self }
+}
+
+// The place that one piece takes up.
+pub data Spot { x: Int, y: Int, size: Footprint, is_turned: Bool }
+
+spec fn is_on(spot: Spot, floor: Footprint) -> Bool {
+  0 <= spot.x
+    and spot.x + spot.size.length <= floor.length
+    and 0 <= spot.y
+    and spot.y + spot.size.width <= floor.width
+}
+
+spec fn are_apart(a: Spot, b: Spot) -> Bool {
+  a.x + a.size.length <= b.x
+    or b.x + b.size.length <= a.x
+    or a.y + a.size.width <= b.y
+    or b.y + b.size.width <= a.y
+}
+
+spec fn none_overlap(spots: [Spot]) -> Bool {
+  every j in 0..spots.size {
+    every i in 0..j { are_apart(spots[i], spots[j]) }
+  }
+}
+
+// A rectangle of the floor that's filled with a grid of pieces, all facing the same way.
+pub data Block { left: Position, top: Position, right: Position, bottom: Position, is_turned: Bool }
+  where left <= right and top <= bottom
+
+pub fn Block.columns(self, piece: Footprint) -> Position {
+  (@right - @left) / piece.turned_if(@is_turned).length
+}
+
+pub fn Block.rows(self, piece: Footprint) -> Position {
+  (@bottom - @top) / piece.turned_if(@is_turned).width
+}
+
+pub fn Block.count(self, piece: Footprint) -> Int { @columns(piece) * @rows(piece) }
+
+spec fn holds(block: Block, spot: Spot) -> Bool {
+  block.left <= spot.x
+    and spot.x + spot.size.length <= block.right
+    and block.top <= spot.y
+    and spot.y + spot.size.width <= block.bottom
+}
+
+spec fn are_separate(a: Block, b: Block) -> Bool {
+  a.right <= b.left or b.right <= a.left or a.bottom <= b.top or b.bottom <= a.top
+}
+
+fn Block.spots(self, piece: Footprint) -> List<Spot> {
+  claim result.size == @count(piece)
+  claim every spot in result {
+    holds(self, spot) and spot.size == piece.turned_if(spot.is_turned)
+  }
+
+  claim none_overlap(result)
+
+  size = piece.turned_if(@is_turned)
+  var spots = List<Spot>()
+  for row in 0..@rows(piece) {
+    invariant none_overlap(spots)
+    invariant every spot in spots { spot.y + spot.size.width <= @top + row * size.width }
+
+    y = @top + row * size.width
+    for column in 0..@columns(piece) {
+      invariant none_overlap(spots)
+      invariant every spot in spots {
+        spot.y + spot.size.width <= y
+          or (spot.y == y
+            and spot.size == size
+            and spot.x + size.length <= @left + column * size.length)
+      }
+
+      x = @left + column * size.length
+      spots.push(Spot { x, y, size, is_turned: @is_turned })
+    }
+  }
+
+  spots
+}
+
+spec fn share(blocks: [Block], floor: Footprint) -> Bool {
+  (every block in blocks { block.right <= floor.length and block.bottom <= floor.width })
+    and (every j in 0..blocks.size {
+      every i in 0..j { are_separate(blocks[i], blocks[j]) }
+    })
+}
+
+pub type Layout {
+  pub readonly floor: Footprint,
+  pub readonly piece: Footprint,
+  pub readonly blocks: List<Block>,
+}
+  claim share(@blocks, @floor)
+
+pub fn Layout.new(floor: Footprint, piece: Footprint, take blocks: List<Block>) -> Layout {
+  proved require share(blocks, floor)
+
+  Layout { floor, piece, blocks }
+}
+
+pub fn Layout.count(self) -> Int { @blocks.sum(block => block.count(@piece)) }
+
+// The pictures draw these, and nothing else decides where a case or a pallet goes.
+pub fn Layout.spots(self) -> List<Spot> {
+  claim result.size == @count()
+  claim every spot in result { spot.size == @piece.turned_if(spot.is_turned) }
+
+  // Nothing overhangs, and nothing overlaps.
+  claim every spot in result { is_on(spot, @floor) }
+  claim none_overlap(result)
+
+  var spots = List<Spot>()
+  for done, block in @blocks {
+    invariant spots.size == @blocks[..done].sum(filled => filled.count(@piece))
+    invariant none_overlap(spots)
+    invariant every spot in spots {
+      any i in 0..done { holds(@blocks[i], spot) }
+    }
+
+    spots.append(block.spots(@piece))
+  }
+
+  spots
+}
