@@ -1,0 +1,112 @@
+// Follows one carton through its case, its pallet and its truck, to the trucks that an order needs.
+import ./carton { Resize }
+import ./cases { Case, Cereal, Pack }
+import ./layout { Footprint, Layout, Length }
+import ./limits { Capacity, HeightLimit, deck_grams, deck_height }
+import ./patterns { Pattern }
+
+pub table Pallet | label: Str   | length: Length | width: Length {
+  industrial     | "Industrial" | 1200           | 1000
+  euro           | "Euro"       | 1200           | 800
+  american       | "48 × 40 in" | 1219           | 1016
+}
+
+pub fn Pallet.deck(self) -> Footprint { Footprint { length: @length, width: @width } }
+
+// The usable floor of a semi-trailer.
+pub const trailer_floor = Footprint { length: 13_500, width: 2450 }
+
+// A week's order, in cartons.
+pub type Order = Int where 10_000 <= it <= 150_000
+
+// Everything that the reader can choose, apart from the carton's size.
+pub data Terms {
+  pack: Pack = :twelve,
+  cereal: Cereal = :flakes,
+  pallet: Pallet = :industrial,
+  height_limit: HeightLimit = 2200,
+  order: Order = 80_000,
+}
+
+pub data Shipment {
+  resize: Resize,
+  terms: Terms,
+  case: Case,
+  pattern: Pattern,
+  layer: Layout,
+  layers: Capacity,
+  trailer: Layout,
+  pallets_per_truck: Capacity,
+}
+
+pub fn plan(resize: Resize, terms: Terms) -> Shipment {
+  claim result.resize == resize and result.terms == terms
+
+  // The layer is made of this carton's cases, and lies on the pallet that was chosen.
+  claim result.case == cases.case_for(resize, terms.pack, terms.cereal)
+  claim result.layer.piece == Footprint { length: result.case.length, width: result.case.width }
+  claim result.layer.floor == terms.pallet.deck()
+  claim result.trailer.piece == terms.pallet.deck() and result.trailer.floor == trailer_floor
+
+  // No pallet is too tall or too heavy, and no truck is overfull or overweight.
+  claim result.pallet_height() <= terms.height_limit
+  claim result.pallet_grams() <= limits.max_pallet_grams
+  claim result.pallets_per_truck.count <= result.trailer.count()
+  claim result.truck_grams() <= limits.max_truck_grams
+
+  case = cases.case_for(resize, terms.pack, terms.cereal)
+  deck = terms.pallet.deck()
+  best = patterns.choose(deck, Footprint { length: case.length, width: case.width })
+  layer_grams = best.layout.count() * case.grams
+  layers = limits.layers_per_pallet(case.height, layer_grams, terms.height_limit)
+  trailer = patterns.choose(trailer_floor, deck).layout
+  pallets_per_truck =
+    limits.pallets_per_truck(trailer.count(), deck_grams + layers.count * layer_grams)
+  Shipment {
+    resize,
+    terms,
+    case,
+    pattern: best.pattern,
+    layer: best.layout,
+    layers,
+    trailer,
+    pallets_per_truck,
+  }
+}
+
+// These describe a full pallet and a full truck.
+pub fn Shipment.cases_per_pallet(self) -> Int { @layer.count() * @layers.count }
+pub fn Shipment.pallet_height(self) -> Int { deck_height + @layers.count * @case.height }
+pub fn Shipment.pallet_grams(self) -> Int { deck_grams + @cases_per_pallet() * @case.grams }
+pub fn Shipment.truck_grams(self) -> Int { @pallets_per_truck.count * @pallet_grams() }
+
+pub fn Shipment.cartons_per_truck(self) -> Int {
+  @terms.pack.count() * @cases_per_pallet() * @pallets_per_truck.count
+}
+
+// These describe the whole order. Its last pallet and its last truck may be partly empty.
+pub fn Shipment.cases(self) -> Int { @terms.order.ceil_div(@terms.pack.count()) }
+pub fn Shipment.pallets(self) -> Int { @cases().ceil_div(@cases_per_pallet()) }
+
+pub fn Shipment.trucks(self) -> Int {
+  require @cases_per_pallet() > 0 and @pallets_per_truck.count > 0
+
+  // No carton is left behind, and one truck fewer wouldn't do.
+  claim result * @cartons_per_truck() >= @terms.order
+  claim (result - 1) * @cartons_per_truck() < @terms.order
+
+  trucks = @pallets().ceil_div(@pallets_per_truck.count)
+  prove (trucks - 1) * @pallets_per_truck.count < @pallets()
+  prove (trucks - 1) * @pallets_per_truck.count * @cases_per_pallet() < @cases()
+  trucks
+}
+
+// Each truck's load, as the number of cases on each of its pallets.
+pub fn Shipment.loads(self) -> List<List<Int>> {
+  (total, full) = (@cases(), @cases_per_pallet())
+  pallets = List.filled_by(@pallets(), before => min(full, total - before * full))
+  var loads = List<List<Int>>()
+  for load in pallets.chunks(@pallets_per_truck.count) { loads.push(load) }
+
+  loads
+}

@@ -1,0 +1,66 @@
+import ./carton { Side }
+
+// Cases in a layer, layers on a pallet, pallets on a truck, and trucks.
+fn counts(resize: Resize, terms: Terms = Terms {}) -> (Int, Int, Int, Int) {
+  shipment = plan(resize, terms)
+  (
+    shipment.layer.count(),
+    shipment.layers.count,
+    shipment.pallets_per_truck.count,
+    shipment.trucks(),
+  )
+}
+
+test "two millimeters on any side are free, and the third costs a truck" (side: Side) {
+  expect counts(Resize(side, side.size_today() + each(0, 1, 2))) == (10, 7, 26, 4)
+  expect plan(Resize(side, side.size_today() + 3), Terms {}).trucks() == 5
+}
+
+test "width and depth lose cases from a layer, and height loses a layer" {
+  expect counts(Resize(:width, 196)) == (8, 7, 26, 5)
+  expect counts(Resize(:depth, 49)) == (9, 7, 26, 5)
+  expect counts(Resize(:height, 283)) == (10, 6, 26, 5)
+}
+
+test "heavier cereal runs into the truck's weight limit, and then the pallet's" {
+  expect counts(Resize(:width, 193), Terms { cereal: :granola }) == (10, 7, 23, 5)
+  expect counts(Resize(:width, 193), Terms { cereal: :muesli }) == (10, 6, 21, 6)
+}
+
+test "a trailer takes the numbers of pallets that haulers quote" {
+  spots = Pallet.all.map(pallet => plan(Resize(:width, 193), Terms { pallet }).trailer.count())
+  expect spots == [26, 33, 26]
+}
+
+test "what's left over rides on the last pallet of the last truck" {
+  // 80,000 cartons need 6,667 cases, which are 95 pallets of 70 and one of 17.
+  loads = plan(Resize(:width, 193), Terms {}).loads()
+  expect loads.map(load => load.size) == [26, 26, 26, 18]
+  expect loads[3] == List.filled(17, 70) + [17]
+}
+
+test "the loads hold every case, and none is empty or overfull" (
+  side: Side,
+  offset: u8,
+  terms: Terms,
+) {
+  shipment = plan(Resize(side, side.smallest + offset % (side.largest - side.smallest + 1)), terms)
+  loads = shipment.loads()
+  expect loads.size == shipment.trucks()
+  expect loads.sum(load => load.sum()) == shipment.cases()
+  for load in loads {
+    expect 1 <= load.size <= shipment.pallets_per_truck.count
+    expect load.all(count => 1 <= count <= shipment.cases_per_pallet())
+  }
+}
+
+test "every carton can be shipped, even at its heaviest and under the lowest ceiling" (
+  side: Side,
+  pack: Pack,
+  pallet: Pallet,
+) {
+  terms = Terms { pack, pallet, cereal: :muesli, height_limit: 1600 }
+  for size in side.smallest..=side.largest {
+    expect plan(Resize(side, size), terms).cartons_per_truck() > 0
+  }
+}
