@@ -1,0 +1,47 @@
+fn winning_size(side: Side, size: Int, stake: Stake) -> Int? {
+  from = shipment.plan(Resize(side, size), Terms {})
+  Staircase(side, Terms {}).nearest_win(from, stake)?.resize.size
+}
+
+test "a deeper carton loses rows, and a shallower one grows taller and loses layers" {
+  cliffs = Staircase(:depth, Terms {}).cliffs()
+
+  // A case is 6 × depth + 10 wide, which passes 250, 300 and 333 mm at these sizes.
+  rows = cliffs.filter(cliff => cliff.stake == :row)
+  expect rows.map(cliff => (cliff.kept_at, cliff.lost_at)) == [(40, 41), (48, 49), (53, 54)]
+
+  // A case is 12,880 / depth + 10 tall, and 2,050 mm takes six of 341, seven of 292, eight of 256
+  // or nine of 227.
+  layers = cliffs.filter(cliff => cliff.stake == :layer)
+  expect layers.map(cliff => (cliff.kept_at, cliff.lost_at))
+    == [(39, 38), (46, 45), (53, 52), (60, 59)]
+}
+
+test "the nearest win may lie in either direction" {
+  expect winning_size(:depth, 51, :row) == 48
+  expect winning_size(:depth, 42, :layer) == 46
+  expect winning_size(:depth, 50, :truck) == 48
+  expect winning_size(:depth, 51, :truck) == 53
+}
+
+test "two steps down, the nearer row is won back first" {
+  expect winning_size(:depth, 58, :row) == 53
+}
+
+test "a tie goes to the size that's closer to today's" {
+  // Both 40 mm and 46 mm save a truck.
+  expect winning_size(:depth, 43, :truck) == 46
+}
+
+test "there's nothing to win at the top of the stairs" {
+  expect winning_size(:depth, 36, :row) is none
+  expect winning_size(:depth, 62, :layer) is none
+  expect winning_size(:depth, 46, :truck) is none
+}
+
+test "sizes that need the same trucks are joined into stretches" {
+  stretches = Staircase(:depth, Terms {}).stretches()
+  expect stretches.map(stretch => stretch.first) == [36, 39, 41, 46, 49, 53, 54, 60]
+  expect stretches.map(stretch => stretch.last) == [38, 40, 45, 48, 52, 53, 59, 62]
+  expect stretches.map(stretch => stretch.trucks) == [5, 4, 5, 4, 5, 4, 6, 5]
+}
