@@ -1,0 +1,16 @@
+// What the reader has chosen, and the shipments that follow from it.
+import ./rules/carton { Resize, Side }
+import ./rules/shipment { Terms }
+
+pub var resize = Resize.unchanged(:width)
+pub var terms = Terms {}
+
+pub live side = @resize.side
+pub live yours = shipment.plan(@resize, @terms)
+
+pub fn set_size(size: Int) { @resize = Resize(@side, size) }
+
+// Each side starts over from today's carton, so that only one change is in play at a time.
+pub fn choose_side(chosen: Side) {
+  if chosen != @side { @resize = Resize.unchanged(chosen) }
+}

@@ -1,0 +1,7 @@
+.size-controls, .nudge { display: flex; align-items: center; gap: 0.25rem; }
+.size-controls { justify-content: space-between; flex-wrap: wrap; }
+
+/* The width is fixed so that the buttons hold still as the number changes. */
+#size { width: 8.25rem; margin: 0; text-align: center; white-space: nowrap; }
+#size b { font-size: 1.25rem; color: var(--primary-text); }
+#size small { color: var(--muted-foreground); }

@@ -1,0 +1,12 @@
+.stage {
+  --label-size: 16px;
+  position: sticky;
+  top: 0;
+  height: 100dvh;
+  display: flex;
+  flex-direction: column;
+  gap: 0.6rem;
+  padding: 1rem 1.75rem;
+  background: var(--stage);
+  font-variant-numeric: tabular-nums;
+}
