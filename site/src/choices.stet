@@ -1,12 +1,15 @@
 // What the reader has chosen, and the shipments that follow from it.
 import ./rules/carton { Resize, Side }
 import ./rules/shipment { Terms }
+import ./rules/staircase { Staircase }
 
 pub var resize = Resize.unchanged(:width)
 pub var terms = Terms {}
 
 pub live side = @resize.side
 pub live yours = shipment.plan(@resize, @terms)
+pub live todays = shipment.plan(Resize.unchanged(@side), @terms)
+pub live stairs = Staircase(@side, @terms)
 
 pub fn set_size(size: Int) { @resize = Resize(@side, size) }
 

@@ -1,4 +1,5 @@
 // The picture and its controls, which stay in view while the story scrolls past.
+import ./chart { Chart }
 import ./choices
 import ./drawing/camera { Solid, picture_height, picture_width }
 import ./drawing/cartons { CartonScene }
@@ -21,5 +22,6 @@ pub view Stage() {
       />
     </svg>
     <SizeControls/>
+    <Chart/>
   </aside>
 }

@@ -1,0 +1,77 @@
+.chart { display: grid; grid-template-columns: 5rem 1fr; font-size: 0.72rem; line-height: 1.1rem; user-select: none; }
+
+.legend, .lanes {
+  display: grid;
+  grid-template-rows: var(--plot-height, 5rem) 1.6rem repeat(3, 1.1rem);
+  grid-template-columns: 100%;
+  row-gap: 2px;
+  transition: grid-template-rows 0.6s;
+}
+.legend { align-items: end; color: var(--muted-foreground); }
+.legend span { color: var(--stake); }
+.y-title { align-self: center; width: 3.2rem; line-height: 1.15; }
+.lanes { cursor: ew-resize; touch-action: pan-y; }
+.lanes > * { position: relative; }
+ul { margin: 0; padding: 0; list-style: none; }
+li { margin: 0; container-type: inline-size; }
+
+.stake-row { --stake: light-dark(#9a5200, #f0b060); }
+.stake-layer { --stake: light-dark(#74449b, #cba6ee); }
+
+svg { position: absolute; width: 100%; height: 100%; overflow: visible; }
+path { vector-effect: non-scaling-stroke; fill: none; }
+.under-stairs { fill: var(--kraft); opacity: 0.25; }
+.stairs { stroke: var(--foreground); stroke-width: 2.5px; stroke-linejoin: round; }
+.guide { stroke: var(--stake); stroke-dasharray: 2 3; }
+.tick { position: absolute; right: calc(100% + 0.4rem); translate: 0 -50%; color: var(--muted-foreground); }
+.cursor { position: absolute; bottom: 0; width: 2px; translate: -50%; background: var(--primary-text); }
+.cursor b {
+  position: absolute;
+  left: 1px;
+  translate: -50% -50%;
+  padding: 0 0.35rem;
+  border-radius: 1rem;
+  background: var(--primary-text);
+  color: var(--paper);
+  white-space: nowrap;
+}
+
+.slider { border-top: 2px solid var(--muted-foreground); margin-top: -2px; color: var(--muted-foreground); }
+.slider > * { position: absolute; bottom: 0; white-space: nowrap; }
+.slider input { width: 100%; opacity: 0; pointer-events: none; }
+.last { right: 0; }
+.today { translate: -50%; }
+.today::before { content: ""; position: absolute; left: 50%; bottom: 90%; height: 0.6rem; border-left: 1px solid; }
+.thumb {
+  top: -1px;
+  width: 1.15rem;
+  height: 1.15rem;
+  translate: -50% -50%;
+  border: 4px solid var(--primary-text);
+  border-radius: 50%;
+  background: var(--paper);
+  box-shadow: 0 1px 4px #0005;
+}
+input:focus-visible ~ .thumb { outline: 2px solid var(--primary-text); outline-offset: 2px; }
+
+.flags li { position: absolute; height: 100%; display: flex; }
+.flags span {
+  padding: 0 3px;
+  box-shadow: inset 2px 0 var(--stake);
+  padding-left: 5px;
+  background: color-mix(in srgb, var(--stake) 13%, transparent);
+  color: var(--stake);
+  font-weight: 700;
+  white-space: nowrap;
+}
+.flags .leftward { translate: -100%; justify-content: end; }
+.flags .leftward span { padding: 0 5px 0 3px; box-shadow: inset -2px 0 var(--stake); }
+
+.stretches { display: flex; text-align: center; font-weight: 700; white-space: nowrap; }
+.stretches li { background: var(--rule); box-shadow: inset -1px 0 var(--stage); }
+.stretches .worse { background: color-mix(in srgb, var(--loss) 16%, transparent); color: var(--loss); }
+.stretches .better { background: color-mix(in srgb, var(--gain) 20%, transparent); color: var(--gain); }
+
+/* A number with no room is left to screen readers, and its mark stays. */
+@container (width < 1.55rem) { .flags li span, .flags li.leftward span { padding: 0 1px; font-size: 0; } }
+@container (width < 0.5rem) { .stretches span { font-size: 0; } }

@@ -1,0 +1,158 @@
+// The staircase chart, which is also the slider that sets the carton's size.
+import ./choices
+import ./rules/carton { Side }
+import ./rules/staircase { Cliff, Stake, Staircase }
+import ./words
+
+live cliffs = choices.stairs.cliffs()
+live counts = choices.stairs.steps.map(step => step.cases_per_pallet())
+live lowest = @counts.min() else panic("a staircase has steps")
+live highest = @counts.max() else panic("a staircase has steps")
+
+// Positions are percentages of the chart. Each size has a column of its own, this wide.
+live column = 100.0 / F64(@counts.size)
+
+fn left_of(size: Int) -> F64 { F64(size - choices.side.smallest) * @column }
+fn middle_of(size: Int) -> F64 { left_of(size) + @column / 2.0 }
+fn edge_of(cliff: Cliff) -> F64 { left_of(max(cliff.kept_at, cliff.lost_at)) }
+
+fn level_of(count: Int) -> F64 {
+  if @highest == @lowest { return 50.0 }
+  10.0 + 75.0 * F64(@highest - count) / F64(@highest - @lowest)
+}
+
+live outline = "M"
+  + choices.stairs.steps
+    .map(step => {
+      (size, y) = (step.resize.size, level_of(step.cases_per_pallet()).to_fixed(1))
+      "{left_of(size).to_fixed(2)} {y}H{left_of(size + 1).to_fixed(2)}"
+    })
+    .join("L")
+
+fn pick_size(event: PointerEvent) {
+  index = (100.0 * event.x / event.width / @column).floor().to_int_clamped(0, @counts.size - 1)
+  choices.set_size(choices.side.smallest + index)
+}
+
+pub view Chart() {
+  var held_pointer: Int? = none
+
+  <div class="chart">
+    <div class="legend">
+      <span class="y-title">"Cases on a pallet"</span>
+      <span>{words.side_label(choices.side)}</span>
+      <span class="stake-row">"Row lost at"</span>
+      <span class="stake-layer">"Layer lost at"</span>
+      <span>"Trucks"</span>
+    </div>
+    <div
+      class="lanes"
+      on.pointerdown={
+        if event.button == 0 {
+          @held_pointer = event.id
+          pick_size(event)
+        }
+      }
+      on.pointermove={if @held_pointer == event.id { pick_size(event) }}
+      on.pointerup={
+        @held_pointer = none
+        Window.focus("size-slider")
+      }
+      on.pointercancel={@held_pointer = none}
+    >
+      <Plot/>
+      <Slider side={choices.side}/>
+      <Flags stake={:row}/>
+      <Flags stake={:layer}/>
+      <Stretches/>
+    </div>
+  </div>
+}
+
+view Plot() {
+  (size, count) = (choices.resize.size, choices.yours.cases_per_pallet())
+
+  <div class="plot">
+    <svg
+      viewBox="0 0 100 100"
+      preserveAspectRatio="none"
+      role="img"
+      aria-label="A staircase that runs between {@lowest} and {@highest} cases on a pallet"
+    >
+      <path class="under-stairs" d="{@outline}V100H0Z"/>
+      for i, cliff in @cliffs key i {
+        <path class="guide stake-{cliff.stake.name}" d="M{edge_of(cliff)} 0V100"/>
+      }
+      <path class="stairs" d={@outline}/>
+    </svg>
+    <span class="tick" style.top="{level_of(@highest)}%">{@highest}</span>
+    <span class="tick" style.top="{level_of(@lowest)}%">{@lowest}</span>
+    <span class="cursor" style.left="{middle_of(size)}%" style.top="{level_of(count)}%">
+      <b>{count}</b>
+    </span>
+  </div>
+}
+
+// The input serves the keyboard and screen readers. The pointer is handled by the whole chart, so
+// the thumb is drawn here, where it lines up with the chart's columns.
+view Slider(side: Side) {
+  <div class="slider">
+    <input
+      id="size-slider"
+      key={side}
+      type="range"
+      aria-label="{words.side_label(side)} in millimeters"
+      min={side.smallest}
+      max={side.largest}
+      value={choices.resize.size}
+      on.input={choices.set_size(value)}
+    />
+    <span class="first">{words.mm(side.smallest)}</span>
+    <span class="today" style.left="{middle_of(side.size_today())}%">"today"</span>
+    <span class="last">{words.mm(side.largest)}</span>
+    <span class="thumb" style.left="{middle_of(choices.resize.size)}%"></span>
+  </div>
+}
+
+// A flag stands on each cliff, and flies toward the side where the row or the layer is lost.
+view Flags(stake: Stake) {
+  flags = @cliffs.filter(cliff => cliff.stake == stake)
+
+  <ul class="flags stake-{stake.name}" aria-label="Sizes that lose a {stake.name}">
+    for i, cliff in flags key i {
+      <li
+        class.leftward={cliff.lost_at < cliff.kept_at}
+        style.left="{edge_of(cliff)}%"
+        style.width="{room_for(cliff, flags)}%"
+      >
+        <span>{cliff.lost_at}</span>
+      </li>
+    }
+  </ul>
+}
+
+// A flag may reach the next one's pole, or halfway there if that one flies toward it.
+fn room_for(cliff: Cliff, flags: [Cliff]) -> F64 {
+  direction = cliff.lost_at - cliff.kept_at
+  ahead = flags.filter(other => (edge_of(other) - edge_of(cliff)) * F64(direction) > 0.0)
+  next = ahead.min_by(other => (other.lost_at - cliff.lost_at).abs()) else return 10.0
+  gap = (edge_of(next) - edge_of(cliff)).abs()
+  min(10.0, if next.lost_at - next.kept_at == direction { gap } else { gap / 2.0 })
+}
+
+view Stretches() {
+  usual = choices.todays.trucks()
+
+  <ul class="stretches" aria-label="Trucks for the order">
+    for i, stretch in choices.stairs.stretches() key i {
+      <li
+        class.worse={stretch.trucks > usual}
+        class.better={stretch.trucks < usual}
+        style.width="{F64(stretch.last - stretch.first + 1) * @column}%"
+        aria-label="{stretch.trucks.with_noun("truck", "trucks")} from {stretch.first} to {stretch.last} mm"
+      >
+        <span>{stretch.trucks}</span>
+      </li>
+    }
+  </ul>
+}

@@ -1,0 +1,54 @@
+import test_tabs { BrowserTab, css, open_tab }
+
+with test_tabs
+
+const lanes = css(".lanes")
+
+// The middle of a width's column. There are 71 of them, from 160 mm to 230.
+fn x_of(tab: BrowserTab, width: Int) -> F64 {
+  tab.bounding_box(lanes).width * (F64(width - 160) + 0.5) / 71.0
+}
+
+test "the chart marks each size that loses a row or a layer, and the trucks between them" {
+  tab = open_tab("/")
+  tab.click("Depth")
+  expect tab.texts(css(".flags.stake-row li")) == ["41", "49", "54"]
+  expect tab.texts(css(".flags.stake-layer .leftward")) == ["38", "45", "52", "59"]
+  expect tab.count(css(".flags.stake-row .leftward")) == 0
+  expect tab.texts(css(".stretches li")) == ["5", "4", "5", "4", "5", "4", "6", "5"]
+  expect tab.texts(css(".stretches .worse")) == ["5", "5", "5", "6", "5"]
+  expect tab.texts(css(".tick")) == ["72", "48"]
+}
+
+test "the line steps down from 70 cases to 63 between 48 and 49 mm" {
+  tab = open_tab("/")
+  tab.click("Depth")
+
+  // 49 mm begins 13 columns into 27. From 72 cases at 10, each case is 75 / 24 further down.
+  line = tab.attribute(css("path.stairs"), "d") else ""
+  expect line.contains("L44.44 16.3H48.15L48.15 38.1H51.85")
+  tab.type("Depth in millimeters", "49")
+  expect tab.texts(css(".cursor")) == ["63"]
+}
+
+test "dragging along the chart sets the size, until the pointer lets go" {
+  tab = open_tab("/")
+  tab.point_at(lanes, x_of(tab, 170), 30.0)
+  expect tab.texts(css("#size b")) == ["193 mm"]
+  tab.pointer_down()
+  expect tab.texts(css("#size b")) == ["170 mm"]
+  tab.point_at(lanes, -60.0, 30.0)
+  expect tab.texts(css("#size b")) == ["160 mm"]
+  tab.point_at(lanes, x_of(tab, 196), 30.0)
+  tab.pointer_up()
+  tab.point_at(lanes, x_of(tab, 220), 30.0)
+  expect tab.texts(css("#size b")) == ["196 mm"]
+  tab.press("left")
+  expect tab.texts(css("#size b")) == ["195 mm"]
+}
+
+test "a flag stands between the size that keeps its row and the size that loses it" {
+  tab = open_tab("/")
+  pole = tab.bounding_box(css(".flags.stake-row li", text: "196")).x - tab.bounding_box(lanes).x
+  expect x_of(tab, 195) < pole < x_of(tab, 196)
+}
