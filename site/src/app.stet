@@ -1,8 +1,12 @@
 import ./stage { Stage }
+import ./story/opening { CartonChapter, CaseChapter }
 
 view Page() {
   <main>
-    <article><h1>"Three Millimeters, One Truck"</h1></article>
+    <article>
+      <CartonChapter/>
+      <CaseChapter/>
+    </article>
     <Stage/>
   </main>
 }

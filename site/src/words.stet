@@ -1,11 +1,13 @@
 // How the page writes its numbers, and its words for the rules' terms.
-import ./rules/carton { Side }
+import ./rules/carton { Carton, Side }
 
 pub fn mm(size: Int) -> Text { "{size.with_commas()} mm" }
 
 pub fn tenths_as_mm(tenths: Int) -> Text {
   if tenths % 10 == 0 { mm(tenths / 10) } else { "{tenths / 10}.{tenths % 10} mm" }
 }
+
+pub fn liters(box: Carton) -> Text { (F64(box.volume()) / 1e9).to_fixed(2) }
 
 pub fn signed(number: Int) -> Text {
   if number < 0 { "−{number.abs().with_commas()}" } else { "+{number.with_commas()}" }

@@ -3,8 +3,8 @@ import ../rules/carton { Carton, Side }
 import ../rules/cases { Cereal }
 import ../rules/shipment { Shipment }
 import ../words
-import ./camera { Camera, Point, Solid }
-import ./shapes { Cuboid, Measure, Outline, Placement }
+import ./camera { Camera, Point, Solid, framing }
+import ./shapes { Arriving, Cuboid, Measure, Outline, Placement }
 
 pub fn solid_of(box: Carton) -> Solid {
   Solid {
@@ -12,6 +12,10 @@ pub fn solid_of(box: Carton) -> Solid {
     width: F64(box.depth) / 10.0,
     height: F64(box.height) / 10.0,
   }
+}
+
+pub fn carton_camera() -> Camera {
+  framing(Solid { z: -40.0, length: 200.0, width: 50.0, height: 375.0 }, 28.0, 14.0)
 }
 
 pub view CartonScene(camera: Camera, shipment: Shipment) {
@@ -34,12 +38,70 @@ pub view CartonScene(camera: Camera, shipment: Shipment) {
   }
 }
 
+// The camera frames today's case and not the reader's, or it would zoom away the change of size.
+pub fn case_camera(today: Shipment) -> Camera {
+  framing(
+    Solid { z: -25.0, length: F64(today.case.length), width: F64(today.case.width), height: 375.0 },
+    34.0,
+    27.0,
+  )
+}
+
+// The two near walls are cut down, to show the cartons.
+pub view CaseScene(camera: Camera, shipment: Shipment) {
+  (pack, case, wall) = (shipment.terms.pack, shipment.case, F64(cases.wall))
+  box = solid_of(shipment.resize.carton())
+  whole = Solid { length: F64(case.length), width: F64(case.width), height: F64(case.height) }
+  tray = Solid { ..whole, height: 55.0 }
+
+  <Cuboid camera={camera} solid={Solid { ..whole, height: wall }} paint={:kraft}/>
+  <Cuboid camera={camera} solid={Solid { ..whole, length: wall }} paint={:kraft}/>
+  <Cuboid camera={camera} solid={Solid { ..whole, width: wall }} paint={:kraft}/>
+  for i in 0..pack.count() {
+    x = wall + F64(i % pack.across) * box.length
+    y = wall + F64(i / pack.across) * box.width
+    <Arriving index={i} count={pack.count()}>
+      <PrintedCarton
+        camera={camera}
+        solid={Solid { ..box, x, y, z: wall }}
+        cereal={shipment.terms.cereal}
+      />
+    </Arriving>
+  }
+  <Cuboid
+    camera={camera}
+    solid={Solid { ..tray, x: tray.length - wall, length: wall }}
+    paint={:kraft}
+  />
+  <Cuboid
+    camera={camera}
+    solid={Solid { ..tray, y: tray.width - wall, width: wall }}
+    paint={:kraft}
+  />
+  for side in Side.all {
+    (from, to, placement) = dimension_line(whole, side)
+    size = match side {
+      :width => case.length
+      :depth => case.width
+      :height => case.height
+    }
+    <Measure
+      camera={camera}
+      from={from}
+      to={to}
+      placement={placement}
+      text={words.mm(size)}
+      is_active={side == shipment.resize.side}
+    />
+  }
+}
+
 fn dimension_line(solid: Solid, side: Side) -> (Point, Point, Placement) {
   gap = 18.0
   (right, front) = (solid.right(), solid.front())
   match side {
-    :width => (Point { y: front, z: -gap }, Point { x: right, y: front, z: -gap }, :below)
-    :depth => (Point { x: right + gap }, Point { x: right + gap, y: front }, :right)
+    :width => (Point { y: front, z: -gap }, Point { x: right, y: front, z: -gap }, :below_left)
+    :depth => (Point { x: right + gap }, Point { x: right + gap, y: front }, :below_right)
     :height => (Point { x: -gap, y: front }, Point { x: -gap, y: front, z: solid.top() }, :left)
   }
 }

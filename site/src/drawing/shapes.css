@@ -27,9 +27,15 @@ rect, line { vector-effect: non-scaling-stroke; stroke-linejoin: round; }
   text-anchor: middle;
 }
 .label.below { dominant-baseline: hanging; }
+.label.below_left { text-anchor: end; dominant-baseline: hanging; }
+.label.below_right { text-anchor: start; dominant-baseline: hanging; }
 .label.left { text-anchor: end; dominant-baseline: central; }
 .label.right { text-anchor: start; dominant-baseline: central; }
 
 .measure { color: var(--muted-foreground); fill: currentColor; }
 .measure line { stroke: currentColor; }
 .measure.active { color: var(--primary-text); stroke-width: 2.5px; }
+
+/* Pieces arrive only as a scene opens. After that they come and go at once, as the counts do. */
+.arriving { animation: arrive var(--arrival, 0s) ease-out var(--arrival-fill, none); }
+@keyframes arrive { from { opacity: 0; translate: 0 -40px; } }

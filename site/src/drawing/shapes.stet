@@ -37,6 +37,8 @@ pub table Placement | x: F64 | y: F64 {
   below             | 0.0    | 12.0
   left              | -10.0  | 0.0
   right             | 12.0   | 0.0
+  below_left        | -4.0   | 8.0
+  below_right       | 6.0    | 6.0
 }
 
 pub view Label(camera: Camera, at: Point, placement: Placement, text: Str) {
@@ -64,4 +66,10 @@ pub view Measure(
     <circle cx={x2} cy={y2} r="2.5"/>
     <Label camera={camera} at={middle} placement={placement} text={text}/>
   </g>
+}
+
+// Drops a piece into place when it first appears. The first of `count` is there from the start,
+// since it's what the previous scene showed.
+pub view Arriving(index: Int, count: Int, children: view()) {
+  <g class.arriving={index > 0} style.animation-delay="{600 * index / count}ms">children()</g>
 }

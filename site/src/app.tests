@@ -1,0 +1,15 @@
+import test_tabs { css, open_tab, wait }
+
+with test_tabs
+
+test "scrolling down and back changes the scene, and keeps the size" {
+  tab = open_tab("/")
+  tab.type("Width in millimeters", "196")
+  tab.scroll_by(css("h1"), 0.0, 700.0)
+  wait(1s)
+  expect tab.name_of(css("#picture")) == "An open case of 12 cartons"
+  expect tab.texts(css("nav [aria-current]")) == ["Case 12 cartons"]
+  tab.scroll_by(css("#case h2"), 0.0, -700.0)
+  wait(1s)
+  expect tab.texts(css(".measure")) == ["196 mm", "46 mm", "275.8 mm"]
+}

@@ -1,0 +1,19 @@
+nav { display: grid; grid-auto-flow: column; grid-auto-columns: minmax(0, 1fr); gap: 0.4rem; }
+
+button {
+  display: block;
+  padding: 0.3rem 0;
+  border-top: 3px solid var(--rule);
+  border-radius: 0;
+  text-align: start;
+  white-space: nowrap;
+  line-height: 1.15;
+  transition: border-color 0.3s;
+}
+button:hover { border-color: var(--muted-foreground); }
+button[aria-current] { border-color: var(--foreground); background: none; }
+
+small { display: block; font-size: 0.68rem; font-weight: 600; letter-spacing: 0.08em; text-transform: uppercase; }
+b { font-size: 1.5rem; }
+span { font-size: 0.8rem; }
+small, span { color: var(--muted-foreground); }

@@ -1,0 +1,54 @@
+// Draws the chapter's scene, and flies the camera from one scene to the next.
+import ./choices
+import ./drawing/camera { picture_height, picture_width }
+import ./drawing/cartons { CartonScene, CaseScene }
+import ./reading
+
+const flight_ms = 900.0
+
+live goal = match reading.chapter {
+  :carton => cartons.carton_camera()
+  :case => cartons.case_camera(choices.todays)
+}
+
+var viewpoint = cartons.carton_camera()
+
+// The chapter where the camera last came to rest.
+var settled = reading.Chapter.carton
+
+task fly {
+  restart on @goal
+
+  start = @viewpoint
+  if start != @goal and not Window.matches_media("(prefers-reduced-motion: reduce)") {
+    began = await Window.next_frame()
+    loop {
+      time = ((await Window.next_frame()) - began) / flight_ms
+      if time >= 1.0 { break }
+      @viewpoint = start.toward(@goal, 1.0 - (1.0 - time).pow(3.0))
+    }
+  }
+
+  @viewpoint = @goal
+  @settled = reading.chapter
+}
+
+live description = match reading.chapter {
+  :carton => "The carton"
+  :case => "An open case of {choices.terms.pack.count()} cartons"
+}
+
+pub view Picture() {
+  <svg
+    id="picture"
+    class.opening={@settled != reading.chapter}
+    viewBox="{-picture_width / 2.0} {-picture_height / 2.0} {picture_width} {picture_height}"
+    role="img"
+    aria-label={@description}
+  >
+    match reading.chapter {
+      :carton => <CartonScene camera={@viewpoint} shipment={choices.yours}/>
+      :case => <CaseScene camera={@viewpoint} shipment={choices.yours}/>
+    }
+  </svg>
+}

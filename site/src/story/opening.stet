@@ -1,0 +1,40 @@
+// The first two chapters, on the carton and its case.
+import ../choices
+import ../rules/cases
+import ../words
+
+pub view CartonChapter() {
+  (side, box) = (choices.side, choices.resize.carton())
+
+  <section id="carton">
+    <h1>"Three Millimeters, " <em>"One Truck"</em></h1>
+    <p class="lead">
+      "No shopper will notice three millimeters on a cereal box. The loading dock will."
+    </p>
+    <p>
+      "Drag the box’s {side.name}, now " <b>{words.mm(choices.resize.size)}</b>
+      ". Its {side.partner().name} gives way, to "
+      <b>{words.tenths_as_mm(box.along(side.partner()))}</b>
+      ", so it always holds the same {words.liters(box)} liters."
+    </p>
+  </section>
+}
+
+pub view CaseChapter() {
+  (pack, case) = (choices.terms.pack, choices.yours.case)
+
+  <section id="case">
+    <h2>"The case multiplies it"</h2>
+    <p>
+      "Cartons never travel alone. " <b>"{pack.count()} cartons"</b>
+      " nest in a corrugated case, {pack.across} across and {pack.deep} deep, with {words.mm(cases.wall)} of wall all around."
+    </p>
+    <p>
+      "So a millimeter on the carton’s width is {words.mm(pack.across)} on the case, and a millimeter on its depth is {words.mm(pack.deep)}. "
+      "Your case measures " <b>"{case.length} × {case.width} × {case.height} mm"</b> "."
+    </p>
+    <p>
+      "Nothing jumps yet, because a case can be cut to any size. It’s the last thing in this story that can."
+    </p>
+  </section>
+}
