@@ -1,4 +1,5 @@
 import ./stage { Stage }
+import ./story/loading { LayerChapter }
 import ./story/opening { CartonChapter, CaseChapter }
 
 view Page() {
@@ -6,6 +7,7 @@ view Page() {
     <article>
       <CartonChapter/>
       <CaseChapter/>
+      <LayerChapter/>
     </article>
     <Stage/>
   </main>

@@ -8,6 +8,7 @@ fn figure(chapter: Chapter, plan: Shipment) -> (Text, Text) {
   match chapter {
     :carton => (words.liters(plan.resize.carton()), "liters")
     :case => ("{plan.terms.pack.count()}", "cartons")
+    :layer => ("{plan.layer.count()}", "cases")
   }
 }
 

@@ -2,6 +2,7 @@
 import ./choices
 import ./drawing/camera { picture_height, picture_width }
 import ./drawing/cartons { CartonScene, CaseScene }
+import ./drawing/pallets { LayerScene }
 import ./reading
 
 const flight_ms = 900.0
@@ -9,6 +10,7 @@ const flight_ms = 900.0
 live goal = match reading.chapter {
   :carton => cartons.carton_camera()
   :case => cartons.case_camera(choices.todays)
+  :layer => pallets.layer_camera(choices.terms.pallet.deck())
 }
 
 var viewpoint = cartons.carton_camera()
@@ -36,6 +38,7 @@ task fly {
 live description = match reading.chapter {
   :carton => "The carton"
   :case => "An open case of {choices.terms.pack.count()} cartons"
+  :layer => "A layer of {choices.yours.layer.count()} cases, from above"
 }
 
 pub view Picture() {
@@ -49,6 +52,7 @@ pub view Picture() {
     match reading.chapter {
       :carton => <CartonScene camera={@viewpoint} shipment={choices.yours}/>
       :case => <CaseScene camera={@viewpoint} shipment={choices.yours}/>
+      :layer => <LayerScene camera={@viewpoint} shipment={choices.yours}/>
     }
   </svg>
 }

@@ -1,4 +1,4 @@
-import test_tabs { css, open_tab }
+import test_tabs { BoundingBox, css, open_tab, wait }
 
 with test_tabs
 
@@ -9,4 +9,27 @@ test "the case is drawn with the cartons and the size that the story gives" {
   expect tab.count(css("#picture .carton")) == 12
   expect tab.texts(css(".measure")) == ["402 mm", "286 mm", "286 mm"]
   expect tab.texts(css("#case b")) == ["12 cartons", "402 × 286 × 286 mm"]
+}
+
+test "on the screen, no case overlaps another or hangs over the pallet" {
+  tab = open_tab("/")
+  tab.click(css("#to-layer"))
+  wait(2s)
+  boards = tab.bounding_boxes(css(".paint-wood.top"))[3..]
+  (first, last) = (boards[0], boards[6])
+  for (width, count) in [(160, 12), (173, 11), (195, 10), (196, 8)] {
+    tab.type("Width in millimeters", "{width}")
+    cases = tab.bounding_boxes(css("#picture .case .top")).map(inside_outline)
+    expect cases.size == count and tab.texts(css("#to-layer b")) == ["{count}"]
+    for i, case in cases {
+      expect not cases[..i].any(other => other.overlaps(case))
+      expect first.x <= case.x and case.x + case.width <= last.x + last.width
+      expect first.y <= case.y and case.y + case.height <= last.y + last.height
+    }
+  }
+}
+
+// Neighbors share the line between them, which is a pixel wide.
+fn inside_outline(box: BoundingBox) -> BoundingBox {
+  BoundingBox { x: box.x + 0.5, y: box.y + 0.5, width: box.width - 1.0, height: box.height - 1.0 }
 }

@@ -4,6 +4,7 @@ import page
 pub table Chapter | title: Str {
   carton          | "Carton"
   case            | "Case"
+  layer           | "Layer"
 }
 
 pub var chapter = Chapter.carton

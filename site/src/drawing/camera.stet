@@ -3,7 +3,7 @@ import math { tau }
 
 // The picture's own size. Its origin is in the middle.
 pub const picture_width = 800.0
-pub const picture_height = 460.0
+pub const picture_height = 510.0
 
 // x runs to the right, y toward the reader, and z up.
 pub data Point { x: F64 = 0.0, y: F64 = 0.0, z: F64 = 0.0 }

@@ -1,7 +1,7 @@
 .paint-carton { --paint: var(--corn); }
 .paint-kraft { --paint: var(--kraft); }
 .paint-turned { --paint: var(--turned); }
-.paint-wood { --paint: #a98259; }
+.paint-wood { --paint: #755233; }
 .paint-steel { --paint: light-dark(#dcdfdd, #59636a); }
 .paint-dark { --paint: #414950; }
 .paint-cab { --paint: #2f6f8a; }

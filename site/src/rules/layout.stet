@@ -113,6 +113,13 @@ pub fn Layout.new(floor: Footprint, piece: Footprint, take blocks: List<Block>) 
 
 pub fn Layout.count(self) -> Int { @blocks.sum(block => block.count(@piece)) }
 
+// How much of the floor has nothing on it, to the nearest percent.
+pub fn Layout.bare_percent(self) -> Int {
+  area = @floor.length * @floor.width
+  bare = area - @count() * @piece.length * @piece.width
+  (100 * bare + area / 2) / area
+}
+
 // The pictures draw these, and nothing else decides where a case or a pallet goes.
 pub fn Layout.spots(self) -> List<Spot> {
   claim result.size == @count()

@@ -1,0 +1,86 @@
+// Pictures of cases on a pallet. The top of the pallet is at a height of 0.
+import ../rules/layout { Footprint, Spot }
+import ../rules/limits { deck_height }
+import ../rules/shipment { Shipment }
+import ../words
+import ./camera { Camera, Point, Solid, framing }
+import ./ordering { back_to_front }
+import ./shapes { Arriving, Cuboid, Measure }
+
+pub fn standing_on(spot: Spot, height: Int) -> Solid {
+  Solid { ..over(spot.size, height), x: F64(spot.x), y: F64(spot.y) }
+}
+
+pub fn over(floor: Footprint, height: Int) -> Solid {
+  Solid { length: F64(floor.length), width: F64(floor.width), height: F64(height) }
+}
+
+pub fn layer_camera(deck: Footprint) -> Camera {
+  framing(
+    Solid { y: -20.0, length: F64(deck.length), width: F64(deck.width) + 90.0, height: 0.0 },
+    0.0,
+    90.0,
+  )
+}
+
+pub view LayerScene(camera: Camera, shipment: Shipment) {
+  deck = over(shipment.layer.floor, 0)
+  (right, front) = (deck.length + 30.0, deck.width + 30.0)
+  spots = back_to_front(shipment.layer.spots())
+
+  <Deck camera={camera} deck={deck}/>
+  for i, spot in spots key i {
+    solid = standing_on(spot, shipment.case.height)
+    <Arriving index={i} count={spots.size}>
+      <ClosedCase camera={camera} solid={solid} is_turned={spot.is_turned}/>
+      <g transform="{camera.onto(solid, :top)} translate({solid.length / 2.0} {solid.width / 2.0})">
+        <text class="tally" y="12">{i + 1}</text>
+        if i == 0 or spot.is_turned != spots[i - 1].is_turned {
+          <text class="footprint" y="68">"{spot.size.length} × {spot.size.width}"</text>
+        }
+      </g>
+    </Arriving>
+  }
+  <Measure
+    camera={camera}
+    from={Point { y: front }}
+    to={Point { x: deck.length, y: front }}
+    placement={:below}
+    text={words.mm(shipment.layer.floor.length)}
+  />
+  <Measure
+    camera={camera}
+    from={Point { x: right }}
+    to={Point { x: right, y: deck.width }}
+    placement={:right}
+    text={words.mm(shipment.layer.floor.width)}
+  />
+}
+
+view ClosedCase(camera: Camera, solid: Solid, is_turned: Bool) {
+  tape = if is_turned {
+    "M{solid.length / 2.0} 0V{solid.width}"
+  } else {
+    "M0 {solid.width / 2.0}H{solid.length}"
+  }
+
+  <g class="case">
+    <Cuboid camera={camera} solid={solid} paint={if is_turned { :turned } else { :kraft }}/>
+    <path class="tape" transform={camera.onto(solid, :top)} d={tape}/>
+  </g>
+}
+
+// Three runners, with seven boards across them.
+view Deck(camera: Camera, deck: Solid) {
+  runner = Solid { ..deck, z: -F64(deck_height), length: 100.0, height: F64(deck_height) - 30.0 }
+  board = Solid { ..deck, z: -30.0, width: deck.width / 8.5, height: 30.0 }
+
+  for i in 0..3 {
+    x = deck.x + F64(i) * (deck.length - runner.length) / 2.0
+    <Cuboid camera={camera} solid={Solid { ..runner, x }} paint={:wood}/>
+  }
+  for i in 0..7 {
+    y = deck.y + F64(i) * (deck.width - board.width) / 6.0
+    <Cuboid camera={camera} solid={Solid { ..board, y }} paint={:wood}/>
+  }
+}

@@ -1,0 +1,17 @@
+import test_tabs { css, open_tab }
+
+with test_tabs
+
+test "each pattern is drawn with its count, and the fullest is chosen" {
+  tab = open_tab("/")
+  expect tab.texts(css(".patterns li")) == ["Straight 9", "Turned 8", "Two blocks 10", "Pinwheel 8"]
+  drawn = Pattern.all.map(pattern => tab.count(css(".pattern-{pattern.name} rect")))
+  expect drawn == [9, 8, 10, 8]
+  expect tab.texts(css(".patterns [aria-current]")) == ["Two blocks 10"]
+  expect tab.texts(css("#layer > p b")) == ["floor space", "10 cases", "6%"]
+
+  // Eight cases of 402 × 286 mm cover 919,776 of the pallet's 1,200,000 square millimeters.
+  tab.type("Width in millimeters", "196")
+  expect tab.texts(css(".patterns [aria-current]")) == ["Turned 8"]
+  expect tab.texts(css("#layer > p b")) == ["floor space", "8 cases", "23%"]
+}
