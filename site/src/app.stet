@@ -1,5 +1,5 @@
 import ./stage { Stage }
-import ./story/loading { LayerChapter }
+import ./story/loading { LayerChapter, PalletChapter }
 import ./story/opening { CartonChapter, CaseChapter }
 
 view Page() {
@@ -8,6 +8,7 @@ view Page() {
       <CartonChapter/>
       <CaseChapter/>
       <LayerChapter/>
+      <PalletChapter/>
     </article>
     <Stage/>
   </main>

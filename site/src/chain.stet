@@ -9,6 +9,7 @@ fn figure(chapter: Chapter, plan: Shipment) -> (Text, Text) {
     :carton => (words.liters(plan.resize.carton()), "liters")
     :case => ("{plan.terms.pack.count()}", "cartons")
     :layer => ("{plan.layer.count()}", "cases")
+    :pallet => ("{plan.layers.count}", "layers")
   }
 }
 

@@ -40,7 +40,7 @@ pub view Chart() {
   <div class="chart">
     <div class="legend">
       <span class="y-title">"Cases on a pallet"</span>
-      <span>{words.side_label(choices.side)}</span>
+      <span>{words.capitalized(choices.side.name)}</span>
       <span class="stake-row">"Row lost at"</span>
       <span class="stake-layer">"Layer lost at"</span>
       <span>"Trucks"</span>
@@ -101,7 +101,7 @@ view Slider(side: Side) {
       id="size-slider"
       key={side}
       type="range"
-      aria-label="{words.side_label(side)} in millimeters"
+      aria-label="{words.capitalized(side.name)} in millimeters"
       min={side.smallest}
       max={side.largest}
       value={choices.resize.size}

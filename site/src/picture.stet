@@ -2,7 +2,7 @@
 import ./choices
 import ./drawing/camera { picture_height, picture_width }
 import ./drawing/cartons { CartonScene, CaseScene }
-import ./drawing/pallets { LayerScene }
+import ./drawing/pallets { LayerScene, PalletScene }
 import ./reading
 
 const flight_ms = 900.0
@@ -11,6 +11,7 @@ live goal = match reading.chapter {
   :carton => cartons.carton_camera()
   :case => cartons.case_camera(choices.todays)
   :layer => pallets.layer_camera(choices.terms.pallet.deck())
+  :pallet => pallets.pallet_camera(choices.terms)
 }
 
 var viewpoint = cartons.carton_camera()
@@ -39,6 +40,7 @@ live description = match reading.chapter {
   :carton => "The carton"
   :case => "An open case of {choices.terms.pack.count()} cartons"
   :layer => "A layer of {choices.yours.layer.count()} cases, from above"
+  :pallet => "A pallet of {choices.yours.layers.count} layers"
 }
 
 pub view Picture() {
@@ -53,6 +55,7 @@ pub view Picture() {
       :carton => <CartonScene camera={@viewpoint} shipment={choices.yours}/>
       :case => <CaseScene camera={@viewpoint} shipment={choices.yours}/>
       :layer => <LayerScene camera={@viewpoint} shipment={choices.yours}/>
+      :pallet => <PalletScene camera={@viewpoint} shipment={choices.yours}/>
     }
   </svg>
 }

@@ -33,3 +33,13 @@ test "on the screen, no case overlaps another or hangs over the pallet" {
 fn inside_outline(box: BoundingBox) -> BoundingBox {
   BoundingBox { x: box.x + 0.5, y: box.y + 0.5, width: box.width - 1.0, height: box.height - 1.0 }
 }
+
+test "every case of the stack is drawn" {
+  tab = open_tab("/")
+  tab.click(css("#to-pallet"))
+  expect tab.count(css("#picture .case")) == 70 and tab.count(css("#picture .tier")) == 7
+  tab.type("Width in millimeters", "170")
+  expect tab.count(css("#picture .case")) == 66 and tab.count(css("#picture .tier")) == 6
+  expect tab.texts(css("#picture .label")) == ["2,118 mm", "Limit 2,200 mm"]
+  expect tab.texts(css("#to-pallet b")) == ["6"]
+}

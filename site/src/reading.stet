@@ -5,6 +5,7 @@ pub table Chapter | title: Str {
   carton          | "Carton"
   case            | "Case"
   layer           | "Layer"
+  pallet          | "Pallet"
 }
 
 pub var chapter = Chapter.carton

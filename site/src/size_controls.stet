@@ -11,7 +11,7 @@ pub view SizeControls() {
     <div class="segmented" role="group" aria-label="Side to drag">
       for choice in Side.all {
         <button class="small" aria-pressed={choice == side} on.click={choices.choose_side(choice)}>
-          {words.side_label(choice)}
+          {words.capitalized(choice.name)}
         </button>
       }
     </div>

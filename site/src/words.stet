@@ -1,10 +1,18 @@
 // How the page writes its numbers, and its words for the rules' terms.
-import ./rules/carton { Carton, Side }
+import ./rules/carton { Carton }
+import ./rules/limits { Capacity }
 
-pub fn mm(size: Int) -> Text { "{size.with_commas()} mm" }
+// A no-break space keeps each number on the same line as its unit.
+pub fn mm(size: Int) -> Text { "{size.with_commas()}\u{a0}mm" }
 
-pub fn tenths_as_mm(tenths: Int) -> Text {
-  if tenths % 10 == 0 { mm(tenths / 10) } else { "{tenths / 10}.{tenths % 10} mm" }
+pub fn tenths_as_mm(tenths: Int) -> Text { "{decimal(tenths)}\u{a0}mm" }
+
+// Tenths are kept, so that a load that's just over its limit doesn't read as equal to it.
+pub fn kg(grams: Int) -> Text { "{decimal(grams.ceil_div(100))}\u{a0}kg" }
+
+fn decimal(tenths: Int) -> Text {
+  whole = (tenths / 10).with_commas()
+  if tenths % 10 == 0 { whole } else { "{whole}.{tenths % 10}" }
 }
 
 pub fn liters(box: Carton) -> Text { (F64(box.volume()) / 1e9).to_fixed(2) }
@@ -13,11 +21,12 @@ pub fn signed(number: Int) -> Text {
   if number < 0 { "−{number.abs().with_commas()}" } else { "+{number.with_commas()}" }
 }
 
-pub table side_label(side: Side) -> Str {
-  :width  => "Width"
-  :depth  => "Depth"
-  :height => "Height"
+pub fn limit_names(capacity: Capacity) -> Text {
+  capacity.limits.map(limit => limit.label).join(" and ")
 }
 
-expect tenths_as_mm(2758) == "275.8 mm" and tenths_as_mm(460) == "46 mm"
+pub fn capitalized(text: Str) -> Text { "{text[..1].upper_ascii()}{text[1..]}" }
+
+expect tenths_as_mm(2758) == "275.8\u{a0}mm" and tenths_as_mm(460) == "46\u{a0}mm"
+expect kg(1_000_200) == "1,000.2\u{a0}kg" and kg(382_000) == "382\u{a0}kg"
 expect signed(-4368) == "−4,368" and signed(3) == "+3"

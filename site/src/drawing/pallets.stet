@@ -1,11 +1,11 @@
 // Pictures of cases on a pallet. The top of the pallet is at a height of 0.
 import ../rules/layout { Footprint, Spot }
 import ../rules/limits { deck_height }
-import ../rules/shipment { Shipment }
+import ../rules/shipment { Shipment, Terms }
 import ../words
 import ./camera { Camera, Point, Solid, framing }
 import ./ordering { back_to_front }
-import ./shapes { Arriving, Cuboid, Measure }
+import ./shapes { Arriving, Cuboid, Label, Measure, Outline }
 
 pub fn standing_on(spot: Spot, height: Int) -> Solid {
   Solid { ..over(spot.size, height), x: F64(spot.x), y: F64(spot.y) }
@@ -55,6 +55,52 @@ pub view LayerScene(camera: Camera, shipment: Shipment) {
     placement={:right}
     text={words.mm(shipment.layer.floor.width)}
   />
+}
+
+pub fn pallet_camera(terms: Terms) -> Camera { framing(allowance(terms), 34.0, 18.0) }
+
+// All the room that a loaded pallet may take up.
+fn allowance(terms: Terms) -> Solid {
+  Solid { ..over(terms.pallet.deck(), terms.height_limit), z: -F64(deck_height) }
+}
+
+pub view PalletScene(camera: Camera, shipment: Shipment) {
+  room = allowance(shipment.terms)
+  foot = Point { x: -90.0, y: room.front(), z: room.z }
+
+  <Stack camera={camera} shipment={shipment}/>
+  <Measure
+    camera={camera}
+    from={foot}
+    to={Point { ..foot, z: room.z + F64(shipment.pallet_height()) }}
+    placement={:left}
+    text={words.mm(shipment.pallet_height())}
+  />
+  <Label
+    camera={camera}
+    at={Point { x: room.right(), z: room.top() }}
+    placement={:right}
+    text="Limit {words.mm(shipment.terms.height_limit)}"
+  />
+}
+
+view Stack(camera: Camera, shipment: Shipment) {
+  (height, layers) = (shipment.case.height, shipment.layers.count)
+  spots = back_to_front(shipment.layer.spots())
+  room = allowance(shipment.terms)
+
+  <Deck camera={camera} deck={room}/>
+  for layer in 0..layers {
+    <Arriving index={layer} count={layers}>
+      <g class="tier">
+        for i, spot in spots key i {
+          solid = Solid { ..standing_on(spot, height), z: F64(layer * height) }
+          <ClosedCase camera={camera} solid={solid} is_turned={spot.is_turned}/>
+        }
+      </g>
+    </Arriving>
+  }
+  <Outline camera={camera} solid={room}/>
 }
 
 view ClosedCase(camera: Camera, solid: Solid, is_turned: Bool) {

@@ -1,6 +1,10 @@
 // The chapters on loading a pallet.
 import ../choices
+import ../rules/limits { max_pallet_grams }
 import ../rules/patterns { Pattern }
+import ../rules/shipment { Shipment }
+import ../words
+import ./gauge { Gauge }
 import ./pattern_list { PatternList }
 
 table arrangement(pattern: Pattern) -> Str {
@@ -24,4 +28,39 @@ pub view LayerChapter() {
     </p>
     <PatternList shipment={choices.yours}/>
   </section>
+}
+
+pub view PalletChapter() {
+  yours = choices.yours
+
+  <section id="pallet">
+    <h2>"Layers come whole"</h2>
+    <p>
+      "The stack reaches "
+      <b>"{yours.layers.count} layers"</b>
+      ", or "
+      <b>"{yours.cases_per_pallet()} cases"</b>
+      ", and is limited by "
+      <b>{words.limit_names(yours.layers)}</b>
+      ". With one more it would {overload(yours)}."
+    </p>
+    <Gauge
+      limit={:height}
+      capacity={yours.layers}
+      used={yours.pallet_height()}
+      allowed={yours.terms.height_limit}
+    />
+    <Gauge
+      limit={:weight}
+      capacity={yours.layers}
+      used={yours.pallet_grams()}
+      allowed={max_pallet_grams}
+    />
+  </section>
+}
+
+fn overload(plan: Shipment) -> Text {
+  height = "stand {words.mm(plan.pallet_height() + plan.case.height)} tall"
+  weight = "weigh {words.kg(plan.pallet_grams() + plan.layer.count() * plan.case.grams)}"
+  plan.layers.limits.map(limit => if limit == :height { height } else { weight }).join(" and ")
 }

@@ -15,3 +15,14 @@ test "each pattern is drawn with its count, and the fullest is chosen" {
   expect tab.texts(css(".patterns [aria-current]")) == ["Turned 8"]
   expect tab.texts(css("#layer > p b")) == ["floor space", "8 cases", "23%"]
 }
+
+test "three millimeters of height cost a layer, by a single millimeter" {
+  tab = open_tab("/")
+  expect tab.texts(css("#pallet > p b")) == ["7 layers", "70 cases", "height"]
+  tab.click("Height")
+  tab.type("Height in millimeters", "283")
+  expect tab.texts(css("#pallet > p b")) == ["6 layers", "60 cases", "height"]
+  expect tab.texts(css("#pallet > p"))[0].ends_with("With one more it would stand 2,201 mm tall.")
+  expect tab.texts(css("#pallet .gauge"))
+    == ["Height the limit 1,908 mm of 2,200 mm", "Weight 331 kg of 1,000 kg"]
+}
