@@ -1,4 +1,5 @@
 import ./stage { Stage }
+import ./story/hauling { OrderChapter, TruckChapter }
 import ./story/loading { LayerChapter, PalletChapter }
 import ./story/opening { CartonChapter, CaseChapter }
 
@@ -9,6 +10,8 @@ view Page() {
       <CaseChapter/>
       <LayerChapter/>
       <PalletChapter/>
+      <TruckChapter/>
+      <OrderChapter/>
     </article>
     <Stage/>
   </main>

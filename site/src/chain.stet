@@ -10,6 +10,8 @@ fn figure(chapter: Chapter, plan: Shipment) -> (Text, Text) {
     :case => ("{plan.terms.pack.count()}", "cartons")
     :layer => ("{plan.layer.count()}", "cases")
     :pallet => ("{plan.layers.count}", "layers")
+    :truck => ("{plan.pallets_per_truck.count}", "pallets")
+    :order => ("{plan.trucks()}", if plan.trucks() == 1 { "truck" } else { "trucks" })
   }
 }
 

@@ -149,7 +149,7 @@ view Stretches() {
         class.worse={stretch.trucks > usual}
         class.better={stretch.trucks < usual}
         style.width="{F64(stretch.last - stretch.first + 1) * @column}%"
-        aria-label="{stretch.trucks.with_noun("truck", "trucks")} from {stretch.first} to {stretch.last} mm"
+        aria-label="{words.trucks(stretch.trucks)} from {stretch.first} to {stretch.last} mm"
       >
         <span>{stretch.trucks}</span>
       </li>

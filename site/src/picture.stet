@@ -2,8 +2,11 @@
 import ./choices
 import ./drawing/camera { picture_height, picture_width }
 import ./drawing/cartons { CartonScene, CaseScene }
+import ./drawing/fleet { FleetScene }
 import ./drawing/pallets { LayerScene, PalletScene }
+import ./drawing/trucks { TruckScene }
 import ./reading
+import ./words
 
 const flight_ms = 900.0
 
@@ -12,6 +15,8 @@ live goal = match reading.chapter {
   :case => cartons.case_camera(choices.todays)
   :layer => pallets.layer_camera(choices.terms.pallet.deck())
   :pallet => pallets.pallet_camera(choices.terms)
+  :truck => trucks.truck_camera()
+  :order => fleet.fleet_camera(choices.yours.trucks())
 }
 
 var viewpoint = cartons.carton_camera()
@@ -41,6 +46,8 @@ live description = match reading.chapter {
   :case => "An open case of {choices.terms.pack.count()} cartons"
   :layer => "A layer of {choices.yours.layer.count()} cases, from above"
   :pallet => "A pallet of {choices.yours.layers.count} layers"
+  :truck => "A truck with {choices.yours.pallets_per_truck.count} pallets"
+  :order => "The whole order, on {words.trucks(choices.yours.trucks())}"
 }
 
 pub view Picture() {
@@ -56,6 +63,12 @@ pub view Picture() {
       :case => <CaseScene camera={@viewpoint} shipment={choices.yours}/>
       :layer => <LayerScene camera={@viewpoint} shipment={choices.yours}/>
       :pallet => <PalletScene camera={@viewpoint} shipment={choices.yours}/>
+      :truck => <TruckScene camera={@viewpoint} shipment={choices.yours}/>
+      :order => <FleetScene
+        camera={@viewpoint}
+        shipment={choices.yours}
+        usual={choices.todays.trucks()}
+      />
     }
   </svg>
 }

@@ -43,3 +43,18 @@ test "every case of the stack is drawn" {
   expect tab.texts(css("#picture .label")) == ["2,118 mm", "Limit 2,200 mm"]
   expect tab.texts(css("#to-pallet b")) == ["6"]
 }
+
+test "every pallet and every truck is drawn, and the extra truck is marked" {
+  tab = open_tab("/")
+  tab.click(css("#to-truck"))
+  expect tab.count(css("#picture .load")) == 26
+  tab.click(css("#to-order"))
+  expect tab.count(css("#picture .truck")) == 4 and tab.count(css("#picture .extra")) == 0
+  expect tab.count(css("#picture .load")) == 96
+  tab.type("Width in millimeters", "196")
+  expect tab.count(css("#picture .truck")) == 5 and tab.count(css("#picture .load")) == 120
+  expect tab.count(css("#picture .extra .load")) == 16
+  expect tab.texts(css("#picture .label"))
+    == ["26 pallets", "26 pallets", "26 pallets", "26 pallets", "16 pallets"]
+  expect tab.texts(css("nav b")) == ["2.49", "12", "8", "7", "26", "5"]
+}

@@ -6,6 +6,8 @@ pub table Chapter | title: Str {
   case            | "Case"
   layer           | "Layer"
   pallet          | "Pallet"
+  truck           | "Truck"
+  order           | "Order"
 }
 
 pub var chapter = Chapter.carton

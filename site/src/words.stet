@@ -17,6 +17,10 @@ fn decimal(tenths: Int) -> Text {
 
 pub fn liters(box: Carton) -> Text { (F64(box.volume()) / 1e9).to_fixed(2) }
 
+pub fn trucks(count: Int) -> Text { count.with_noun("truck", "trucks") }
+
+pub fn dollars(amount: Int) -> Text { "${amount.with_commas()}" }
+
 pub fn signed(number: Int) -> Text {
   if number < 0 { "−{number.abs().with_commas()}" } else { "+{number.with_commas()}" }
 }

@@ -8,6 +8,10 @@ pub const picture_height = 510.0
 // x runs to the right, y toward the reader, and z up.
 pub data Point { x: F64 = 0.0, y: F64 = 0.0, z: F64 = 0.0 }
 
+fn Point.minus(self, other: Point) -> Point {
+  Point { x: @x - other.x, y: @y - other.y, z: @z - other.z }
+}
+
 // An upright box. Its length runs along x, and its width along y.
 pub data Solid { x: F64 = 0.0, y: F64 = 0.0, z: F64 = 0.0, length: F64, width: F64, height: F64 }
 
@@ -32,9 +36,12 @@ pub fn framing(subject: Solid, yaw: F64, pitch: F64) -> Camera {
   Camera { ..unscaled, scale }
 }
 
-pub fn Camera.project(self, point: Point) -> (F64, F64) {
-  @direction(Point { x: point.x - @target.x, y: point.y - @target.y, z: point.z - @target.z })
+// The same view, for drawing something whose own origin stands at `origin`.
+pub fn Camera.relative_to(self, origin: Point) -> Camera {
+  Camera { ..self, target: @target.minus(origin) }
 }
+
+pub fn Camera.project(self, point: Point) -> (F64, F64) { @direction(point.minus(@target)) }
 
 fn Camera.direction(self, step: Point) -> (F64, F64) {
   (yaw, pitch) = (@yaw * tau / 360.0, @pitch * tau / 360.0)

@@ -16,6 +16,9 @@ pub fn Pallet.deck(self) -> Footprint { Footprint { length: @length, width: @wid
 // The usable floor of a semi-trailer.
 pub const trailer_floor = Footprint { length: 13_500, width: 2450 }
 
+pub const dollars_per_trip = 1400
+const orders_per_year = 52
+
 // A week's order, in cartons.
 pub type Order = Int where 10_000 <= it <= 150_000
 
@@ -100,6 +103,8 @@ pub fn Shipment.trucks(self) -> Int {
   prove (trucks - 1) * @pallets_per_truck.count * @cases_per_pallet() < @cases()
   trucks
 }
+
+pub fn Shipment.dollars_per_year(self) -> Int { @trucks() * dollars_per_trip * orders_per_year }
 
 // Each truck's load, as the number of cases on each of its pallets.
 pub fn Shipment.loads(self) -> List<List<Int>> {
