@@ -48,6 +48,8 @@ test "every pallet and every truck is drawn, and the extra truck is marked" {
   tab = open_tab("/")
   tab.click(css("#to-truck"))
   expect tab.count(css("#picture .load")) == 26
+  expect tab.count(css("#picture .paint-kraft.top")) == 26 * 6
+  expect tab.count(css("#picture .paint-turned.top")) == 26 * 4
   tab.click(css("#to-order"))
   expect tab.count(css("#picture .truck")) == 4 and tab.count(css("#picture .extra")) == 0
   expect tab.count(css("#picture .load")) == 96

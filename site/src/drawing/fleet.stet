@@ -24,7 +24,7 @@ pub fn fleet_camera(fleet: Int) -> Camera {
 pub view FleetScene(camera: Camera, shipment: Shipment, usual: Int) {
   live loads = shipment.loads()
 
-  <g class="fleet">
+  <g>
     for i, load in @loads key i {
       parked = camera.relative_to(parking_place(i, @loads.size))
       <Arriving index={i} count={@loads.size}>

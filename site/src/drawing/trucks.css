@@ -1,7 +1,5 @@
-.fleet { --edge: 0.5px; }
+.truck { --edge: 0.5px; }
 .shadow { fill: black; opacity: 0.13; }
-.seams { stroke: #7a5528; stroke-width: 14; }
-.deck { fill: #755233; }
 .glass { fill: #cfe8ee; }
 .grille { fill: #26292c; }
 .lamps { fill: #fff3c4; }

@@ -1,8 +1,8 @@
 // Pictures of loaded trucks, with the trailers' sides left off.
-import ../rules/layout { Spot }
 import ../rules/limits { deck_height }
 import ../rules/shipment { Shipment, trailer_floor }
 import ./camera { Camera, Solid, framing }
+import ./freight { DistantPallet, FullPallet }
 import ./ordering { back_to_front }
 import ./pallets { over, standing_on }
 import ./shapes { Arriving, Cuboid, Outline }
@@ -28,12 +28,12 @@ pub const whole_truck = Solid {
 
 const axles = [1500, 2800, 4100, 11_700, 15_000]
 
-pub fn truck_camera() -> Camera { framing(whole_truck, 26.0, 24.0) }
+pub fn truck_camera() -> Camera { framing(whole_truck, 27.0, 34.0) }
 
 pub view TruckScene(camera: Camera, shipment: Shipment) {
   full_load = List.filled(shipment.pallets_per_truck.count, shipment.cases_per_pallet())
 
-  <Truck camera={camera} shipment={shipment} load={full_load} is_alone={true}/>
+  <Truck camera={camera} shipment={shipment} load={full_load} is_close_up={true}/>
 }
 
 // `load` has the number of cases on each pallet.
@@ -41,7 +41,7 @@ pub view Truck(
   camera: Camera,
   shipment: Shipment,
   load: List<Int>,
-  is_alone: Bool = false,
+  is_close_up: Bool = false,
   is_extra: Bool = false,
 ) {
   live places = back_to_front(shipment.trailer.spots().sorted_by(spot => spot.x))
@@ -55,41 +55,15 @@ pub view Truck(
     for i, place in @places key i {
       if i < empty {
         <Outline camera={camera} solid={Solid { ..standing_on(place, 0), z: floor_level }}/>
-      } else {
-        <Arriving index={if is_alone { i } else { 0 }} count={@places.size}>
-          <LoadedPallet camera={camera} shipment={shipment} place={place} cases={load[i - empty]}/>
+      } else if is_close_up {
+        <Arriving index={i - empty} count={load.size}>
+          <FullPallet camera={camera} shipment={shipment} place={place}/>
         </Arriving>
+      } else {
+        <DistantPallet camera={camera} shipment={shipment} place={place} cases={load[i - empty]}/>
       }
     }
     <Cab camera={camera} is_extra={is_extra}/>
-  </g>
-}
-
-// From this far off a load is one block, with a line between its layers.
-view LoadedPallet(camera: Camera, shipment: Shipment, place: Spot, cases: Int) {
-  live layers = cases.ceil_div(shipment.layer.count())
-  live room = standing_on(place, deck_height + @layers * shipment.case.height)
-  live solid = Solid {
-    ..@room,
-    z: floor_level,
-    length: @room.length - 70.0,
-    width: @room.width - 70.0,
-  }
-
-  live seams =
-    List.filled_by(@layers, i => "M0 {(i + 1) * shipment.case.height}H{@solid.length}").join("")
-
-  <g class="load">
-    <Cuboid camera={camera} solid={@solid} paint={:kraft}/>
-    <g transform={camera.onto(@solid, :front)}>
-      <path class="seams" d={@seams}/>
-      <rect
-        class="deck"
-        y={@solid.height - F64(deck_height)}
-        width={@solid.length}
-        height={deck_height}
-      />
-    </g>
   </g>
 }
 
