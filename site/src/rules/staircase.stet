@@ -29,7 +29,6 @@ pub fn Staircase.new(side: Side, terms: Terms) -> Staircase {
   Staircase { side, steps }
 }
 
-// Of two sizes that are equally near, this picks the one that's closer to today's carton.
 pub fn Staircase.nearest_win(self, from: Shipment, stake: Stake) -> Shipment? {
   claim (result is none) == (every step in @steps { not is_better(step, from, stake) })
   claim if result is some(win) { @steps.has(win) and is_better(win, from, stake) }
@@ -39,8 +38,17 @@ pub fn Staircase.nearest_win(self, from: Shipment, stake: Stake) -> Shipment? {
     }
   }
 
-  wins = @steps.filter(step => is_better(step, from, stake))
-  wins.min_by(win => (distance(win, from), win.resize.change().abs()))
+  nearest(@steps.filter(step => is_better(step, from, stake)), from)
+}
+
+pub fn Staircase.nearest_loss(self, from: Shipment, stake: Stake) -> Shipment? {
+  nearest(@steps.filter(step => is_better(from, step, stake)), from)
+}
+
+// Of two sizes that are equally near, this picks the one that's closer to today's, or else the
+// larger.
+fn nearest(steps: [Shipment], from: Shipment) -> Shipment? {
+  steps.min_by(step => (distance(step, from), step.resize.change().abs(), -step.resize.size))
 }
 
 fn distance(a: Shipment, b: Shipment) -> Int { (a.resize.size - b.resize.size).abs() }

@@ -3,6 +3,7 @@ import ../choices
 import ../rules/limits { max_truck_grams }
 import ../rules/shipment { dollars_per_trip }
 import ../words
+import ./advice { Advice }
 import ./gauge { Gauge }
 
 pub view TruckChapter() {
@@ -63,6 +64,7 @@ pub view OrderChapter() {
         <b>"{words.dollars(dollars.abs())} a year"</b> ", and delivers just the same cereal."
       }
     </p>
+    <Advice stake={:truck}/>
   </section>
 }
 

@@ -4,6 +4,7 @@ import ../rules/limits { max_pallet_grams }
 import ../rules/patterns { Pattern }
 import ../rules/shipment { Shipment }
 import ../words
+import ./advice { Advice }
 import ./gauge { Gauge }
 import ./pattern_list { PatternList }
 
@@ -27,6 +28,7 @@ pub view LayerChapter() {
       " of the pallet bare."
     </p>
     <PatternList shipment={choices.yours}/>
+    <Advice stake={:row}/>
   </section>
 }
 
@@ -56,6 +58,7 @@ pub view PalletChapter() {
       used={yours.pallet_grams()}
       allowed={max_pallet_grams}
     />
+    <Advice stake={:layer}/>
   </section>
 }
 

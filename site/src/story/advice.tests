@@ -1,0 +1,45 @@
+import test_tabs { css, open_tab }
+
+with test_tabs
+
+test "the story leads over the nearest cliff, explains it, and leads back" {
+  tab = open_tab("/")
+  expect tab.texts(css("#layer .advice p")) == [
+    "The nearest width that loses a row is 196 mm, with 8 cases to a layer.",
+    "The nearest width that gains a row is 173 mm, with 11 cases to a layer.",
+  ]
+  tab.click(css("#layer .advice p:first-child button"))
+  expect tab.texts(css("#layer .advice p")) == [
+    "Your box loses a row. Today’s ships with 10 cases to a layer. End to end, your cases would need "
+      + "402 + 402 + 402 = 1,206 mm, which is 6 mm too much.",
+    "The nearest width that wins it back is 195 mm, with 10 cases to a layer.",
+  ]
+  tab.click(css("#layer .advice button"))
+  expect tab.texts(css("#size b")) == ["195 mm"] and tab.texts(css("#to-layer b")) == ["10"]
+}
+
+test "a narrower box loses a layer, and the truck is won back somewhere else" {
+  tab = open_tab("/")
+  tab.type("Width in millimeters", "180")
+  expect tab.count(css("#layer .lost")) == 0
+
+  // At 191 mm a case is still 293 mm tall, and seven of them overshoot by a millimeter.
+  expect tab.texts(css("#pallet .lost p")) == [
+    "Your box loses a layer. Today’s ships with 7 layers of 10 cases.",
+    "The nearest width that wins it back is 192 mm, with 7 layers of 10 cases.",
+  ]
+  expect tab.texts(css("#order .lost button")) == ["173 mm"]
+}
+
+test "the story says so when no size does better" {
+  tab = open_tab("/")
+  expect tab.texts(css("#order .advice p"))[1] == "No width on the chart saves a truck."
+}
+
+test "two steps down, the nearest win isn't passed off as the whole way back" {
+  tab = open_tab("/")
+  tab.click("Depth")
+  tab.type("Depth in millimeters", "58")
+  expect tab.texts(css("#layer .advice p"))[1]
+    == "The nearest depth that wins one step back is 53 mm, with 9 cases to a layer."
+}
