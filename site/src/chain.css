@@ -17,3 +17,7 @@ small { display: block; font-size: 0.68rem; font-weight: 600; letter-spacing: 0.
 b { font-size: 1.5rem; }
 span { font-size: 0.8rem; }
 small, span { color: var(--muted-foreground); }
+
+i { margin-inline-start: 0.3em; font-style: normal; letter-spacing: 0; }
+.worse b, .worse i { color: var(--loss); }
+.better b, .better i { color: var(--gain); }

@@ -3,11 +3,13 @@ import ./chain { Chain }
 import ./chart { Chart }
 import ./picture { Picture }
 import ./size_controls { SizeControls }
+import ./verdict { Verdict }
 
 pub view Stage() {
   <aside class="stage" aria-label="The shipment">
     <Chain/>
     <Picture/>
+    <Verdict/>
     <SizeControls/>
     <Chart/>
   </aside>

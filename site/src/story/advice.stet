@@ -14,16 +14,28 @@ fn tally(plan: Shipment, stake: Stake) -> Text {
   }
 }
 
-table losing(stake: Stake) -> Str {
-  :row   => "loses a row"
-  :layer => "loses a layer"
-  :truck => "adds a truck"
+table verb(stake: Stake, is_win: Bool) -> Str {
+  :truck | true  => "saves"
+  :truck | false => "adds"
+  _      | true  => "gains"
+  _      | false => "loses"
 }
 
-table winning(stake: Stake) -> Str {
-  :row   => "gains a row"
-  :layer => "gains a layer"
-  :truck => "saves a truck"
+// What going from one shipment to another does, as in "loses 2 layers", or none if it does nothing.
+pub fn change(from: Shipment, to: Shipment, stake: Stake) -> Text? {
+  is_win = is_better(to, from, stake)
+  if not is_win and not is_better(from, to, stake) { return none }
+  steps = match stake {
+    :row => 1  // Rows can't be counted across a change of pattern.
+    :layer => (to.layers.count - from.layers.count).abs()
+    :truck => (to.trucks() - from.trucks()).abs()
+  }
+
+  deed(stake, is_win, steps: steps)
+}
+
+fn deed(stake: Stake, is_win: Bool, steps: Int = 1) -> Text {
+  "{verb(stake, is_win)} {if steps == 1 { "a {stake.name}" } else { "{steps} {stake.name}s" }}"
 }
 
 pub view Advice(stake: Stake) {
@@ -33,20 +45,24 @@ pub view Advice(stake: Stake) {
 
   // The tabindex catches the focus when a button takes its own sentence away.
   <div class="advice" class.lost={is_lost} tabindex="-1">
-    if is_lost {
+    if is_lost and change(todays, yours, stake) is some(loss) {
       <p>
-        <strong>"Your box {losing(stake)}."</strong> " Today’s ships with {tally(todays, stake)}."
+        <strong>"Your box {loss}."</strong> " Today’s ships with {tally(todays, stake)}."
         if stake == :row and win is some(fitting) { <Overrun fitting={fitting}/> }
       </p>
       is_partial = win is some(better) and is_better(todays, better, stake)
       <Offer
         stake={stake}
-        deed={if is_partial { "wins one step back" } else { "wins it back" }}
+        effect={if is_partial { "wins one step back" } else { "wins it back" }}
         plan={win}
       />
     } else {
-      <Offer stake={stake} deed={losing(stake)} plan={choices.stairs.nearest_loss(yours, stake)}/>
-      <Offer stake={stake} deed={winning(stake)} plan={win}/>
+      <Offer
+        stake={stake}
+        effect={deed(stake, false)}
+        plan={choices.stairs.nearest_loss(yours, stake)}
+      />
+      <Offer stake={stake} effect={deed(stake, true)} plan={win}/>
     }
   </div>
 }
@@ -59,14 +75,14 @@ view Overrun(fitting: Shipment) {
   <strong>"{words.mm(line.excess())} too much"</strong> "."
 }
 
-view Offer(stake: Stake, deed: Str, plan: Shipment?) {
+view Offer(stake: Stake, effect: Str, plan: Shipment?) {
   <p>
     if plan is some(offered) {
-      "The nearest {choices.side.name} that {deed} is "
+      "The nearest {choices.side.name} that {effect} is "
       <SizeLink size={offered.resize.size}/>
       ", with {tally(offered, stake)}."
     } else {
-      "No {choices.side.name} on the chart {deed}."
+      "No {choices.side.name} on the chart {effect}."
     }
   </p>
 }

@@ -1,7 +1,10 @@
 // The first two chapters, on the carton and its case.
+import icons { Icon }
 import ../choices
+import ../reading
 import ../rules/cases
 import ../words
+import ./convoy { Convoy }
 
 pub view CartonChapter() {
   (side, box) = (choices.side, choices.resize.carton())
@@ -17,6 +20,20 @@ pub view CartonChapter() {
       <b>{words.tenths_as_mm(box.along(side.partner()))}</b>
       ", so it always holds the same {words.liters(box)} liters."
     </p>
+    <Convoy trucks={choices.yours.trucks()} usual={choices.todays.trucks()}/>
+    <div class="row">
+      is_unchanged = choices.resize.change() == 0
+      <button
+        class="primary"
+        style.min-width="7.5rem"
+        on.click={choices.set_size(side.size_today() + (if is_unchanged { 3 } else { 0 }))}
+      >
+        if is_unchanged { "Add 3 mm" } else { "Put it back" }
+      </button>
+      <button class="ghost" on.click={reading.go_to(:case)}>
+        "Scroll to see why" <Icon name={icons.arrow_down}/>
+      </button>
+    </div>
   </section>
 }
 

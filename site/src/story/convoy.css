@@ -1,0 +1,15 @@
+.convoy { display: grid; grid-template-columns: repeat(6, 1fr); gap: 0.4rem; margin: 1.6rem 0; }
+.crowded { grid-template-columns: repeat(12, 1fr); }
+figcaption { grid-column: 1 / -1; font-weight: 700; }
+
+svg { width: 100%; }
+.trailer { fill: var(--kraft); }
+.cab { fill: #2f6f8a; }
+.window { fill: var(--paper); }
+circle { fill: var(--foreground); stroke: var(--paper); }
+.extra .trailer, .extra .cab { fill: #dc4a2d; }
+
+@media (prefers-reduced-motion: no-preference) {
+  .extra { animation: pull-up 0.4s ease-out; }
+}
+@keyframes pull-up { from { opacity: 0; translate: -50%; } }

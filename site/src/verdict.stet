@@ -1,0 +1,26 @@
+// One line under the picture that sums up what the reader's size has done.
+import ./choices
+import ./rules/staircase { Stake, is_better }
+import ./story/advice { SizeLink }
+
+// What has changed since today, as in ["loses a row", "adds a truck"].
+live changes = Stake.all.filter_map(stake => advice.change(choices.todays, choices.yours, stake))
+
+live first_loss = Stake.all.first_where(stake => is_better(choices.todays, choices.yours, stake))
+
+live summary = match @changes {
+  [] if choices.resize.change() == 0 => "This is today’s box. Drag it, or drag the chart."
+  [] => "Every count is the same as today."
+  [only] => "This box {only}."
+  else => "This box {@changes[..@changes.size - 1].join(", ")} and {@changes[@changes.size - 1]}."
+}
+
+pub view Verdict() {
+  <p id="verdict" role="status" tabindex="-1">
+    <strong class.costly={is_better(choices.todays, choices.yours, :truck)}>{@summary}</strong>
+    if @first_loss is some(stake)
+        and choices.stairs.nearest_win(choices.yours, stake) is some(win) {
+      " " <SizeLink size={win.resize.size}/> " wins a {stake.name} back."
+    }
+  </p>
+}
