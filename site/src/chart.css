@@ -10,7 +10,6 @@
 .legend { align-items: end; color: var(--muted-foreground); }
 .legend span { color: var(--stake); }
 .y-title { align-self: center; width: 3.2rem; line-height: 1.15; }
-.lanes { cursor: ew-resize; touch-action: pan-y; }
 .lanes > * { position: relative; }
 ul { margin: 0; padding: 0; list-style: none; }
 li { margin: 0; container-type: inline-size; }

@@ -2,6 +2,7 @@
 import ./choices
 import ./rules/carton { Side }
 import ./rules/staircase { Cliff, Stake, Staircase }
+import ./scrubber { Scrubber }
 import ./words
 
 live cliffs = choices.stairs.cliffs()
@@ -29,14 +30,7 @@ live outline = "M"
     })
     .join("L")
 
-fn pick_size(event: PointerEvent) {
-  index = (100.0 * event.x / event.width / @column).floor().to_int_clamped(0, @counts.size - 1)
-  choices.set_size(choices.side.smallest + index)
-}
-
 pub view Chart() {
-  var held_pointer: Int? = none
-
   <div class="chart">
     <div class="legend">
       <span class="y-title">"Cases on a pallet"</span>
@@ -45,27 +39,15 @@ pub view Chart() {
       <span class="stake-layer">"Layer lost at"</span>
       <span>"Trucks"</span>
     </div>
-    <div
-      class="lanes"
-      on.pointerdown={
-        if event.button == 0 {
-          @held_pointer = event.id
-          pick_size(event)
-        }
-      }
-      on.pointermove={if @held_pointer == event.id { pick_size(event) }}
-      on.pointerup={
-        @held_pointer = none
-        Window.focus("size-slider")
-      }
-      on.pointercancel={@held_pointer = none}
-    >
-      <Plot/>
-      <Slider side={choices.side}/>
-      <Flags stake={:row}/>
-      <Flags stake={:layer}/>
-      <Stretches/>
-    </div>
+    <Scrubber surface={:chart}>
+      <div class="lanes">
+        <Plot/>
+        <Slider side={choices.side}/>
+        <Flags stake={:row}/>
+        <Flags stake={:layer}/>
+        <Stretches/>
+      </div>
+    </Scrubber>
   </div>
 }
 

@@ -1,4 +1,4 @@
-svg { flex: 1 1 0; min-height: 0; width: 100%; user-select: none; }
+svg { display: block; width: 100%; height: 100%; }
 
 @media (prefers-reduced-motion: no-preference) {
   .opening { --arrival: 0.3s; --arrival-fill: backwards; }

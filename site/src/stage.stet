@@ -2,13 +2,14 @@
 import ./chain { Chain }
 import ./chart { Chart }
 import ./picture { Picture }
+import ./scrubber { Scrubber }
 import ./size_controls { SizeControls }
 import ./verdict { Verdict }
 
 pub view Stage() {
   <aside class="stage" aria-label="The shipment">
     <Chain/>
-    <Picture/>
+    <Scrubber surface={:picture}><Picture/></Scrubber>
     <Verdict/>
     <SizeControls/>
     <Chart/>

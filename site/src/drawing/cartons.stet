@@ -36,6 +36,21 @@ pub view CartonScene(camera: Camera, shipment: Shipment) {
       is_active={side == shipment.resize.side}
     />
   }
+  <Handle camera={camera} solid={solid_of(box)} side={shipment.resize.side}/>
+}
+
+// The whole picture can be dragged, and this is only the invitation.
+view Handle(camera: Camera, solid: Solid, side: Side) {
+  (x, y) = camera.project(match side {
+    :width => Point { x: solid.right(), y: solid.front(), z: solid.height / 2.0 }
+    :depth => Point { x: solid.right(), z: solid.height / 2.0 }
+    :height => Point { x: solid.length / 2.0, y: solid.front(), z: solid.top() }
+  })
+
+  <g class="handle" transform="translate({x} {y}) rotate({if side == :height { 90 } else { 0 }})">
+    <circle r="21"/>
+    <path d="M-4-7V7L-13 0ZM4-7V7L13 0Z"/>
+  </g>
 }
 
 // The camera frames today's case and not the reader's, or it would zoom away the change of size.

@@ -1,0 +1,74 @@
+// Lets the reader change the carton's size by dragging on the picture or on the chart.
+import ./choices
+
+// A drag on the picture is geared down, since at its own scale a millimeter is a pixel or less.
+const pixels_per_mm = 5.0
+
+pub type Surface = picture | chart
+
+data Grip { pointer: Int, start: F64, size: Int }
+
+// Height is dragged upward, and the other sides rightward.
+fn position(event: PointerEvent) -> F64 {
+  if choices.side == :height { -event.client_y } else { event.client_x }
+}
+
+// The chart has a column for each size, and the picture counts from where the drag began.
+fn size_at(event: PointerEvent, surface: Surface, grip: Grip) -> Int {
+  side = choices.side
+  size = match surface {
+    :picture => (F64(grip.size) + (position(event) - grip.start) / pixels_per_mm).round()
+    :chart => F64(side.smallest) + (F64(choices.stairs.steps.size) * event.x / event.width).floor()
+  }
+
+  size.to_int_clamped(side.smallest, side.largest)
+}
+
+pub view Scrubber(surface: Surface, children: view()) {
+  var grip: Grip? = none
+
+  fn take_hold(event: PointerEvent) {
+    if event.button != 0 { return }
+    @grip = Grip { pointer: event.id, start: position(event), size: choices.resize.size }
+    follow(event)
+  }
+
+  fn follow(event: PointerEvent) {
+    if @grip is some(held) and held.pointer == event.id {
+      choices.set_size(size_at(event, surface, held))
+    }
+  }
+
+  // The slider takes the focus, so that the arrow keys can finish the job.
+  fn finish(event: PointerEvent) {
+    if @grip?.pointer != event.id { return }
+    @grip = none
+    Window.focus("size-slider")
+  }
+
+  // The browser cancels a touch that turns out to be a scroll, which shouldn't resize anything.
+  fn cancel(event: PointerEvent) {
+    if @grip is some(held) and held.pointer == event.id {
+      choices.set_size(held.size)
+      @grip = none
+    }
+  }
+
+  // A second finger can choose another side in the middle of a drag.
+  task let_go {
+    restart on choices.side
+
+    @grip = none
+  }
+
+  <div
+    class="scrubber on-{surface.name}"
+    class.upright={surface == :picture and choices.side == :height}
+    on.pointerdown={take_hold(event)}
+    on.pointermove={follow(event)}
+    on.pointerup={finish(event)}
+    on.pointercancel={cancel(event)}
+  >
+    children()
+  </div>
+}

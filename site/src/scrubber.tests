@@ -1,0 +1,47 @@
+import test_tabs { css, open_tab }
+
+with test_tabs
+
+const picture = css(".on-picture")
+const size = css("#size b")
+
+test "dragging the box to the right widens it, until the pointer lets go" {
+  tab = open_tab("/")
+  tab.point_at(picture, 300.0, 200.0)
+  tab.pointer_down()
+  tab.point_at(picture, 700.0, 200.0)
+  expect tab.texts(size) == ["230 mm"]
+  tab.point_at(picture, 315.0, 260.0)
+  tab.pointer_up()
+  tab.point_at(picture, 100.0, 200.0)
+  expect tab.texts(size) == ["196 mm"]
+}
+
+test "height is dragged upward" {
+  tab = open_tab("/")
+  tab.click("Height")
+  tab.finger_down(picture, 300.0, 200.0)
+  tab.finger_move(picture, 300.0, 150.0)
+  tab.finger_up()
+  expect tab.texts(size) == ["290 mm"]
+}
+
+test "an interrupted touch leaves the size as it was" {
+  target = each(picture, css(".lanes"))
+  tab = open_tab("/")
+  tab.finger_down(target, 400.0, 40.0)
+  tab.finger_move(target, 500.0, 40.0)
+  expect tab.texts(size) != ["193 mm"]
+  tab.cancel_touch()
+  expect tab.texts(size) == ["193 mm"]
+}
+
+test "choosing another side ends a drag" {
+  tab = open_tab("/")
+  tab.point_at(picture, 300.0, 200.0)
+  tab.pointer_down()
+  tab.press_in("Depth", "enter")
+  tab.point_at(picture, 320.0, 200.0)
+  tab.pointer_up()
+  expect tab.texts(size) == ["46 mm"]
+}
