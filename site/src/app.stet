@@ -2,6 +2,7 @@ import ./stage { Stage }
 import ./story/hauling { OrderChapter, TruckChapter }
 import ./story/loading { LayerChapter, PalletChapter }
 import ./story/opening { CartonChapter, CaseChapter }
+import ./story/stairs { StairsChapter }
 
 view Page() {
   <main>
@@ -12,6 +13,7 @@ view Page() {
       <PalletChapter/>
       <TruckChapter/>
       <OrderChapter/>
+      <StairsChapter/>
     </article>
     <Stage/>
   </main>

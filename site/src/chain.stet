@@ -4,8 +4,17 @@ import ./reading { Chapter }
 import ./rules/shipment { Shipment }
 import ./words
 
-fn figure(chapter: Chapter, plan: Shipment) -> (Text, Text) {
-  match chapter {
+table Level | chapter: Chapter {
+  carton    | :carton
+  case      | :case
+  layer     | :layer
+  pallet    | :pallet
+  truck     | :truck
+  order     | :order
+}
+
+fn figure(level: Level, plan: Shipment) -> (Text, Text) {
+  match level {
     :carton => (words.liters(plan.resize.carton()), "liters")
     :case => ("{plan.terms.pack.count()}", "cartons")
     :layer => ("{plan.layer.count()}", "cases")
@@ -16,8 +25,8 @@ fn figure(chapter: Chapter, plan: Shipment) -> (Text, Text) {
 }
 
 // How a level's count differs from today's.
-fn difference(chapter: Chapter, yours: Shipment, todays: Shipment) -> Int {
-  match chapter {
+fn difference(level: Level, yours: Shipment, todays: Shipment) -> Int {
+  match level {
     :carton | :case => 0
     :layer => yours.layer.count() - todays.layer.count()
     :pallet => yours.layers.count - todays.layers.count
@@ -28,20 +37,20 @@ fn difference(chapter: Chapter, yours: Shipment, todays: Shipment) -> Int {
 
 pub view Chain() {
   <nav aria-label="Levels">
-    for chapter in Chapter.all {
-      (number, unit) = figure(chapter, choices.yours)
-      change = difference(chapter, choices.yours, choices.todays)
-      gain = if chapter == :order { -change } else { change }
+    for level in Level.all {
+      (number, unit) = figure(level, choices.yours)
+      change = difference(level, choices.yours, choices.todays)
+      gain = if level == :order { -change } else { change }
       <button
-        id="to-{chapter.name}"
+        id="to-{level.name}"
         class="plain"
         class.better={gain > 0}
         class.worse={gain < 0}
-        aria-current={if chapter == reading.chapter { "step" }}
-        on.click={reading.go_to(chapter)}
+        aria-current={if level.chapter == reading.chapter { "step" }}
+        on.click={reading.go_to(level.chapter)}
       >
         <small>
-          {chapter.title} if change != 0 { <i>{words.signed(change)}</i> }
+          {words.capitalized(level.name)} if change != 0 { <i>{words.signed(change)}</i> }
         </small> " "
         <b>{number}</b> " "
         <span>{unit}</span>

@@ -3,7 +3,7 @@ import ./choices
 import ./drawing/camera { picture_height, picture_width }
 import ./drawing/cartons { CartonScene, CaseScene }
 import ./drawing/fleet { FleetScene }
-import ./drawing/pallets { LayerScene, PalletScene }
+import ./drawing/pallets { LayerScene, PairScene, PalletScene }
 import ./drawing/trucks { TruckScene }
 import ./reading
 import ./words
@@ -17,6 +17,7 @@ live goal = match reading.chapter {
   :pallet => pallets.pallet_camera(choices.terms)
   :truck => trucks.truck_camera()
   :order => fleet.fleet_camera(choices.yours.trucks())
+  :stairs => pallets.pair_camera(choices.terms)
 }
 
 var viewpoint = cartons.carton_camera()
@@ -48,6 +49,7 @@ live description = match reading.chapter {
   :pallet => "A pallet of {choices.yours.layers.count} layers"
   :truck => "A truck with {choices.yours.pallets_per_truck.count} pallets"
   :order => "The whole order, on {words.trucks(choices.yours.trucks())}"
+  :stairs => "Today’s pallet beside yours"
 }
 
 pub view Picture() {
@@ -69,6 +71,7 @@ pub view Picture() {
         shipment={choices.yours}
         usual={choices.todays.trucks()}
       />
+      :stairs => <PairScene camera={@viewpoint} todays={choices.todays} yours={choices.yours}/>
     }
   </svg>
 }

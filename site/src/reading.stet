@@ -1,14 +1,7 @@
 // Which chapter the reader has scrolled to.
 import page
 
-pub table Chapter | title: Str {
-  carton          | "Carton"
-  case            | "Case"
-  layer           | "Layer"
-  pallet          | "Pallet"
-  truck           | "Truck"
-  order           | "Order"
-}
+pub type Chapter = carton | case | layer | pallet | truck | order | stairs
 
 pub var chapter = Chapter.carton
 

@@ -10,3 +10,5 @@
   background: var(--stage);
   font-variant-numeric: tabular-nums;
 }
+
+.stage.on-stairs { --plot-height: 26vh; --label-size: 23px; }

@@ -2,12 +2,13 @@
 import ./chain { Chain }
 import ./chart { Chart }
 import ./picture { Picture }
+import ./reading
 import ./scrubber { Scrubber }
 import ./size_controls { SizeControls }
 import ./verdict { Verdict }
 
 pub view Stage() {
-  <aside class="stage" aria-label="The shipment">
+  <aside class="stage" class.on-stairs={reading.chapter == :stairs} aria-label="The shipment">
     <Chain/>
     <Scrubber surface={:picture}><Picture/></Scrubber>
     <Verdict/>

@@ -84,6 +84,36 @@ pub view PalletScene(camera: Camera, shipment: Shipment) {
   />
 }
 
+// This is straight to the right, as the camera sees it.
+const beside = Point { x: 1750.0, y: -1180.0 }
+
+pub fn pair_camera(terms: Terms) -> Camera {
+  pallet_camera(terms).relative_to(Point { x: -beside.x / 2.0, y: -beside.y / 2.0 })
+}
+
+pub view PairScene(camera: Camera, todays: Shipment, yours: Shipment) {
+  (room, second) = (allowance(yours.terms), camera.relative_to(beside))
+
+  <g class="todays">
+    <Stack camera={camera} shipment={todays}/>
+    <Label
+      camera={camera}
+      at={Point { y: room.front(), z: room.top() / 2.0 }}
+      placement={:left}
+      text="Today: {todays.cases_per_pallet()} cases"
+    />
+  </g>
+  <g class="yours">
+    <Stack camera={second} shipment={yours}/>
+    <Label
+      camera={second}
+      at={Point { x: room.right(), z: room.top() / 2.0 }}
+      placement={:right}
+      text="Yours: {yours.cases_per_pallet()} cases"
+    />
+  </g>
+}
+
 view Stack(camera: Camera, shipment: Shipment) {
   (height, layers) = (shipment.case.height, shipment.layers.count)
   spots = back_to_front(shipment.layer.spots())

@@ -45,6 +45,13 @@ pub fn Staircase.nearest_loss(self, from: Shipment, stake: Stake) -> Shipment? {
   nearest(@steps.filter(step => is_better(from, step, stake)), from)
 }
 
+// The nearest size that puts the most cases on a pallet.
+pub fn Staircase.nearest_peak(self, from: Shipment) -> Shipment {
+  most = @steps.map(step => step.cases_per_pallet()).max()
+  nearest(@steps.filter(step => most == step.cases_per_pallet()), from)
+    else panic("a staircase has steps")
+}
+
 // Of two sizes that are equally near, this picks the one that's closer to today's, or else the
 // larger.
 fn nearest(steps: [Shipment], from: Shipment) -> Shipment? {
@@ -73,6 +80,13 @@ pub fn Staircase.cliffs(self) -> List<Cliff> {
   }
 
   cliffs
+}
+
+// The smallest and largest sizes that can be reached from `size` without crossing a cliff.
+pub fn Staircase.tread_under(self, size: Int) -> (Int, Int) {
+  starts = @cliffs().map(cliff => max(cliff.kept_at, cliff.lost_at))
+  next_start = starts.first_where(start => start > size) else (@side.largest + 1)
+  (starts.last_where(start => start <= size) else @side.smallest, next_start - 1)
 }
 
 // A run of sizes that all need the same number of trucks.

@@ -45,3 +45,14 @@ test "sizes that need the same trucks are joined into stretches" {
   expect stretches.map(stretch => stretch.last) == [38, 40, 45, 48, 52, 53, 59, 62]
   expect stretches.map(stretch => stretch.trucks) == [5, 4, 5, 4, 5, 4, 6, 5]
 }
+
+test "a tread runs from cliff to cliff, or to the end of the chart" {
+  stairs = Staircase(:depth, Terms {})
+  expect [36, 46, 48, 53, 62].map(size => stairs.tread_under(size))
+    == [(36, 38), (46, 48), (46, 48), (53, 53), (60, 62)]
+}
+
+test "of two top steps, the nearer is chosen" {
+  stairs = Staircase(:depth, Terms {})
+  expect [44, 48].map(size => stairs.nearest_peak(stairs.steps[size - 36]).resize.size) == [40, 53]
+}
