@@ -1,4 +1,5 @@
 import ./stage { Stage }
+import ./story/closing { TermsChapter }
 import ./story/hauling { OrderChapter, TruckChapter }
 import ./story/loading { LayerChapter, PalletChapter }
 import ./story/opening { CartonChapter, CaseChapter }
@@ -14,6 +15,7 @@ view Page() {
       <TruckChapter/>
       <OrderChapter/>
       <StairsChapter/>
+      <TermsChapter/>
     </article>
     <Stage/>
   </main>

@@ -31,7 +31,7 @@ path { vector-effect: non-scaling-stroke; fill: none; }
   padding: 0 0.35rem;
   border-radius: 1rem;
   background: var(--primary-text);
-  color: var(--paper);
+  color: var(--background);
   white-space: nowrap;
 }
 
@@ -48,7 +48,7 @@ path { vector-effect: non-scaling-stroke; fill: none; }
   translate: -50% -50%;
   border: 4px solid var(--primary-text);
   border-radius: 50%;
-  background: var(--paper);
+  background: var(--background);
   box-shadow: 0 1px 4px #0005;
 }
 input:focus-visible ~ .thumb { outline: 2px solid var(--primary-text); outline-offset: 2px; }

@@ -13,6 +13,13 @@ pub live stairs = Staircase(@side, @terms)
 
 pub fn set_size(size: Int) { @resize = Resize(@side, size) }
 
+pub fn set_terms(chosen: Terms) { @terms = chosen }
+
+pub fn start_over() {
+  @resize = Resize.unchanged(:width)
+  @terms = Terms {}
+}
+
 // Each side starts over from today's carton, so that only one change is in play at a time.
 pub fn choose_side(chosen: Side) {
   if chosen != @side { @resize = Resize.unchanged(chosen) }

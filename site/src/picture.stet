@@ -16,7 +16,7 @@ live goal = match reading.chapter {
   :layer => pallets.layer_camera(choices.terms.pallet.deck())
   :pallet => pallets.pallet_camera(choices.terms)
   :truck => trucks.truck_camera()
-  :order => fleet.fleet_camera(choices.yours.trucks())
+  :order | :terms => fleet.fleet_camera(choices.yours.trucks())
   :stairs => pallets.pair_camera(choices.terms)
 }
 
@@ -48,7 +48,7 @@ live description = match reading.chapter {
   :layer => "A layer of {choices.yours.layer.count()} cases, from above"
   :pallet => "A pallet of {choices.yours.layers.count} layers"
   :truck => "A truck with {choices.yours.pallets_per_truck.count} pallets"
-  :order => "The whole order, on {words.trucks(choices.yours.trucks())}"
+  :order | :terms => "The whole order, on {words.trucks(choices.yours.trucks())}"
   :stairs => "Today’s pallet beside yours"
 }
 
@@ -66,7 +66,7 @@ pub view Picture() {
       :layer => <LayerScene camera={@viewpoint} shipment={choices.yours}/>
       :pallet => <PalletScene camera={@viewpoint} shipment={choices.yours}/>
       :truck => <TruckScene camera={@viewpoint} shipment={choices.yours}/>
-      :order => <FleetScene
+      :order | :terms => <FleetScene
         camera={@viewpoint}
         shipment={choices.yours}
         usual={choices.todays.trucks()}

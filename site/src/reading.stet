@@ -1,7 +1,7 @@
 // Which chapter the reader has scrolled to.
 import page
 
-pub type Chapter = carton | case | layer | pallet | truck | order | stairs
+pub type Chapter = carton | case | layer | pallet | truck | order | stairs | terms
 
 pub var chapter = Chapter.carton
 

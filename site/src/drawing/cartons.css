@@ -10,5 +10,5 @@ text { text-anchor: middle; }
 .maker { font: 700 14px var(--font-sans); letter-spacing: 3px; fill: #1f5f7a; }
 .product { font: italic 700 46px var(--font-heading); fill: #b92f14; }
 
-.handle circle { fill: var(--primary-text); stroke: var(--paper); stroke-width: 3; }
-.handle path { fill: var(--paper); }
+.handle circle { fill: var(--primary-text); stroke: var(--background); stroke-width: 3; }
+.handle path { fill: var(--background); }

@@ -5,8 +5,8 @@ figcaption { grid-column: 1 / -1; font-weight: 700; }
 svg { width: 100%; }
 .trailer { fill: var(--kraft); }
 .cab { fill: #2f6f8a; }
-.window { fill: var(--paper); }
-circle { fill: var(--foreground); stroke: var(--paper); }
+.window { fill: var(--background); }
+circle { fill: var(--foreground); stroke: var(--background); }
 .extra .trailer, .extra .cab { fill: #dc4a2d; }
 
 @media (prefers-reduced-motion: no-preference) {

@@ -5,6 +5,7 @@ import ../rules/shipment { dollars_per_trip }
 import ../words
 import ./advice { Advice }
 import ./gauge { Gauge }
+import ./settings { CerealChoice }
 
 pub view TruckChapter() {
   yours = choices.yours
@@ -37,6 +38,11 @@ pub view TruckChapter() {
       <b>"{yours.cartons_per_truck().with_commas()} cartons"</b>
       ", {against_today(yours.cartons_per_truck() - choices.todays.cartons_per_truck())}."
     </p>
+    <p>
+      "Light cereal runs out of room, and heavy cereal runs out of weight. "
+      "Each carton now weighs {yours.terms.cereal.grams.with_commas()} g. Try another filling."
+    </p>
+    <CerealChoice/>
   </section>
 }
 

@@ -1,0 +1,2 @@
+.row { margin-block: 1rem; }
+footer { font-size: 0.78rem; color: var(--muted-foreground); }

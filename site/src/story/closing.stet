@@ -1,0 +1,23 @@
+// The last chapter, where the reader sets her own terms.
+import ../choices
+import ./ledger { Ledger }
+import ./settings { Settings }
+
+pub view TermsChapter() {
+  <section id="terms">
+    <h2>"Now move the edges"</h2>
+    <p>
+      "Another case, pallet or ceiling builds a different staircase. Can you get your box onto fewer trucks?"
+    </p>
+    <Settings/>
+    <Ledger/>
+    <div class="row">
+      <button on.click={choices.start_over()}>"Start over"</button>
+    </div>
+    <footer>
+      "The brand and the figures are made up. “Today” is today’s box under your settings. "
+      "Cases stay upright, pallets aren’t stacked on each other, "
+      "and only the order’s last pallet may end in part of a layer."
+    </footer>
+  </section>
+}

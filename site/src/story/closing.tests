@@ -1,0 +1,59 @@
+import test_tabs { css, open_tab }
+
+with test_tabs
+
+const rows = css("tbody tr")
+
+test "the ledger sets the reader's box beside today's" {
+  tab = open_tab("/")
+  tab.click("Add 3 mm")
+  expect tab.texts(rows) == [
+    "Cases a layer 10 8 floor space",
+    "Layers a pallet 7 7 height",
+    "Pallets a truck 26 26 floor space",
+    "Trucks a week 4 5",
+    "Freight a year $291,200 $364,000",
+  ]
+}
+
+test "with muesli, weight stops both the pallet and the truck" {
+  tab = open_tab("/")
+  tab.click(css("#truck button", text: "Muesli"))
+  tab.click(css("#to-truck"))
+
+  // A layer weighs 10 × 15.3 kg, so seven would make 1,096 kg with the pallet, and six make 943.
+  expect tab.texts(css("#pallet > p"))[0]
+    .ends_with("by weight. With one more it would weigh 1,096 kg.")
+  expect tab.texts(css("#truck .gauge"))
+    == ["Floor space 21 of 26 places", "Weight the limit 19,803 kg of 20,000 kg"]
+  expect tab.count(css("#picture .load")) == 21
+  tab.type("Width in millimeters", "180")
+  expect tab.texts(rows)[1..3]
+    == ["Layers a pallet 6 6 height and weight", "Pallets a truck 21 21 weight"]
+}
+
+test "every setting reaches the counts, and starting over undoes them all" {
+  tab = open_tab("/")
+  tab.type("Case of", "8")
+  tab.type("Pallet type", "Euro")
+  tab.type("Height limit", "1600")
+  tab.type("Weekly cartons", "10000")
+  tab.type("Width in millimeters", "190")
+
+  // Cases of 200 × 378 × 295 mm lie six by two, and four layers fit in 1,450 mm.
+  expect tab.texts(css("nav b")) == ["2.49", "8", "12", "4", "33", "1"]
+  tab.click("Start over")
+  expect tab.texts(css("nav b")) == ["2.49", "12", "10", "7", "26", "4"]
+  expect tab.value("Height limit") == "2200" and tab.texts(css("#size")) == ["193 mm today"]
+}
+
+test "under a lower ceiling, a better box saves a truck" {
+  tab = open_tab("/")
+  tab.type("Height limit", "2170")
+  tab.click(css("#order .advice p:last-child button"))
+
+  // At 195 mm a case is 288 mm tall, and a seventh layer just fits.
+  expect tab.texts(css("#size b")) == ["195 mm"]
+  expect tab.texts(css("#verdict")) == ["This box gains a layer and saves a truck."]
+  expect tab.has_text(css("#order"), "saves $72,800 a year")
+}
