@@ -1,3 +1,4 @@
+import widgets/toasts
 import ./stage { Stage }
 import ./story/closing { TermsChapter }
 import ./story/hauling { OrderChapter, TruckChapter }
@@ -19,4 +20,5 @@ view Page() {
     </article>
     <Stage/>
   </main>
+  <toasts.ToastList/>
 }

@@ -1,15 +1,24 @@
 // What the reader has chosen, and the shipments that follow from it.
+import ./address
 import ./rules/carton { Resize, Side }
 import ./rules/shipment { Terms }
 import ./rules/staircase { Staircase }
 
-pub var resize = Resize.unchanged(:width)
-pub var terms = Terms {}
+pub var resize = address.read_resize()
+pub var terms = address.read_terms()
 
 pub live side = @resize.side
 pub live yours = shipment.plan(@resize, @terms)
 pub live todays = shipment.plan(Resize.unchanged(@side), @terms)
 pub live stairs = Staircase(@side, @terms)
+
+// Browsers limit how often an address may change, so this waits for a pause in the dragging.
+task update_address {
+  restart on @resize, @terms
+
+  await sleep(300ms)
+  address.write(@resize, @terms)
+}
 
 pub fn set_size(size: Int) { @resize = Resize(@side, size) }
 

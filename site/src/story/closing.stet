@@ -1,4 +1,5 @@
 // The last chapter, where the reader sets her own terms.
+import ../address
 import ../choices
 import ./ledger { Ledger }
 import ./settings { Settings }
@@ -12,6 +13,9 @@ pub view TermsChapter() {
     <Settings/>
     <Ledger/>
     <div class="row">
+      <button class="primary" on.click={await address.copy_link(choices.resize, choices.terms)}>
+        "Copy a link to this box"
+      </button>
       <button on.click={choices.start_over()}>"Start over"</button>
     </div>
     <footer>
