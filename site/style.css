@@ -14,7 +14,7 @@
   --gain: light-dark(#1f6b3f, #7fd39d);
 }
 
-main { display: grid; grid-template-columns: minmax(22rem, 5fr) minmax(0, 8fr); }
+main { display: grid; grid-template-columns: minmax(0, 5fr) minmax(0, 8fr); }
 
 /* Each chapter is a window tall, so that its changing words don't move the chapters around it. */
 article > section {
@@ -33,3 +33,12 @@ section > p.lead { font-size: clamp(1.15rem, 1.75vw, 1.6rem); line-height: 1.3; 
 
 /* Bold figures in the story are the ones that follow the reader's carton. */
 section > p b { color: var(--primary-text); white-space: nowrap; }
+
+/* On a narrow, upright screen the stage goes on top, and the story scrolls under it. */
+@media (width < 56rem) and (orientation: portrait) {
+  :root { --stage-height: 60svh; }
+  main { display: flex; flex-direction: column-reverse; }
+  article > section { min-height: 70svh; padding-top: 1.1rem; }
+  article, article * { scroll-margin-top: var(--stage-height); }
+  h1, h2 { margin-bottom: 0.6rem; }
+}

@@ -13,3 +13,16 @@ test "scrolling down and back changes the scene, and keeps the size" {
   wait(1s)
   expect tab.texts(css(".measure")) == ["196 mm", "46 mm", "275.8 mm"]
 }
+
+test "on a phone, nothing spills sideways and a chapter opens just under the stage" {
+  tab = open_tab("/?size=180&cereal=muesli")
+  tab.resize(360, 740)
+  expect not tab.overflows_horizontally(css("html"))
+  expect not tab.overflows_horizontally(css(".ledger"))
+  tab.click(css("#to-pallet"))
+  wait(100ms)
+  expect tab.name_of(css("#picture")) == "A pallet of 6 layers"
+  gap = tab.bounding_box(css("#pallet h2")).y - tab.bounding_box(css(".stage")).height
+  expect 0.0 < gap < 40.0
+  expect tab.bounding_box(css("#picture")).height > 150.0
+}

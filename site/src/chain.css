@@ -21,3 +21,10 @@ small, span { color: var(--muted-foreground); }
 i { margin-inline-start: 0.3em; font-style: normal; letter-spacing: 0; }
 .worse b, .worse i { color: var(--loss); }
 .better b, .better i { color: var(--gain); }
+
+@media (width < 35rem), (height < 35rem), (width < 66rem) and (orientation: landscape) {
+  nav { gap: 0.2rem; }
+  button { padding-block: 0.15rem; }
+  small, span { font-size: 0.6rem; letter-spacing: 0; }
+  b { font-size: 0.95rem; }
+}

@@ -1,8 +1,14 @@
-.chart { display: grid; grid-template-columns: 5rem 1fr; font-size: 0.72rem; line-height: 1.1rem; user-select: none; }
+.chart {
+  --lane-height: 1.1rem;
+  display: grid;
+  grid-template-columns: 5rem 1fr;
+  font-size: 0.72rem;
+  line-height: var(--lane-height);
+}
 
 .legend, .lanes {
   display: grid;
-  grid-template-rows: var(--plot-height, 5rem) 1.6rem repeat(3, 1.1rem);
+  grid-template-rows: var(--plot-height, 11vh) 1.6rem repeat(3, var(--lane-height));
   grid-template-columns: 100%;
   row-gap: 2px;
   transition: grid-template-rows 0.6s;
@@ -23,7 +29,7 @@ path { vector-effect: non-scaling-stroke; fill: none; }
 .stairs { stroke: var(--foreground); stroke-width: 2.5px; stroke-linejoin: round; }
 .guide { stroke: var(--stake); stroke-dasharray: 2 3; }
 .tick { position: absolute; right: calc(100% + 0.4rem); translate: 0 -50%; color: var(--muted-foreground); }
-.cursor { position: absolute; bottom: 0; width: 2px; translate: -50%; background: var(--primary-text); }
+.cursor { position: absolute; z-index: 1; bottom: 0; width: 2px; translate: -50%; background: var(--primary-text); }
 .cursor b {
   position: absolute;
   left: 1px;
@@ -42,6 +48,7 @@ path { vector-effect: non-scaling-stroke; fill: none; }
 .today { translate: -50%; }
 .today::before { content: ""; position: absolute; left: 50%; bottom: 90%; height: 0.6rem; border-left: 1px solid; }
 .thumb {
+  z-index: 1;
   top: -1px;
   width: 1.15rem;
   height: 1.15rem;
@@ -55,9 +62,8 @@ input:focus-visible ~ .thumb { outline: 2px solid var(--primary-text); outline-o
 
 .flags li { position: absolute; height: 100%; display: flex; }
 .flags span {
-  padding: 0 3px;
   box-shadow: inset 2px 0 var(--stake);
-  padding-left: 5px;
+  padding: 0 3px 0 5px;
   background: color-mix(in srgb, var(--stake) 13%, transparent);
   color: var(--stake);
   font-weight: 700;
@@ -72,5 +78,11 @@ input:focus-visible ~ .thumb { outline: 2px solid var(--primary-text); outline-o
 .stretches .better { background: color-mix(in srgb, var(--gain) 20%, transparent); color: var(--gain); }
 
 /* A number with no room is left to screen readers, and its mark stays. */
-@container (width < 1.55rem) { .flags li span, .flags li.leftward span { padding: 0 1px; font-size: 0; } }
+@container (width < 1.4rem) { .flags li span, .flags li.leftward span { padding: 0 1px; font-size: 0; } }
 @container (width < 0.5rem) { .stretches span { font-size: 0; } }
+
+@media (width < 35rem), (height < 35rem) {
+  .chart { --lane-height: 0.85rem; grid-template-columns: 4.3rem 1fr; margin-top: 0.3rem; font-size: 0.62rem; }
+  .y-title { width: 2.7rem; }
+  .thumb { top: 2px; width: 0.95rem; height: 0.95rem; }
+}

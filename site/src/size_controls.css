@@ -5,3 +5,11 @@
 #size { width: 8.25rem; margin: 0; text-align: center; white-space: nowrap; }
 #size b { font-size: 1.25rem; color: var(--primary-text); }
 #size small { color: var(--muted-foreground); }
+
+@media (width < 35rem), (height < 35rem) {
+  .nudge { gap: 0; }
+  .segmented button { padding-inline: 0.3rem; font-size: 0.75rem; }
+  #size { width: 5.3rem; }
+  #size b { font-size: 0.85rem; }
+  #size small { font-size: 0.65rem; }
+}

@@ -1,8 +1,9 @@
 .stage {
-  --label-size: 16px;
+  --label-size: 17px;
   position: sticky;
   top: 0;
-  height: 100dvh;
+  z-index: 1;
+  height: var(--stage-height, 100dvh);
   display: flex;
   flex-direction: column;
   gap: 0.6rem;
@@ -12,3 +13,8 @@
 }
 
 .stage.on-stairs { --plot-height: 26vh; --label-size: 23px; }
+
+@media (width < 35rem), (height < 35rem) {
+  .stage { --label-size: 30px; --plot-height: 2.8rem; gap: 0.15rem; padding: 0.4rem 0.75rem; font-size: 0.78rem; }
+  .stage.on-stairs { --plot-height: 9svh; --label-size: 36px; }
+}

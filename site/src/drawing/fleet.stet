@@ -4,6 +4,8 @@ import ./camera { Camera, Point, Solid, framing }
 import ./shapes { Arriving, Label }
 import ./trucks { Truck, whole_truck }
 
+const room_for_labels = 1500.0
+
 // Trucks park side by side, and a large fleet takes several ranks.
 fn parking_place(index: Int, fleet: Int) -> Point {
   abreast = trucks_abreast(fleet)
@@ -17,14 +19,14 @@ fn trucks_abreast(fleet: Int) -> Int {
 pub fn fleet_camera(fleet: Int) -> Camera {
   length = whole_truck.length + parking_place(fleet - 1, fleet).x
   width = whole_truck.width + parking_place(trucks_abreast(fleet) - 1, fleet).y
-  framing(Solid { ..whole_truck, length, width }, 48.0, 33.0)
+  framing(Solid { ..whole_truck, length: length + room_for_labels, width }, 48.0, 33.0)
 }
 
 // Trucks beyond the `usual` number are painted red.
 pub view FleetScene(camera: Camera, shipment: Shipment, usual: Int) {
   live loads = shipment.loads()
 
-  <g>
+  <g class="fleet">
     for i, load in @loads key i {
       parked = camera.relative_to(parking_place(i, @loads.size))
       <Arriving index={i} count={@loads.size}>

@@ -18,7 +18,7 @@ rect, line { vector-effect: non-scaling-stroke; stroke-linejoin: round; }
 .outline { fill: none; stroke: var(--foreground); stroke-dasharray: 5 4; opacity: 0.65; }
 
 .label {
-  font: 600 var(--label-size) var(--font-sans);
+  font: 600 calc(var(--label-size) * var(--label-scale, 1)) var(--font-sans);
   fill: currentColor;
   stroke: var(--stage);
   stroke-width: 5px;

@@ -1,4 +1,4 @@
-.convoy { display: grid; grid-template-columns: repeat(6, 1fr); gap: 0.4rem; margin: 1.6rem 0; }
+.convoy { display: grid; grid-template-columns: repeat(6, 1fr); gap: 0.4rem; margin: min(1.6rem, 3vw) 0; }
 .crowded { grid-template-columns: repeat(12, 1fr); }
 figcaption { grid-column: 1 / -1; font-weight: 700; }
 

@@ -37,5 +37,5 @@ pub view Ledger() {
   ]
   live table = data_table.table(@entries, row => row.level, @columns)
 
-  <data_table.Table table={@table} label="Today’s box and yours" cards={false}/>
+  <data_table.Table table={@table} label="Today’s box and yours" cards={false} class="ledger"/>
 }

@@ -14,18 +14,11 @@ pub view CartonChapter() {
     <p class="lead">
       "No shopper will notice three millimeters on a cereal box. The loading dock will."
     </p>
-    <p>
-      "Drag the box’s {side.name}, now " <b>{words.mm(choices.resize.size)}</b>
-      ". Its {side.partner().name} gives way, to "
-      <b>{words.tenths_as_mm(box.along(side.partner()))}</b>
-      ", so it always holds the same {words.liters(box)} liters."
-    </p>
     <Convoy trucks={choices.yours.trucks()} usual={choices.todays.trucks()}/>
     <div class="row">
       is_unchanged = choices.resize.change() == 0
       <button
         class="primary"
-        style.min-width="7.5rem"
         on.click={choices.set_size(side.size_today() + (if is_unchanged { 3 } else { 0 }))}
       >
         if is_unchanged { "Add 3 mm" } else { "Put it back" }
@@ -34,6 +27,12 @@ pub view CartonChapter() {
         "Scroll to see why" <Icon name={icons.arrow_down}/>
       </button>
     </div>
+    <p>
+      "Drag the box’s {side.name}, now " <b>{words.mm(choices.resize.size)}</b>
+      ". Its {side.partner().name} gives way, to "
+      <b>{words.tenths_as_mm(box.along(side.partner()))}</b>
+      ", so it always holds the same {words.liters(box)} liters."
+    </p>
   </section>
 }
 

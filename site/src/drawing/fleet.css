@@ -1,0 +1,1 @@
+.fleet { --label-scale: 0.8; }
