@@ -12,7 +12,7 @@ const flight_ms = 900.0
 
 live goal = match reading.chapter {
   :carton => cartons.carton_camera()
-  :case => cartons.case_camera(choices.todays)
+  :case => cartons.case_camera(choices.stairs.steps)
   :layer => pallets.layer_camera(choices.terms.pallet.deck())
   :pallet => pallets.pallet_camera(choices.terms)
   :truck => trucks.truck_camera()

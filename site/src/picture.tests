@@ -60,3 +60,15 @@ test "every pallet and every truck is drawn, and the extra truck is marked" {
     == ["26 pallets", "26 pallets", "26 pallets", "26 pallets", "16 pallets"]
   expect tab.texts(css("nav b")) == ["2.49", "12", "8", "7", "26", "5"]
 }
+
+test "the most stretched cartons and cases stay inside the picture" {
+  tab = open_tab(each("/?side=depth&size=62&case=eight", "/?side=depth&size=36", "/?size=230"))
+  tab.set_reduced_motion(true)
+  for level in ["carton", "case"] {
+    tab.click(css("#to-{level}"))
+    frame = tab.bounding_box(css("#picture"))
+    for part in tab.bounding_boxes(css("#picture .face, #picture .measure")) {
+      expect frame.y <= part.y and part.y + part.height <= frame.y + frame.height
+    }
+  }
+}

@@ -15,7 +15,7 @@ pub fn solid_of(box: Carton) -> Solid {
 }
 
 pub fn carton_camera() -> Camera {
-  framing(Solid { z: -40.0, length: 200.0, width: 50.0, height: 375.0 }, 28.0, 14.0)
+  framing(Solid { z: -40.0, length: 200.0, width: 50.0, height: 385.0 }, 28.0, 14.0)
 }
 
 pub view CartonScene(camera: Camera, shipment: Shipment) {
@@ -53,13 +53,17 @@ view Handle(camera: Camera, solid: Solid, side: Side) {
   </g>
 }
 
-// The camera frames today's case and not the reader's, or it would zoom away the change of size.
-pub fn case_camera(today: Shipment) -> Camera {
-  framing(
-    Solid { z: -25.0, length: F64(today.case.length), width: F64(today.case.width), height: 375.0 },
-    34.0,
-    27.0,
-  )
+// The camera leaves room for every case on the chart. If it framed only the reader's, it would zoom
+// away her change of size.
+pub fn case_camera(steps: [Shipment]) -> Camera {
+  var room = Solid { length: 0.0, width: 0.0, height: 0.0 }
+  for step in steps {
+    room.length = max(room.length, F64(step.case.length))
+    room.width = max(room.width, F64(step.case.width))
+    room.height = max(room.height, F64(step.case.height))
+  }
+
+  framing(Solid { ..room, z: -25.0 }, 34.0, 27.0)
 }
 
 // The two near walls are cut down, to show the cartons.
