@@ -26,7 +26,7 @@ var viewpoint = cartons.carton_camera()
 var settled = reading.Chapter.carton
 
 task fly {
-  restart on @goal
+  restart on @goal, reading.chapter
 
   start = @viewpoint
   if start != @goal and not Window.matches_media("(prefers-reduced-motion: reduce)") {
@@ -65,13 +65,19 @@ pub view Picture() {
       :case => <CaseScene camera={@viewpoint} shipment={choices.yours}/>
       :layer => <LayerScene camera={@viewpoint} shipment={choices.yours}/>
       :pallet => <PalletScene camera={@viewpoint} shipment={choices.yours}/>
-      :truck => <TruckScene camera={@viewpoint} shipment={choices.yours}/>
-      :order | :terms => <FleetScene
-        camera={@viewpoint}
-        shipment={choices.yours}
-        usual={choices.todays.trucks()}
-      />
+      :truck => <Zoomed><TruckScene camera={@goal} shipment={choices.yours}/></Zoomed>
+      :order | :terms => <Zoomed>
+        <FleetScene camera={@goal} shipment={choices.yours} usual={choices.todays.trucks()}/>
+      </Zoomed>
       :stairs => <PairScene camera={@viewpoint} todays={choices.todays} yours={choices.yours}/>
     }
   </svg>
+}
+
+// Trucks have too many shapes to redraw at every frame of a flight. So they're drawn once, as the
+// camera will see them when it lands, and that drawing is zoomed.
+view Zoomed(children: view()) {
+  (x, y) = @goal.project(@viewpoint.target)
+
+  <g transform="scale({@viewpoint.scale / @goal.scale}) translate({-x} {-y})">children()</g>
 }
