@@ -32,6 +32,12 @@ pub fn choose(floor: Footprint, piece: Footprint) -> Attempt {
 
 // The best that one pattern can do, or none if the floor has no room for it.
 pub fn fullest(pattern: Pattern, floor: Footprint, piece: Footprint) -> Layout? {
+  spec tried = layouts_tried(pattern, floor, piece)
+  claim (result is none) == tried.is_empty()
+  claim if result is some(best) {
+    tried.has(best) and (every other in tried { other.count() <= best.count() })
+  }
+
   layouts_tried(pattern, floor, piece).max_by(layout => layout.count())
 }
 

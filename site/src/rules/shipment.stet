@@ -49,6 +49,8 @@ pub fn plan(resize: Resize, terms: Terms) -> Shipment {
   claim result.case == cases.case_for(resize, terms.pack, terms.cereal)
   claim result.layer.piece == Footprint { length: result.case.length, width: result.case.width }
   claim result.layer.floor == terms.pallet.deck()
+  spec chosen = patterns.choose(result.layer.floor, result.layer.piece)
+  claim result.layer == chosen.layout and result.pattern == chosen.pattern
   claim result.trailer.piece == terms.pallet.deck() and result.trailer.floor == trailer_floor
 
   // No pallet is too tall or too heavy, and no truck is overfull or overweight.
@@ -56,6 +58,18 @@ pub fn plan(resize: Resize, terms: Terms) -> Shipment {
   claim result.pallet_grams() <= limits.max_pallet_grams
   claim result.pallets_per_truck.count <= result.trailer.count()
   claim result.truck_grams() <= limits.max_truck_grams
+
+  // The limits that the page names are just those that one more layer or pallet would break.
+  spec taller = result.pallet_height() + result.case.height
+  spec heavier = result.pallet_grams() + result.layer.count() * result.case.grams
+  spec truck = result.pallets_per_truck
+  claim result.layers.limits.has(:height) == (taller > terms.height_limit)
+  claim result.layers.limits.has(:weight) == (heavier > limits.max_pallet_grams)
+  claim truck.limits.has(:floor_space) == (truck.count == result.trailer.count())
+  claim truck.limits.has(:weight)
+    == (result.truck_grams() + result.pallet_grams() > limits.max_truck_grams)
+  claim result.layers.limits.has(:height) or result.layers.limits.has(:weight)
+  claim truck.limits.has(:floor_space) or truck.limits.has(:weight)
 
   case = cases.case_for(resize, terms.pack, terms.cereal)
   deck = terms.pallet.deck()

@@ -42,6 +42,14 @@ pub fn Staircase.nearest_win(self, from: Shipment, stake: Stake) -> Shipment? {
 }
 
 pub fn Staircase.nearest_loss(self, from: Shipment, stake: Stake) -> Shipment? {
+  claim (result is none) == (every step in @steps { not is_better(from, step, stake) })
+  claim if result is some(loss) { @steps.has(loss) and is_better(from, loss, stake) }
+  claim if result is some(loss) {
+    every step in @steps {
+      if is_better(from, step, stake) { distance(loss, from) <= distance(step, from) }
+    }
+  }
+
   nearest(@steps.filter(step => is_better(from, step, stake)), from)
 }
 

@@ -56,3 +56,20 @@ test "of two top steps, the nearer is chosen" {
   stairs = Staircase(:depth, Terms {})
   expect [44, 48].map(size => stairs.nearest_peak(stairs.steps[size - 36]).resize.size) == [40, 53]
 }
+
+test "there's a cliff just where a count drops, under any terms" (side: Side, terms: Terms) {
+  stairs = Staircase(side, terms)
+  cliffs = stairs.cliffs()
+  for i in 1..stairs.steps.size {
+    for (from, to) in [
+      (stairs.steps[i - 1], stairs.steps[i]),
+      (stairs.steps[i], stairs.steps[i - 1]),
+    ] {
+      (kept_at, lost_at) = (from.resize.size, to.resize.size)
+      expect cliffs.has(Cliff { stake: :row, kept_at, lost_at })
+        == (to.layer.count() < from.layer.count())
+      expect cliffs.has(Cliff { stake: :layer, kept_at, lost_at })
+        == (to.layers.count < from.layers.count)
+    }
+  }
+}
