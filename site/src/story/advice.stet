@@ -53,7 +53,7 @@ pub view Advice(stake: Stake) {
       is_partial = win is some(better) and is_better(todays, better, stake)
       <Offer
         stake={stake}
-        effect={if is_partial { "wins one step back" } else { "wins it back" }}
+        effect={if is_partial { "wins part of it back" } else { "wins it back" }}
         plan={win}
       />
     } else {

@@ -41,5 +41,5 @@ test "two steps down, the nearest win isn't passed off as the whole way back" {
   tab.click("Depth")
   tab.type("Depth in millimeters", "58")
   expect tab.texts(css("#layer .advice p"))[1]
-    == "The nearest depth that wins one step back is 53 mm, with 9 cases to a layer."
+    == "The nearest depth that wins part of it back is 53 mm, with 9 cases to a layer."
 }
