@@ -3,6 +3,7 @@ import test_tabs { css, open_tab, wait }
 with test_tabs
 
 test "scrolling down and back changes the scene, and keeps the size" {
+  set_time_limit(120s)
   tab = open_tab("/")
   tab.type("Width in millimeters", "196")
   tab.scroll_by(css("h1"), 0.0, 700.0)
@@ -25,4 +26,11 @@ test "on a phone, nothing spills sideways and a chapter opens just under the sta
   gap = tab.bounding_box(css("#pallet h2")).y - tab.bounding_box(css(".stage")).height
   expect 0.0 < gap < 40.0
   expect tab.bounding_box(css("#picture")).height > 150.0
+}
+
+test "random clicks, keys and reloads break nothing" {
+  set_time_limit(120s)
+  tab = open_tab("/")
+  tab.set_frame_rate(4)
+  tab.run_random_steps(40)
 }

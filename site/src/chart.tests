@@ -52,3 +52,14 @@ test "a flag stands between the size that keeps its row and the size that loses 
   pole = tab.bounding_box(css(".flags.stake-row li", text: "196")).x - tab.bounding_box(lanes).x
   expect x_of(tab, 195) < pole < x_of(tab, 196)
 }
+
+test "the thumb, the cursor and the stretch of trucks all line up with the size" {
+  tab = open_tab("/?size=196")
+  x = tab.bounding_box(lanes).x + x_of(tab, 196)
+  for mark in tab.bounding_boxes(css(".thumb, .cursor")) {
+    expect (mark.x + mark.width / 2.0 - x).abs() < 1.0
+  }
+
+  last_stretch = tab.bounding_box(css(".stretches li:last-child"))
+  expect x_of(tab, 195) < last_stretch.x - tab.bounding_box(lanes).x < x_of(tab, 196)
+}

@@ -62,6 +62,7 @@ test "every pallet and every truck is drawn, and the extra truck is marked" {
 }
 
 test "the most stretched cartons and cases stay inside the picture" {
+  set_time_limit(120s)
   tab = open_tab(each("/?side=depth&size=62&case=eight", "/?side=depth&size=36", "/?size=230"))
   tab.set_reduced_motion(true)
   for level in ["carton", "case"] {

@@ -26,3 +26,24 @@ test "three millimeters of height cost a layer, by a single millimeter" {
   expect tab.texts(css("#pallet .gauge"))
     == ["Height the limit 1,908 mm of 2,200 mm", "Weight 331 kg of 1,000 kg"]
 }
+
+test "cases of eight go on best as a pinwheel" {
+  // They measure 203 × 378 mm, which is five by two when straight, and three by four when turned.
+  // A straight row of five leaves room for three turned rows of three.
+  tab = open_tab("/?case=eight")
+  expect tab.texts(css(".patterns li"))
+    == ["Straight 10", "Turned 12", "Two blocks 14", "Pinwheel 15"]
+  tab.click(css("#to-layer"))
+  expect tab.count(css("#picture .case")) == 15
+  tab.click(css("#to-case"))
+  expect tab.count(css("#picture .carton")) == 8
+}
+
+test "each gauge is filled to the share that it states" {
+  tab = open_tab("/")
+  track = tab.bounding_boxes(css("#pallet .track"))[0]
+  bars = tab.bounding_boxes(css("#pallet .track div"))
+
+  // These are 2,180 of 2,200 mm, and 382 of 1,000 kg.
+  expect bars.map(bar => (100.0 * bar.width / track.width).round()) == [99.0, 38.0]
+}
