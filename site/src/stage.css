@@ -14,6 +14,12 @@
 
 .stage.on-stairs { --plot-height: 26vh; --label-size: 23px; }
 
+/* The picture shrinks with the window, so its labels are enlarged to stay readable. */
+@media (height < 46rem) {
+  .stage { --label-size: 23px; }
+  .stage.on-stairs { --plot-height: 19vh; --label-size: 28px; }
+}
+
 @media (width < 35rem), (height < 35rem) {
   .stage { --label-size: 30px; --plot-height: 2.8rem; gap: 0.15rem; padding: 0.4rem 0.75rem; font-size: 0.78rem; }
   .stage.on-stairs { --plot-height: 9svh; --label-size: 36px; }

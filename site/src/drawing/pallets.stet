@@ -88,18 +88,23 @@ pub view PalletScene(camera: Camera, shipment: Shipment) {
 const beside = Point { x: 1750.0, y: -1180.0 }
 
 pub fn pair_camera(terms: Terms) -> Camera {
-  pallet_camera(terms).relative_to(Point { x: -beside.x / 2.0, y: -beside.y / 2.0 })
+  centered = pallet_camera(terms).relative_to(Point { x: -beside.x / 2.0, y: -beside.y / 2.0 })
+
+  // It steps back to make room for the labels, and farther if short pallets would be too wide.
+  Camera { ..centered, scale: min(0.88 * centered.scale, 0.19) }
 }
 
 pub view PairScene(camera: Camera, todays: Shipment, yours: Shipment) {
   (room, second) = (allowance(yours.terms), camera.relative_to(beside))
 
+  foot = Point { x: room.right(), y: room.front(), z: room.z }
+
   <g class="todays">
     <Stack camera={camera} shipment={todays}/>
     <Label
       camera={camera}
-      at={Point { y: room.front(), z: room.top() / 2.0 }}
-      placement={:left}
+      at={foot}
+      placement={:below}
       text="Today: {todays.cases_per_pallet()} cases"
     />
   </g>
@@ -107,8 +112,8 @@ pub view PairScene(camera: Camera, todays: Shipment, yours: Shipment) {
     <Stack camera={second} shipment={yours}/>
     <Label
       camera={second}
-      at={Point { x: room.right(), z: room.top() / 2.0 }}
-      placement={:right}
+      at={foot}
+      placement={:below}
       text="Yours: {yours.cases_per_pallet()} cases"
     />
   </g>
