@@ -70,12 +70,9 @@ fn Block.spots(self, piece: Footprint) -> List<Spot> {
   size = piece.turned_if(@is_turned)
   var spots = List<Spot>()
   for row in 0..@rows(piece) {
-    invariant none_overlap(spots)
-    invariant every spot in spots { spot.y + spot.size.width <= @top + row * size.width }
-
     y = @top + row * size.width
     for column in 0..@columns(piece) {
-      invariant none_overlap(spots)
+      // Each piece so far is in an earlier row, or to the left in this one.
       invariant every spot in spots {
         spot.y + spot.size.width <= y
           or (spot.y == y
@@ -132,7 +129,8 @@ pub fn Layout.spots(self) -> List<Spot> {
   var spots = List<Spot>()
   for done, block in @blocks {
     invariant spots.size == @blocks[..done].sum(filled => filled.count(@piece))
-    invariant none_overlap(spots)
+
+    // Each piece so far is inside an earlier block, so it can't touch those of this one.
     invariant every spot in spots {
       any i in 0..done { holds(@blocks[i], spot) }
     }
