@@ -73,3 +73,37 @@ test "the most stretched cartons and cases stay inside the picture" {
     }
   }
 }
+
+test "cartons stand in six rows, with the second of each to the right of the first" {
+  tab = open_tab("/")
+  tab.set_reduced_motion(true)
+  tab.click(css("#to-case"))
+  tops = tab.bounding_boxes(css("#picture .carton .top"))
+  for i in 0..12 by 2 { expect tops[i + 1].x > tops[i].x }
+  for i in 2..12 { expect tops[i].y > tops[i - 2].y }
+}
+
+test "the stack is drawn under the line of its height limit" {
+  tab = open_tab("/")
+  tab.set_reduced_motion(true)
+  tab.click(css("#to-pallet"))
+  ceiling = tab.bounding_boxes(css("#picture .outline"))[0].y
+
+  // It stops 20 mm short, which is a few pixels.
+  expect 0.0 < tab.bounding_boxes(css("#picture .tier"))[6].y - ceiling < 6.0
+}
+
+test "a pallet that's turned on the truck turns its cases with it" {
+  tab = open_tab("/")
+  tab.click(css("#to-truck"))
+
+  // A straight case then has its 286 mm side along the trailer, and is drawn at 88% of that.
+  expect tab.count(css(`#picture .paint-kraft.top[width^="251.6"]`)) == 26 * 6
+}
+
+test "the order's last pallet is only as tall as its 17 cases make it" {
+  tab = open_tab("/")
+  tab.click(css("#to-order"))
+  expect tab.count(css(`#picture .paint-kraft.front[height="2030"]`)) == 95
+  expect tab.count(css(`#picture .paint-kraft.front[height="580"]`)) == 1
+}
