@@ -12,7 +12,7 @@ const shrinkage = 0.88
 
 // Each column of cases is one shape, so the gaps in the pattern show.
 pub view FullPallet(camera: Camera, shipment: Shipment, place: Spot) {
-  live spots = back_to_front(shipment.layer.spots())
+  live spots = back_to_front(shipment.layer.spots_turned_if(place.is_turned))
 
   local = camera.relative_to(Point { x: F64(place.x), y: F64(place.y) })
 
@@ -21,7 +21,7 @@ pub view FullPallet(camera: Camera, shipment: Shipment, place: Spot) {
     for i, spot in @spots key i {
       <Column
         camera={local}
-        spot={if place.is_turned { swap_axes(spot) } else { spot }}
+        spot={spot}
         layers={shipment.layers.count}
         layer_height={shipment.case.height}
         paint={if spot.is_turned { :turned } else { :kraft }}
@@ -58,10 +58,6 @@ view Column(camera: Camera, spot: Spot, layers: Int, layer_height: Int, paint: P
 
   <Cuboid camera={camera} solid={@solid} paint={paint}/>
   <path transform={camera.onto(@solid, :front)} d={@seams} stroke="#0005" stroke-width="14"/>
-}
-
-fn swap_axes(spot: Spot) -> Spot {
-  Spot { ..spot, x: spot.y, y: spot.x, size: spot.size.turned_if(true) }
 }
 
 fn shrunk(solid: Solid) -> Solid {

@@ -140,3 +140,18 @@ pub fn Layout.spots(self) -> List<Spot> {
 
   spots
 }
+
+// The same places on a floor that may itself be turned, as a pallet is in a trailer. A spot's
+// `is_turned` still says how it lies on its own floor.
+pub fn Layout.spots_turned_if(self, is_floor_turned: Bool) -> List<Spot> {
+  claim result.size == @count()
+  claim every spot in result { spot.size == @piece.turned_if(spot.is_turned != is_floor_turned) }
+  claim every spot in result { is_on(spot, @floor.turned_if(is_floor_turned)) }
+  claim none_overlap(result)
+
+  if is_floor_turned { @spots().map(swap_axes) } else { @spots() }
+}
+
+fn swap_axes(spot: Spot) -> Spot {
+  Spot { ..spot, x: spot.y, y: spot.x, size: spot.size.turned_if(true) }
+}

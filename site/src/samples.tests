@@ -1,0 +1,44 @@
+// A spread of shipments for the page tests to look at.
+import test_tabs { BrowserTab, css, open_tab }
+import ./rules/carton { Side }
+import ./rules/shipment { Shipment, Terms }
+import ./rules/staircase { Staircase }
+import ./words
+
+const samples: List<(Side, Terms)> = [
+  (:width, Terms {}),
+  (:width, Terms { pack: :eight, cereal: :granola, order: 10_000 }),
+  (:depth, Terms { pack: :eight, pallet: :euro, height_limit: 2600, order: 30_000 }),
+  (:depth, Terms { pack: :sixteen, pallet: :euro, height_limit: 1600, order: 150_000 }),
+  (:height, Terms { cereal: :muesli, pallet: :american, order: 50_000 }),
+]
+
+// Both ends of the chart, and the last size before each cliff, where the fit is tightest.
+fn tight_fits(side: Side, terms: Terms) -> List<Shipment> {
+  stairs = Staircase(side, terms)
+  sizes = stairs.cliffs().map(cliff => cliff.kept_at) + [side.smallest, side.largest]
+  stairs.steps.filter(step => sizes.has(step.resize.size))
+}
+
+test "the samples have every pattern, every limit, and pallets that lie both ways" {
+  plans = samples.flat_map(((side, terms)) => tight_fits(side, terms))
+  expect Set.of(plans.map(plan => plan.pattern)).size == 4
+  expect Set.of(plans.map(plan => plan.layers.limits)).size == 3
+  expect Set.of(plans.flat_map(plan => plan.pallets_per_truck.limits)).size == 2
+  expect Set.of(plans.map(plan => plan.trailer.spots()[0].is_turned)).size == 2
+}
+
+// Opens the page on a chapter with the camera at rest, and drags it to each shipment in turn.
+pub fn show_samples(chapter: Str, look: fn(BrowserTab, Shipment)) {
+  (side, terms) = samples[each(0..samples.size)]
+  Terms { pack, cereal, pallet, height_limit, order } = terms
+  tab = open_tab(
+    "/?side={side.name}&case={pack.name}&cereal={cereal.name}&pallet={pallet.name}&ceiling={height_limit}&order={order}"
+  )
+  tab.set_reduced_motion(true)
+  tab.click(css("#to-{chapter}"))
+  for plan in tight_fits(side, terms) {
+    tab.type("{words.capitalized(side.name)} in millimeters", "{plan.resize.size}")
+    look(tab, plan)
+  }
+}
