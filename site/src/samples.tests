@@ -36,7 +36,7 @@ pub fn show_samples(chapter: Str, look: fn(BrowserTab, Shipment)) {
     "/?side={side.name}&case={pack.name}&cereal={cereal.name}&pallet={pallet.name}&ceiling={height_limit}&order={order}"
   )
   tab.set_reduced_motion(true)
-  tab.click(css("#to-{chapter}"))
+  tab.scroll_by(css("h1"), 0.0, tab.bounding_box(css("#{chapter}")).y)
   for plan in tight_fits(side, terms) {
     tab.type("{words.capitalized(side.name)} in millimeters", "{plan.resize.size}")
     look(tab, plan)
