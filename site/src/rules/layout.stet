@@ -46,7 +46,15 @@ pub fn Block.rows(self, piece: Footprint) -> Position {
   (@bottom - @top) / piece.turned_if(@is_turned).width
 }
 
-pub fn Block.count(self, piece: Footprint) -> Int { @columns(piece) * @rows(piece) }
+pub fn Block.count(self, piece: Footprint) -> Int {
+  claim 0 <= result and result * (piece.length * piece.width) <= area_of(self)
+
+  spec size = piece.turned_if(@is_turned)
+  prove @columns(piece) * size.length <= @right - @left
+  prove @rows(piece) * size.width <= @bottom - @top
+  prove (@columns(piece) * size.length) * (@rows(piece) * size.width) <= area_of(self)
+  @columns(piece) * @rows(piece)
+}
 
 spec fn holds(block: Block, spot: Spot) -> Bool {
   block.left <= spot.x
@@ -70,8 +78,12 @@ fn Block.spots(self, piece: Footprint) -> List<Spot> {
   size = piece.turned_if(@is_turned)
   var spots = List<Spot>()
   for row in 0..@rows(piece) {
+    invariant spots.size == row * @columns(piece)
+
     y = @top + row * size.width
     for column in 0..@columns(piece) {
+      invariant spots.size == row * @columns(piece) + column
+
       // Each piece so far is in an earlier row, or to the left in this one.
       invariant every spot in spots {
         spot.y + spot.size.width <= y
@@ -93,7 +105,10 @@ spec fn share(blocks: [Block], floor: Footprint) -> Bool {
     and (every j in 0..blocks.size {
       every i in 0..j { are_separate(blocks[i], blocks[j]) }
     })
+    and blocks.sum(area_of) <= floor.length * floor.width
 }
+
+spec fn area_of(block: Block) -> Int { (block.right - block.left) * (block.bottom - block.top) }
 
 pub type Layout {
   pub readonly floor: Footprint,
@@ -108,7 +123,27 @@ pub fn Layout.new(floor: Footprint, piece: Footprint, take blocks: List<Block>) 
   Layout { floor, piece, blocks }
 }
 
-pub fn Layout.count(self) -> Int { @blocks.sum(block => block.count(@piece)) }
+pub spec fn Layout.block_counts(self) -> [Int] { @blocks.map(block => block.count(@piece)) }
+
+pub fn Layout.count(self) -> Int {
+  claim never panics
+  claim terminates
+  claim result == @block_counts().sum()
+
+  // The pieces never cover more than the floor has.
+  claim 0 <= result and result * (@piece.length * @piece.width) <= @floor.length * @floor.width
+
+  proof covers_no_more(@blocks, @piece)
+  @blocks.sum(block => block.count(@piece))
+}
+
+proof fn covers_no_more(blocks: [Block], piece: Footprint) {
+  claim 0 <= blocks.sum(block => block.count(piece))
+  claim blocks.sum(block => block.count(piece)) * (piece.length * piece.width)
+    <= blocks.sum(area_of)
+
+  if blocks.size > 0 { covers_no_more(blocks[..blocks.size - 1], piece) }
+}
 
 // How much of the floor has nothing on it, to the nearest percent.
 pub fn Layout.bare_percent(self) -> Int {
@@ -145,7 +180,10 @@ pub fn Layout.spots(self) -> List<Spot> {
 // `is_turned` still says how it lies on its own floor.
 pub fn Layout.spots_turned_if(self, is_floor_turned: Bool) -> List<Spot> {
   claim result.size == @count()
-  claim every spot in result { spot.size == @piece.turned_if(spot.is_turned != is_floor_turned) }
+  claim every spot in result {
+    spot.size == @piece.turned_if(spot.is_turned != is_floor_turned)
+  }
+
   claim every spot in result { is_on(spot, @floor.turned_if(is_floor_turned)) }
   claim none_overlap(result)
 

@@ -1,3 +1,7 @@
+import ./carton { Resize, Side }
+import ./cases { Pack }
+import ./shipment { Pallet }
+
 const pallet = Footprint { length: 1200, width: 1000 }
 
 type CaseSide = Int where 170 <= it <= 510
@@ -56,4 +60,62 @@ test "it doesn't matter which side of a case is called its length" (
   width: CaseSide,
 ) {
   expect chosen(length, width).1 == chosen(width, length).1
+}
+
+test "the best pinwheel may need more than one piece beside or above its hole" {
+  // This is a case of eight cartons that are 160 mm wide.
+  expect counts(170, 378) == [14, 15, 17, 15]
+}
+
+// A plain model of the pinwheel, which tries every hole whose edges are a whole number of pieces
+// from the top or the left. Unless `must_be_flush`, those pieces may lie either way.
+fn most_around_a_hole(floor: Footprint, piece: Footprint, must_be_flush: Bool) -> Int? {
+  var most: Int? = none
+  for (a, b) in [(piece.length, piece.width), (piece.width, piece.length)] {
+    (xs, ys) =
+      (edge_pairs(floor.length, a, b, must_be_flush), edge_pairs(floor.width, a, b, must_be_flush))
+    for (left, right) in xs {
+      for (top, bottom) in ys {
+        blocks = [
+          (right / a) * (top / b),
+          ((floor.length - right) / b) * (bottom / a),
+          ((floor.length - left) / a) * ((floor.width - bottom) / b),
+          (left / b) * ((floor.width - top) / a),
+        ]
+        if not blocks.has(0) { most = max(most else 0, blocks.sum()) }
+      }
+    }
+  }
+
+  most
+}
+
+fn edge_pairs(room: Int, a: Int, b: Int, must_be_flush: Bool) -> List<(Int, Int)> {
+  edges = List.filled_by(room / a, i => (i + 1) * a) + List.filled_by(room / b, i => (i + 1) * b)
+  edges
+    .flat_map(near => edges.map(far => (near, far)))
+    .filter(
+      ((near, far)) => near <= far and (not must_be_flush or (near % b == 0 and far % a == 0))
+    )
+}
+
+test "the pinwheel that's listed holds as many as a plain search finds" (
+  length: CaseSide,
+  width: CaseSide,
+) {
+  piece = Footprint { length, width }
+  expect fullest(:pinwheel, pallet, piece)?.count() == most_around_a_hole(pallet, piece, true)
+}
+
+test "the holes that the search leaves out never beat its choice, for any case on offer" {
+  set_time_limit(120s)
+  side = Side.all[each(0..Side.all.size)]
+  pack = Pack.all[each(0..Pack.all.size)]
+  kind = Pallet.all[each(0..Pallet.all.size)]
+  for size in side.smallest..=side.largest {
+    case = cases.case_for(Resize(side, size), pack, :flakes)
+    piece = Footprint { length: case.length, width: case.width }
+    expect (most_around_a_hole(kind.deck(), piece, false) else 0)
+      <= choose(kind.deck(), piece).layout.count()
+  }
 }
