@@ -29,10 +29,14 @@ pub type CaseGrams = Int where 1000 <= it <= 25_000
 pub data Case { length: CaseSide, width: CaseSide, height: CaseSide, grams: CaseGrams }
 
 pub fn case_for(resize: carton.Resize, pack: Pack, cereal: Cereal) -> Case {
+  claim never panics
   claim is_snug(result.length, pack.across * resize.carton().width)
   claim is_snug(result.width, pack.deep * resize.carton().depth)
   claim is_snug(result.height, resize.carton().height)
   claim result.grams == pack.count() * cereal.grams + empty_case_grams
+
+  // No case is so dense that a pallet couldn't bear one layer.
+  claim 4 * result.grams <= 3 * (result.length * result.width)
 
   Carton { width, depth, height } = resize.carton()
   Case {

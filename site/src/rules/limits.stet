@@ -26,6 +26,11 @@ pub fn layers_per_pallet(
 ) -> Capacity {
   require layer_height > 0 and layer_grams > 0
   claim result.count >= 0
+  claim if deck_height + layer_height <= height_limit
+      and deck_grams + layer_grams <= max_pallet_grams {
+    result.count >= 1
+  }
+
   claim deck_height + result.count * layer_height <= height_limit
   claim deck_grams + result.count * layer_grams <= max_pallet_grams
 
@@ -35,6 +40,7 @@ pub fn layers_per_pallet(
   claim result.limits.has(:weight)
     == (deck_grams + (result.count + 1) * layer_grams > max_pallet_grams)
   claim not result.limits.is_empty() and not result.limits.has(:floor_space)
+  claim result.limits.has(:height) or result.limits.has(:weight)
 
   by_height = (height_limit - deck_height) / layer_height
   tighter(:height, by_height, (max_pallet_grams - deck_grams) / layer_grams)
@@ -43,10 +49,12 @@ pub fn layers_per_pallet(
 pub fn pallets_per_truck(floor_spots: Size, pallet_grams: Int) -> Capacity {
   require pallet_grams > 0
   claim 0 <= result.count <= floor_spots
+  claim if floor_spots >= 1 and pallet_grams <= max_truck_grams { result.count >= 1 }
   claim result.count * pallet_grams <= max_truck_grams
   claim result.limits.has(:floor_space) == (result.count == floor_spots)
   claim result.limits.has(:weight) == ((result.count + 1) * pallet_grams > max_truck_grams)
   claim not result.limits.is_empty() and not result.limits.has(:height)
+  claim result.limits.has(:floor_space) or result.limits.has(:weight)
 
   tighter(:floor_space, floor_spots, max_truck_grams / pallet_grams)
 }

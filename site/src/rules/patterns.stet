@@ -17,6 +17,8 @@ pub table Pattern | label: Str {
 pub data Attempt { pattern: Pattern, layout: Layout }
 
 pub fn choose(floor: Footprint, piece: Footprint) -> Attempt {
+  claim never panics
+  claim terminates
   claim result.layout.floor == floor and result.layout.piece == piece
   claim layouts_tried(result.pattern, floor, piece).has(result.layout)
   claim every pattern: Pattern {
@@ -49,6 +51,8 @@ pub fn choose(floor: Footprint, piece: Footprint) -> Attempt {
 
 // The best that one pattern can do, or none if the floor has no room for it.
 pub fn fullest(pattern: Pattern, floor: Footprint, piece: Footprint) -> Layout? {
+  claim never panics
+  claim terminates
   spec tried = layouts_tried(pattern, floor, piece)
   claim (result is none) == tried.is_empty()
   claim if result is some(found) {

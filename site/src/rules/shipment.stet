@@ -1,4 +1,6 @@
 // Follows one carton through its case, its pallet and its truck, to the trucks that an order needs.
+must not panic
+
 import ./carton { Resize }
 import ./cases { Case, Cereal, Pack }
 import ./layout { Footprint, Layout, Length }
@@ -31,18 +33,28 @@ pub data Terms {
   order: Order = 80_000,
 }
 
-pub data Shipment {
-  resize: Resize,
-  terms: Terms,
-  case: Case,
-  pattern: Pattern,
-  layer: Layout,
-  layers: Capacity,
-  trailer: Layout,
-  pallets_per_truck: Capacity,
+// Only `plan` makes one.
+pub type Shipment {
+  pub readonly resize: Resize,
+  pub readonly terms: Terms,
+  pub readonly case: Case,
+  pub readonly pattern: Pattern,
+  pub readonly layer: Layout,
+  pub readonly layers: Capacity,
+  pub readonly trailer: Layout,
+  pub readonly pallets_per_truck: Capacity,
 }
+  // Every level holds something, so nothing divides by zero.
+  claim @layer.count() >= 1 and @layers.count >= 1 and @pallets_per_truck.count >= 1
+
+  // No pallet is too heavy. The trucks have a bound too, so that no count overflows.
+  claim deck_grams + @layers.count * @layer.count() * @case.grams <= limits.max_pallet_grams
+  claim @pallets_per_truck.count * deck_grams <= limits.max_truck_grams
 
 pub fn plan(resize: Resize, terms: Terms) -> Shipment {
+  // Every carton on offer can be shipped, under any terms.
+  claim never panics
+  claim terminates
   claim result.resize == resize and result.terms == terms
 
   // The layer is made of this carton's cases, and lies on the pallet that was chosen.
@@ -53,9 +65,8 @@ pub fn plan(resize: Resize, terms: Terms) -> Shipment {
   claim result.layer == chosen.layout and result.pattern == chosen.pattern
   claim result.trailer.piece == terms.pallet.deck() and result.trailer.floor == trailer_floor
 
-  // No pallet is too tall or too heavy, and no truck is overfull or overweight.
+  // No pallet is too tall, and no truck is overfull or overweight.
   claim result.pallet_height() <= terms.height_limit
-  claim result.pallet_grams() <= limits.max_pallet_grams
   claim result.pallets_per_truck.count <= result.trailer.count()
   claim result.truck_grams() <= limits.max_truck_grams
 
@@ -75,6 +86,10 @@ pub fn plan(resize: Resize, terms: Terms) -> Shipment {
   deck = terms.pallet.deck()
   best = patterns.choose(deck, Footprint { length: case.length, width: case.width })
   layer_grams = best.layout.count() * case.grams
+  proof one_layer_is_light(best.layout.count(), case, deck)
+  prove deck.length * deck.width <= 1_300_000
+  prove deck_grams + layer_grams <= limits.max_pallet_grams
+  prove best.layout.count() >= 1
   layers = limits.layers_per_pallet(case.height, layer_grams, terms.height_limit)
   trailer = patterns.choose(trailer_floor, deck).layout
   pallets_per_truck =
@@ -89,6 +104,12 @@ pub fn plan(resize: Resize, terms: Terms) -> Shipment {
     trailer,
     pallets_per_truck,
   }
+}
+
+proof fn one_layer_is_light(count: Int, case: Case, deck: Footprint) {
+  require 0 <= count and count * (case.length * case.width) <= deck.length * deck.width
+  require 4 * case.grams <= 3 * (case.length * case.width)
+  claim 4 * (count * case.grams) <= 3 * (deck.length * deck.width)
 }
 
 // These describe a full pallet and a full truck.
@@ -106,7 +127,8 @@ pub fn Shipment.cases(self) -> Int { @terms.order.ceil_div(@terms.pack.count()) 
 pub fn Shipment.pallets(self) -> Int { @cases().ceil_div(@cases_per_pallet()) }
 
 pub fn Shipment.trucks(self) -> Int {
-  require @cases_per_pallet() > 0 and @pallets_per_truck.count > 0
+  claim never panics
+  claim terminates
 
   // No carton is left behind, and one truck fewer wouldn't do.
   claim result * @cartons_per_truck() >= @terms.order
