@@ -123,8 +123,17 @@ pub fn Shipment.cartons_per_truck(self) -> Int {
 }
 
 // These describe the whole order. Its last pallet and its last truck may be partly empty.
-pub fn Shipment.cases(self) -> Int { @terms.order.ceil_div(@terms.pack.count()) }
-pub fn Shipment.pallets(self) -> Int { @cases().ceil_div(@cases_per_pallet()) }
+pub fn Shipment.cases(self) -> Int {
+  claim (result - 1) * @terms.pack.count() < @terms.order <= result * @terms.pack.count()
+
+  @terms.order.ceil_div(@terms.pack.count())
+}
+
+pub fn Shipment.pallets(self) -> Int {
+  claim (result - 1) * @cases_per_pallet() < @cases() <= result * @cases_per_pallet()
+
+  @cases().ceil_div(@cases_per_pallet())
+}
 
 pub fn Shipment.trucks(self) -> Int {
   claim never panics
@@ -144,10 +153,51 @@ pub fn Shipment.dollars_per_year(self) -> Int { @trucks() * dollars_per_trip * o
 
 // Each truck's load, as the number of cases on each of its pallets.
 pub fn Shipment.loads(self) -> List<List<Int>> {
-  (total, full) = (@cases(), @cases_per_pallet())
-  pallets = List.filled_by(@pallets(), before => min(full, total - before * full))
-  var loads = List<List<Int>>()
-  for load in pallets.chunks(@pallets_per_truck.count) { loads.push(load) }
+  // Every truck, pallet and case that the page counts is there, and no others.
+  claim result.size == @trucks()
+  claim result.sum(load => load.size) == @pallets()
+  claim result.sum(load => load.sum()) == @cases()
 
+  // No truck or pallet is empty or overfull, and only the last of each may be short.
+  claim every load in result { 1 <= load.size <= @pallets_per_truck.count }
+  claim every load in result {
+    every count in load { 1 <= count <= @cases_per_pallet() }
+  }
+
+  claim every load in result[..result.size - 1] { load.size == @pallets_per_truck.count }
+  claim every truck, load in result {
+    every place, count in load {
+      count == @cases_per_pallet() or (truck == result.size - 1 and place == load.size - 1)
+    }
+  }
+
+  (full, room) = (@cases_per_pallet(), @pallets_per_truck.count)
+  shares = portions(@cases(), room * full)
+  loads = shares.map(share => portions(share, full))
+  spec last = shares.size - 1
+  prove last * (room * full) < @cases() <= (last + 1) * (room * full)
+  prove last * room < @pallets() <= (last + 1) * room
+  prove shares.size == @trucks()
+  prove every i in 0..last {
+    loads[i].size == room and (every count in loads[i] { count == full })
+  }
+
+  prove 1 <= loads[last].size <= room
+  prove shares[last] == @cases() - last * room * full
+  prove loads[last].size == @pallets() - last * room
+  prove loads[..last].sum(load => load.size) == last * room
+  prove every i, load in loads { load.sum() == shares[i] }
   loads
+}
+
+// Divides `total` into full portions, and one more for what's left over.
+fn portions(total: Int, full: Int) -> List<Int> {
+  require total >= 1 and full >= 1
+  claim result.sum() == total
+  claim (result.size - 1) * full < total <= result.size * full
+  claim every i in 0..result.size - 1 { result[i] == full }
+  claim result[result.size - 1] == total - (result.size - 1) * full
+
+  before_last = (total - 1) / full
+  List.filled(before_last, full) + [total - before_last * full]
 }
