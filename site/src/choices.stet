@@ -12,6 +12,10 @@ pub live yours = shipment.plan(@resize, @terms)
 pub live todays = shipment.plan(Resize.unchanged(@side), @terms)
 pub live stairs = Staircase(@side, @terms)
 
+// The story compares these with the chart's steps, so they have to be on it.
+tested claim @stairs.steps[@resize.size - @side.smallest] == @yours
+tested claim @stairs.steps[@side.size_today() - @side.smallest] == @todays
+
 // Browsers limit how often an address may change, so this waits for a pause in the dragging.
 task update_address {
   restart on @resize, @terms

@@ -33,6 +33,12 @@ test "a tie goes to the size that's closer to today's" {
   expect winning_size(:depth, 43, :truck) == 46
 }
 
+test "from today's size, a tie goes to the larger" {
+  stairs = Staircase(:width, Terms { height_limit: 2210 })
+  expect [190, 193, 196].map(size => stairs.steps[size - 160].trucks()) == [5, 4, 5]
+  expect stairs.nearest_loss(stairs.steps[193 - 160], :truck)?.resize.size == 196
+}
+
 test "there's nothing to win at the top of the stairs" {
   expect winning_size(:depth, 36, :row) is none
   expect winning_size(:depth, 62, :layer) is none
@@ -70,6 +76,38 @@ test "there's a cliff just where a count drops, under any terms" (side: Side, te
         == (to.layer.count() < from.layer.count())
       expect cliffs.has(Cliff { stake: :layer, kept_at, lost_at })
         == (to.layers.count < from.layers.count)
+    }
+  }
+}
+
+// A plain model of the advice, which walks outward from `size` a millimeter at a time. `scores` has
+// a number for each size, where more is better, and `direction` is 1 for a win or -1 for a loss.
+fn first_met(side: Side, size: Int, scores: [Int], direction: Int) -> Int? {
+  for reach in 1..scores.size {
+    toward_today = if size > side.size_today() { -reach } else { reach }
+    for other in [size + toward_today, size - toward_today] {
+      score_there = scores.get(other - side.smallest) else continue
+      if (score_there - scores[size - side.smallest]) * direction > 0 { return other }
+    }
+  }
+
+  none
+}
+
+test "the nearest win and loss are the first that a walk outward meets" (side: Side, terms: Terms) {
+  stairs = Staircase(side, terms)
+  plans =
+    List.filled_by(stairs.steps.size, i => shipment.plan(Resize(side, side.smallest + i), terms))
+  expect stairs.steps == plans
+  for (stake, scores) in [
+    (Stake.row, plans.map(plan => plan.layer.count())),
+    (Stake.layer, plans.map(plan => plan.layers.count)),
+    (Stake.truck, plans.map(plan => -plan.trucks())),
+  ] {
+    for plan in plans {
+      size = plan.resize.size
+      expect stairs.nearest_win(plan, stake)?.resize.size == first_met(side, size, scores, 1)
+      expect stairs.nearest_loss(plan, stake)?.resize.size == first_met(side, size, scores, -1)
     }
   }
 }
