@@ -86,7 +86,7 @@ fn nearest(steps: [Shipment], from: Shipment) -> Shipment? {
 
 fn distance(a: Shipment, b: Shipment) -> Int { (a.resize.size - b.resize.size).abs() }
 
-// The claims judge by these two, so they mustn't call `is_better` or `distance`.
+// The claims judge by these two, which mustn't call `is_better` or `distance`. A higher score wins.
 spec fn score(plan: Shipment, stake: Stake) -> Int {
   match stake {
     :row => plan.layer.count()
@@ -112,37 +112,120 @@ spec fn is_first_choice(chosen: Shipment, other: Shipment, from: Shipment) -> Bo
 pub data Cliff { stake: Stake, kept_at: Int, lost_at: Int }
 
 pub fn Staircase.cliffs(self) -> List<Cliff> {
+  // There's one flag wherever a millimeter loses a row or a layer, and none anywhere else.
+  claim every cliff: Cliff { result.has(cliff) == @has_cliff(cliff) }
+
+  claim are_distinct(result)
+
   var cliffs = List<Cliff>()
   for i in 1..@steps.size {
-    (smaller, larger) = (@steps[i - 1], @steps[i])
-    (below, above) = (smaller.resize.size, larger.resize.size)
-    for stake in [Stake.row, Stake.layer] {
-      if is_better(smaller, larger, stake) {
-        cliffs.push(Cliff { stake, kept_at: below, lost_at: above })
-      }
-
-      if is_better(larger, smaller, stake) {
-        cliffs.push(Cliff { stake, kept_at: above, lost_at: below })
-      }
+    invariant every cliff in cliffs { edge(cliff) < @side.smallest + i and @has_cliff(cliff) }
+    invariant every cliff: Cliff {
+      if @has_cliff(cliff) and edge(cliff) < @side.smallest + i { cliffs.has(cliff) }
     }
+
+    invariant are_distinct(cliffs)
+
+    cliffs.append(@cliffs_before(i))
   }
 
   cliffs
 }
 
+// The cliffs between one step and the one before it.
+fn Staircase.cliffs_before(self, i: Int) -> List<Cliff> {
+  require 1 <= i < @steps.size
+  claim every cliff in result { edge(cliff) == @side.smallest + i and @has_cliff(cliff) }
+  claim every cliff: Cliff {
+    if @has_cliff(cliff) and edge(cliff) == @side.smallest + i { result.has(cliff) }
+  }
+
+  claim are_distinct(result)
+  claim result.is_empty() == @stacks_alike(@side.smallest + i - 1, @side.smallest + i)
+
+  (smaller, larger) = (@steps[i - 1], @steps[i])
+  cliff_between(smaller, larger, :row) + cliff_between(smaller, larger, :layer)
+}
+
+fn cliff_between(a: Shipment, b: Shipment, stake: Stake) -> List<Cliff> {
+  if is_better(a, b, stake) {
+    [Cliff { stake, kept_at: a.resize.size, lost_at: b.resize.size }]
+  } else if is_better(b, a, stake) {
+    [Cliff { stake, kept_at: b.resize.size, lost_at: a.resize.size }]
+  } else {
+    []
+  }
+}
+
+spec fn are_distinct(cliffs: [Cliff]) -> Bool {
+  every j in 0..cliffs.size {
+    every i in 0..j { cliffs[i] != cliffs[j] }
+  }
+}
+
+spec fn Staircase.step_at(self, size: Int) -> Shipment { @steps[size - @side.smallest] }
+
+spec fn Staircase.has_cliff(self, cliff: Cliff) -> Bool {
+  cliff.stake != :truck
+    and @side.smallest <= cliff.kept_at <= @side.largest
+    and @side.smallest <= cliff.lost_at <= @side.largest
+    and (cliff.kept_at - cliff.lost_at).abs() == 1
+    and score(@step_at(cliff.lost_at), cliff.stake) < score(@step_at(cliff.kept_at), cliff.stake)
+}
+
+spec fn edge(cliff: Cliff) -> Int { max(cliff.kept_at, cliff.lost_at) }
+
 // The smallest and largest sizes that can be reached from `size` without crossing a cliff.
 pub fn Staircase.tread_under(self, size: Int) -> (Int, Int) {
-  starts = @cliffs().map(cliff => max(cliff.kept_at, cliff.lost_at))
-  next_start = starts.first_where(start => start > size) else (@side.largest + 1)
-  (starts.last_where(start => start <= size) else @side.smallest, next_start - 1)
+  require @side.smallest <= size <= @side.largest
+  spec first = result.0
+  spec last = result.1
+  claim @side.smallest <= first <= size <= last <= @side.largest
+  claim every other in first..=last { @stacks_alike(other, size) }
+  claim first == @side.smallest or not @stacks_alike(first - 1, size)
+  claim last == @side.largest or not @stacks_alike(last + 1, size)
+
+  var low = size - @side.smallest, high = size - @side.smallest
+  while low > 0 and @cliffs_before(low).is_empty() {
+    invariant every other in @side.smallest + low..=size { @stacks_alike(other, size) }
+
+    low -= 1
+  }
+
+  while high + 1 < @steps.size and @cliffs_before(high + 1).is_empty() {
+    invariant every other in size..=@side.smallest + high { @stacks_alike(other, size) }
+
+    high += 1
+  }
+
+  (@side.smallest + low, @side.smallest + high)
+}
+
+spec fn Staircase.stacks_alike(self, a: Int, b: Int) -> Bool {
+  @step_at(a).layer.count() == @step_at(b).layer.count()
+    and @step_at(a).layers.count == @step_at(b).layers.count
 }
 
 // A run of sizes that all need the same number of trucks.
 pub data Stretch { first: Int, last: Int, trucks: Int }
 
 pub fn Staircase.stretches(self) -> List<Stretch> {
+  // They cover the chart from end to end, and each differs from the one before.
+  claim result.first()?.first == @side.smallest and result.last()?.last == @side.largest
+  claim are_joined(result)
+  claim every stretch in result { @has_stretch(stretch) }
+
   var stretches = List<Stretch>()
-  for step in @steps {
+  for done, step in @steps {
+    invariant stretches.is_empty() == (done == 0)
+    invariant if done > 0 {
+      stretches[0].first == @side.smallest
+        and stretches[stretches.size - 1].last == @side.smallest + done - 1
+    }
+
+    invariant are_joined(stretches)
+    invariant every stretch in stretches { @has_stretch(stretch) }
+
     (size, trucks) = (step.resize.size, step.trucks())
     if stretches.last()?.trucks == trucks {
       stretches[stretches.size - 1].last = size
@@ -152,4 +235,16 @@ pub fn Staircase.stretches(self) -> List<Stretch> {
   }
 
   stretches
+}
+
+spec fn are_joined(stretches: [Stretch]) -> Bool {
+  every i in 1..stretches.size {
+    stretches[i].first == stretches[i - 1].last + 1
+      and stretches[i].trucks != stretches[i - 1].trucks
+  }
+}
+
+spec fn Staircase.has_stretch(self, stretch: Stretch) -> Bool {
+  @side.smallest <= stretch.first <= stretch.last <= @side.largest
+    and (every size in stretch.first..=stretch.last { @step_at(size).trucks() == stretch.trucks })
 }
