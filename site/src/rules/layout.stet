@@ -147,6 +147,8 @@ proof fn covers_no_more(blocks: [Block], piece: Footprint) {
 
 // How much of the floor has nothing on it, to the nearest percent.
 pub fn Layout.bare_percent(self) -> Int {
+  claim 0 <= result <= 100
+
   area = @floor.length * @floor.width
   bare = area - @count() * @piece.length * @piece.width
   (100 * bare + area / 2) / area

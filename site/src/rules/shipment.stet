@@ -64,6 +64,7 @@ pub fn plan(resize: Resize, terms: Terms) -> Shipment {
   spec chosen = patterns.choose(result.layer.floor, result.layer.piece)
   claim result.layer == chosen.layout and result.pattern == chosen.pattern
   claim result.trailer.piece == terms.pallet.deck() and result.trailer.floor == trailer_floor
+  claim result.trailer == patterns.choose(trailer_floor, terms.pallet.deck()).layout
 
   // No pallet is too tall, and no truck is overfull or overweight.
   claim result.pallet_height() <= terms.height_limit
