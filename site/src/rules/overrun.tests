@@ -21,3 +21,31 @@ test "a line across the pallet can be the one" {
 }
 
 test "no line is blamed while the layout still fits" { expect line_for(400, 300) is none }
+
+type CaseSide = Int where 170 <= it <= 510
+type Growth = Int where 0 <= it <= 40
+
+test "no line, at any millimeter, sticks out farther than the one that's blamed" (
+  length: CaseSide,
+  width: CaseSide,
+  longer: Growth,
+  wider: Growth,
+) {
+  layer =
+    patterns.choose(Footprint { length: 1200, width: 1000 }, Footprint { length, width }).layout
+  spots = layer.spots()
+  var worst = 0
+  for at in 0..1200 {
+    var row = 0, column = 0
+    for spot in spots {
+      (along, across) = if spot.is_turned { (wider, longer) } else { (longer, wider) }
+      if spot.y <= at < spot.y + spot.size.width { row += spot.size.length + along }
+      if spot.x <= at < spot.x + spot.size.length { column += spot.size.width + across }
+    }
+
+    worst = max(worst, max(row - 1200, column - 1000))
+  }
+
+  blamed = worst_line(layer, Footprint { length: length + longer, width: width + wider })
+  expect blamed?.excess() == if worst > 0 { some(worst) } else { none }
+}

@@ -43,3 +43,10 @@ test "two steps down, the nearest win isn't passed off as the whole way back" {
   expect tab.texts(css("#layer .advice p"))[1]
     == "The nearest depth that wins part of it back is 53 mm, with 9 cases to a layer."
 }
+
+test "two steps down, the blame falls on the layer that the nearest win would bring back" {
+  // At 53 mm a layer is three rows of three. At 58 mm a case is 6 × 58 + 10 mm wide.
+  tab = open_tab("/?side=depth&size=58")
+  expect tab.texts(css("#layer .advice p"))[0]
+    .ends_with("358 + 358 + 358 = 1,074 mm, which is 74 mm too much.")
+}
