@@ -82,8 +82,6 @@ fn Block.spots(self, piece: Footprint) -> List<Spot> {
 
     y = @top + row * size.width
     for column in 0..@columns(piece) {
-      invariant spots.size == row * @columns(piece) + column
-
       // Each piece so far is in an earlier row, or to the left in this one.
       invariant every spot in spots {
         spot.y + spot.size.width <= y
@@ -100,6 +98,8 @@ fn Block.spots(self, piece: Footprint) -> List<Spot> {
   spots
 }
 
+// The blocks lie on the floor, apart. The total of their areas follows, but it's stated here so
+// that each pattern proves it for its own few blocks.
 spec fn share(blocks: [Block], floor: Footprint) -> Bool {
   (every block in blocks { block.right <= floor.length and block.bottom <= floor.width })
     and (every j in 0..blocks.size {

@@ -55,6 +55,7 @@ pub fn plan(resize: Resize, terms: Terms) -> Shipment {
   // Every carton on offer can be shipped, under any terms.
   claim never panics
   claim terminates
+
   claim result.resize == resize and result.terms == terms
 
   // The layer is made of this carton's cases, and lies on the pallet that was chosen.
@@ -87,6 +88,8 @@ pub fn plan(resize: Resize, terms: Terms) -> Shipment {
   deck = terms.pallet.deck()
   best = patterns.choose(deck, Footprint { length: case.length, width: case.width })
   layer_grams = best.layout.count() * case.grams
+
+  // At least one layer fits, since the cases can't cover more than the deck.
   proof one_layer_is_light(best.layout.count(), case, deck)
   prove deck.length * deck.width <= 1_300_000
   prove deck_grams + layer_grams <= limits.max_pallet_grams
@@ -145,7 +148,6 @@ pub fn Shipment.trucks(self) -> Int {
   claim (result - 1) * @cartons_per_truck() < @terms.order
 
   trucks = @pallets().ceil_div(@pallets_per_truck.count)
-  prove (trucks - 1) * @pallets_per_truck.count < @pallets()
   prove (trucks - 1) * @pallets_per_truck.count * @cases_per_pallet() < @cases()
   trucks
 }
@@ -173,10 +175,13 @@ pub fn Shipment.loads(self) -> List<List<Int>> {
   }
 
   (full, room) = (@cases_per_pallet(), @pallets_per_truck.count)
+
+  // The cases are shared out among the trucks, and then each truck's among its pallets.
   shares = portions(@cases(), room * full)
   loads = shares.map(share => portions(share, full))
+
+  // Every truck before the last has full pallets in all its places, and the last has the rest.
   spec last = shares.size - 1
-  prove last * (room * full) < @cases() <= (last + 1) * (room * full)
   prove last * room < @pallets() <= (last + 1) * room
   prove shares.size == @trucks()
   prove every i in 0..last {
@@ -184,10 +189,8 @@ pub fn Shipment.loads(self) -> List<List<Int>> {
   }
 
   prove 1 <= loads[last].size <= room
-  prove shares[last] == @cases() - last * room * full
   prove loads[last].size == @pallets() - last * room
   prove loads[..last].sum(load => load.size) == last * room
-  prove every i, load in loads { load.sum() == shares[i] }
   loads
 }
 

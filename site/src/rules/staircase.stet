@@ -119,12 +119,11 @@ pub fn Staircase.cliffs(self) -> List<Cliff> {
 
   var cliffs = List<Cliff>()
   for i in 1..@steps.size {
+    // The cliffs so far are just those to the left of this step.
     invariant every cliff in cliffs { edge(cliff) < @side.smallest + i and @has_cliff(cliff) }
     invariant every cliff: Cliff {
       if @has_cliff(cliff) and edge(cliff) < @side.smallest + i { cliffs.has(cliff) }
     }
-
-    invariant are_distinct(cliffs)
 
     cliffs.append(@cliffs_before(i))
   }
@@ -186,17 +185,8 @@ pub fn Staircase.tread_under(self, size: Int) -> (Int, Int) {
   claim last == @side.largest or not @stacks_alike(last + 1, size)
 
   var low = size - @side.smallest, high = size - @side.smallest
-  while low > 0 and @cliffs_before(low).is_empty() {
-    invariant every other in @side.smallest + low..=size { @stacks_alike(other, size) }
-
-    low -= 1
-  }
-
-  while high + 1 < @steps.size and @cliffs_before(high + 1).is_empty() {
-    invariant every other in size..=@side.smallest + high { @stacks_alike(other, size) }
-
-    high += 1
-  }
+  while low > 0 and @cliffs_before(low).is_empty() { low -= 1 }
+  while high + 1 < @steps.size and @cliffs_before(high + 1).is_empty() { high += 1 }
 
   (@side.smallest + low, @side.smallest + high)
 }
@@ -217,14 +207,10 @@ pub fn Staircase.stretches(self) -> List<Stretch> {
 
   var stretches = List<Stretch>()
   for done, step in @steps {
-    invariant stretches.is_empty() == (done == 0)
     invariant if done > 0 {
       stretches[0].first == @side.smallest
         and stretches[stretches.size - 1].last == @side.smallest + done - 1
     }
-
-    invariant are_joined(stretches)
-    invariant every stretch in stretches { @has_stretch(stretch) }
 
     (size, trucks) = (step.resize.size, step.trucks())
     if stretches.last()?.trucks == trucks {
