@@ -18,24 +18,32 @@ It's written in Stet, needs Node 22.15 or later to build, and has no server. Ste
 
 ## The rules that it keeps
 
-These are **proved** of the code in site/src/rules, for calls that return. Every count there is an integer.
+These are **proved** of the code in site/src/rules. Every count there is an integer.
 
+- Every carton on offer can be shipped, under any settings: each level holds at least one piece, and planning always ends. Nothing in a plan or its staircase overflows, divides by zero or otherwise panics.
 - The carton never holds less than today's, or more than 0.3% extra.
 - A case fits its cartons, with under a millimeter to spare each way.
-- The places given to cases never overlap or overhang the pallet, and there are exactly as many as the count. The same goes for the places in a trailer.
-- The chosen layer holds at least as many cases as every layout that was tried, and as plain straight rows.
+- The places given to cases never overlap or overhang the pallet, whichever way it's turned, and there are exactly as many as the count. The same goes for the places in a trailer.
+- The chosen layer holds at least as many cases as every layout that was tried, its pattern is rightly named, and a tie goes to the simpler pattern. The same search loads the trailer.
+- The search can't shrink. It does at least as well as straight rows, turned rows, two blocks that meet at any millimeter, and every pinwheel whose hole is flush with whole cases, counting from the top and left. Two blocks or a pinwheel only count if each block holds a case.
 - A full pallet is never too tall or too heavy, and a full truck is never overfull or overweight.
 - The limits named for a stack or a truck are just those that one more layer or pallet would break, and there's always at least one.
-- The trucks have room for the whole order, and one truck fewer wouldn't.
-- The size found to win or lose a row, a layer or a truck is the nearest on the chart that's better or worse, and none is found only if there's none. What counts as better is only tested.
+- The cases, the pallets and the trucks each have room for the whole order, and one fewer wouldn't. The loads have exactly those trucks, pallets and cases. None is empty or overfull, and only the last truck and its last pallet may be short.
+- Each step of the staircase is the plan for its size. There's one flag wherever a millimeter loses a row or a layer, and none elsewhere. The stretches of trucks cover the chart, each with the right number, and the reader's step runs just as far as the counts stay the same.
+- The size found to win or lose a row, a layer or a truck is the nearest on the chart with more or fewer of them, and none is found only if there's none. The top step that's found is the nearest with the most cases. Ties go as described below.
+
+The proofs stop at those answers. None says what the page draws or writes, or that the figures below are the right ones.
 
 These are **only tested**:
 
-- Everything on the screen. Page tests count the pieces drawn, measure that drawn cases don't overlap or overhang, and read back the story, the chart and the table.
-- Which layouts are tried. Two-block layouts are compared with a cut at every millimeter. Pinwheels have examples and a test of symmetry. A pattern that isn't tried might hold more.
-- The chart's flags and steps, the cases on each of the order's pallets, the line of cases that's blamed for a lost row, and the freight bill.
-- That every carton on offer can be shipped, so that nothing divides by zero.
+- The pictures. For 39 shipments, at the chart's ends and just before each cliff under five sets of settings, tests work out from the screen where the pieces stand. They count the cartons, cases, layers, pallets and trucks, and check their sizes and that none overlaps or overhangs. The small pictures of the patterns are counted and checked for overlap and overhang.
+- The words and the chart. The counts, the limits and the nearest sizes are read back for the same shipments, and the flags for the same settings. The rest has examples.
+- That the reader's box and today's are steps of the staircase that's shown. Page tests check that after each event.
+- That a pinwheel around any other hole never beats the chosen layer. That's tried for every case and pallet on offer. Another kind of pattern might hold more.
+- The line of cases that's blamed for a lost row, which is compared with a scan of every millimeter. The freight bill and the bare share of a pallet have examples.
 - Dragging, interrupted touches, scrolling, links and the layout on a phone.
+
+Two things are **checked as the page runs**, and would blank a view if they failed: that the size whose step is described is on the chart, and that pieces can be painted from back to front. The second is also tested for every layer on offer.
 
 ## What it assumes
 
@@ -43,11 +51,12 @@ These are **only tested**:
 - A pallet is 150 mm high, weighs 25 kg, and may weigh 1,000 kg loaded. A trailer's floor is 13.5 × 2.45 m and carries 20 tonnes. A trip costs $1,400, and there are 52 orders a year.
 - Cases stay upright, every layer has the same pattern, and pallets aren't stacked on each other. Only the order's last pallet may end in part of a layer, and it counts as a full one toward its truck's weight.
 - "Today" means today's box under the current settings. "Loses a row" means that the best layer holds fewer cases, though a new pattern may win part of the row back.
+- The pinwheel in the list is the best with a flush hole. Four blocks around another hole sometimes hold more than it does, though never more than the chosen layer.
 - A tie between patterns goes to the simpler one. A tie between sizes goes to the one closer to today's, and then to the larger. If two limits tie, both are named.
 - On a truck, pallets are drawn a little narrow so that they can be counted. In the picture of the whole order, each pallet's load is one block. The chart's scale doesn't start at zero.
 
 ## The code
 
-In site/src, rules/ has the arithmetic and its claims, drawing/ has the camera and the scenes, and story/ has the chapters. choices.stet and reading.stet hold the state, and stage.stet gathers the picture, the chart and their controls.
+In site/src, rules/ has the arithmetic and its claims, drawing/ has the camera and the scenes, and story/ has the chapters. choices.stet and reading.stet hold the state, and stage.stet gathers the picture, the chart and their controls. rules/pattern_spec.stet says what each pattern should hold, and has to stay apart from the search that it judges. For the page tests, samples.tests has the shipments, and drawing/survey.tests measures the picture.
 
 Of Stet's own parts it uses the look, extra/data_table, icons and toasts. It leaves out tabs, since choosing a side changes the whole page and not one panel; tooltips, since the chart's flags carry their own numbers and the whole chart is a surface to drag; and extra/zoomable, since dragging the picture resizes the box. Stet has no part for charts here.
