@@ -32,7 +32,7 @@ These are **proved** of the code in site/src/rules. Every count there is an inte
 - Each step of the staircase is the plan for its size. There's one flag wherever a millimeter loses a row or a layer, and none elsewhere. The stretches of trucks cover the chart, each with the right number, and the reader's step runs just as far as the counts stay the same.
 - The size found to win or lose a row, a layer or a truck is the nearest on the chart with more or fewer of them, and none is found only if there's none. The top step that's found is the nearest with the most cases. Ties go as described below.
 
-The proofs stop at those answers. None says what the page draws or writes, or that the figures below are the right ones.
+The proofs stop at those answers. None says what the page draws or writes, or that the figures below are the right ones. Those about the staircase and the loads are for calls that end.
 
 These are **only tested**:
 
@@ -43,7 +43,7 @@ These are **only tested**:
 - The line of cases that's blamed for a lost row, which is compared with a scan of every millimeter. The freight bill and the bare share of a pallet have examples.
 - Dragging, interrupted touches, scrolling, links and the layout on a phone.
 
-Two things are **checked as the page runs**, and would blank a view if they failed: that the size whose step is described is on the chart, and that pieces can be painted from back to front. The second is also tested for every layer on offer.
+Two rules are **checked as the page runs**, and would blank a view if they failed: that the size whose step is described is on the chart, and that pieces can be painted from back to front. The second is also tested for every layer on offer.
 
 ## What it assumes
 
