@@ -45,3 +45,15 @@ test "choosing another side ends a drag" {
   tab.pointer_up()
   expect tab.texts(size) == ["46 mm"]
 }
+
+test "pinching the chart to zoom in leaves the size as it was" {
+  chart = css(".lanes")
+  tab = open_tab("/")
+  tab.finger_down(chart, 200.0, 40.0)
+  tab.finger_down(chart, 300.0, 40.0, finger: 2)
+  tab.finger_move(chart, 500.0, 40.0, finger: 2)
+  tab.finger_move(chart, 50.0, 40.0)
+  tab.finger_up()
+  tab.finger_up(finger: 2)
+  expect tab.texts(size) == ["193 mm"]
+}
