@@ -57,3 +57,30 @@ test "pinching the chart to zoom in leaves the size as it was" {
   tab.finger_up(finger: 2)
   expect tab.texts(size) == ["193 mm"]
 }
+
+test "however many fingers are down, and wherever, an interrupted touch changes nothing" {
+  set_time_limit(120s)
+  surfaces = [picture, css(".lanes")]
+  (first, second, fingers) = (surfaces[each(0..2)], surfaces[each(0..2)], each(2, 3))
+  tab = open_tab("/?size=200")
+  tab.finger_down(first, 200.0, 40.0)
+  tab.finger_move(first, 100.0, 40.0)
+  expect tab.texts(size) != ["200 mm"]
+  for finger in 2..=fingers {
+    tab.finger_down(
+      if finger == 2 { second } else { first },
+      150.0 * F64(finger),
+      40.0,
+      finger: finger,
+    )
+  }
+
+  tab.cancel_touch()
+  expect tab.texts(size) == ["200 mm"]
+
+  // Nothing is left holding the box.
+  tab.finger_down(picture, 300.0, 40.0, finger: 4)
+  tab.finger_move(picture, 350.0, 40.0, finger: 4)
+  tab.finger_up(finger: 4)
+  expect tab.texts(size) == ["210 mm"]
+}
