@@ -6,7 +6,19 @@ const pixels_per_mm = 5.0
 
 pub type Surface = picture | chart
 
-data Grip { pointer: Int, start: F64, size: Int }
+// `size` is the size when this pointer came down, and `undo_to` the size before any did.
+data Grip { pointer: Int, start: F64, size: Int, undo_to: Int }
+
+// The surfaces share one grip, since the fingers of a pinch may land on both. The latest finger
+// has it.
+var grip: Grip? = none
+
+// A second finger can choose another side in the middle of a drag.
+task let_go {
+  restart on choices.side
+
+  @grip = none
+}
 
 // Height is dragged upward, and the other sides rightward.
 fn position(event: PointerEvent) -> F64 {
@@ -14,10 +26,10 @@ fn position(event: PointerEvent) -> F64 {
 }
 
 // The chart has a column for each size, and the picture counts from where the drag began.
-fn size_at(event: PointerEvent, surface: Surface, grip: Grip) -> Int {
+fn size_at(event: PointerEvent, surface: Surface, held: Grip) -> Int {
   side = choices.side
   size = match surface {
-    :picture => (F64(grip.size) + (position(event) - grip.start) / pixels_per_mm).round()
+    :picture => (F64(held.size) + (position(event) - held.start) / pixels_per_mm).round()
     :chart => F64(side.smallest) + (F64(choices.stairs.steps.size) * event.x / event.width).floor()
   }
 
@@ -25,11 +37,16 @@ fn size_at(event: PointerEvent, surface: Surface, grip: Grip) -> Int {
 }
 
 pub view Scrubber(surface: Surface, children: view()) {
-  var grip: Grip? = none
-
   fn take_hold(event: PointerEvent) {
     if event.button != 0 { return }
-    @grip = Grip { pointer: event.id, start: position(event), size: choices.resize.size }
+    size = choices.resize.size
+    @grip = Grip {
+      pointer: event.id,
+      start: position(event),
+      size,
+      undo_to: @grip?.undo_to else size,
+    }
+
     follow(event)
   }
 
@@ -46,19 +63,13 @@ pub view Scrubber(surface: Surface, children: view()) {
     Window.focus("size-slider")
   }
 
-  // The browser cancels a touch that turns out to be a scroll, which shouldn't resize anything.
+  // The browser cancels a touch that turns out to be a scroll or a pinch, which shouldn't resize
+  // anything.
   fn cancel(event: PointerEvent) {
     if @grip is some(held) and held.pointer == event.id {
-      choices.set_size(held.size)
+      choices.set_size(held.undo_to)
       @grip = none
     }
-  }
-
-  // A second finger can choose another side in the middle of a drag.
-  task let_go {
-    restart on choices.side
-
-    @grip = none
   }
 
   <div
