@@ -10,7 +10,8 @@ test "the verdict names each change, and the size that wins back the first loss"
     (49, "This box loses a row and adds a truck. 48 mm wins a row back."),
     (40, "This box gains a row and loses a layer. 46 mm wins a layer back."),
     (36, "This box gains a row, loses 2 layers and adds a truck. 39 mm wins a layer back."),
-    (55, "This box loses a row, gains a layer and adds 2 trucks. 53 mm wins a row back."),
+    (55, "This box loses a row, gains a layer and adds 2 trucks. 53 mm wins part of the row back."),
+    (53, "This box loses a row and gains a layer. 48 mm wins a row back."),
     (46, "This is today’s box. Drag it, or drag the chart."),
   ] {
     tab.type("Depth in millimeters", "{depth}")
