@@ -28,13 +28,15 @@ test "the samples have every pattern, every limit, and pallets that lie both way
   expect Set.of(plans.map(plan => plan.trailer.spots()[0].is_turned)).size == 2
 }
 
+pub fn link_to(side: Side, terms: Terms) -> Text {
+  Terms { pack, cereal, pallet, height_limit, order } = terms
+  "/?side={side.name}&case={pack.name}&cereal={cereal.name}&pallet={pallet.name}&ceiling={height_limit}&order={order}"
+}
+
 // Opens the page on a chapter with the camera at rest, and drags it to each shipment in turn.
 pub fn show_samples(chapter: Str, look: fn(BrowserTab, Shipment)) {
   (side, terms) = samples[each(0..samples.size)]
-  Terms { pack, cereal, pallet, height_limit, order } = terms
-  tab = open_tab(
-    "/?side={side.name}&case={pack.name}&cereal={cereal.name}&pallet={pallet.name}&ceiling={height_limit}&order={order}"
-  )
+  tab = open_tab(link_to(side, terms))
   tab.set_reduced_motion(true)
   tab.scroll_by(css("h1"), 0.0, tab.bounding_box(css("#{chapter}")).y)
   for plan in tight_fits(side, terms) {

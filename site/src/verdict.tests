@@ -1,4 +1,10 @@
 import test_tabs { css, open_tab }
+import ./rules/carton { Side }
+import ./rules/cases { Cereal, Pack }
+import ./rules/shipment { Terms }
+import ./rules/staircase { Staircase }
+import ./samples
+import ./words
 
 with test_tabs
 
@@ -28,4 +34,35 @@ test "the opening button adds three millimeters and one truck, and then takes th
   expect tab.texts(css("nav .worse i")) == ["−2", "+1"]
   tab.click("Put it back")
   expect tab.count(css(".convoy svg")) == 4 and tab.count(css("nav .worse i")) == 0
+}
+
+// How many rows, layers or trucks a verdict says that the box costs.
+fn cost_in(verdict: Str, stake: Stake) -> Int {
+  deed = if stake == :truck { "adds" } else { "loses" }
+  if verdict.contains("{deed} a {stake.name}") { return 1 }
+  for count in 2..100 {
+    if verdict.contains("{deed} {count} {stake.name}s") { return count }
+  }
+
+  0
+}
+
+test "pressing the verdict's size wins back just what it promised" {
+  set_time_limit(120s)
+  side = Side.all[each(0..Side.all.size)]
+  terms = Terms {
+    pack: Pack.all[each(0..Pack.all.size)],
+    cereal: each(Cereal.flakes, Cereal.muesli),
+  }
+
+  tab = open_tab(samples.link_to(side, terms))
+  for cliff in Staircase(side, terms).cliffs() {
+    tab.type("{words.capitalized(side.name)} in millimeters", "{cliff.lost_at}")
+    before = tab.texts(css("#verdict"))[0]
+    stake = Stake.all.first_where(stake => cost_in(before, stake) > 0) else continue
+    tab.click(css("#verdict button"))
+    is_won = cost_in(tab.texts(css("#verdict"))[0], stake) < cost_in(before, stake)
+    prize = if is_won { "a" } else { "part of the" }
+    expect before.ends_with(" mm wins {prize} {stake.name} back.")
+  }
 }
