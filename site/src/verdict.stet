@@ -1,5 +1,6 @@
 // One line under the picture that sums up what the reader's size has done.
 import ./choices
+import ./rules/shipment { Shipment }
 import ./rules/staircase { Stake, is_better }
 import ./story/advice { SizeLink }
 
@@ -15,12 +16,18 @@ live summary = match @changes {
   else => "This box {@changes[..@changes.size - 1].join(", ")} and {@changes[@changes.size - 1]}."
 }
 
+// Lost layers and trucks are counted, but any loss of cases from a layer is called "a row".
+fn prize(win: Shipment, stake: Stake) -> Text {
+  if stake == :row and is_better(choices.todays, win, :row) { return "part of the row" }
+  "a {stake.name}"
+}
+
 pub view Verdict() {
   <p id="verdict" role="status" tabindex="-1">
     <strong class.costly={is_better(choices.todays, choices.yours, :truck)}>{@summary}</strong>
     if @first_loss is some(stake)
         and choices.stairs.nearest_win(choices.yours, stake) is some(win) {
-      " " <SizeLink size={win.resize.size}/> " wins a {stake.name} back."
+      " " <SizeLink size={win.resize.size}/> " wins {prize(win, stake)} back."
     }
   </p>
 }
