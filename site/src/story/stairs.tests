@@ -16,3 +16,10 @@ test "the reader's step is set beside today's, with the way to the top" {
   expect tab.texts(css("#stairs p"))[1]
     == "Your step holds 70 cases anywhere from 192 to 195 mm. No step is higher."
 }
+
+test "a step goes on where a lost row is made up by a layer" {
+  // At 260 mm a pallet has 6 layers of 14 cases, and from 230 to 259 mm it has 7 layers of 12.
+  tab = open_tab("/?side=height&size=260&case=eight&cereal=muesli&pallet=american")
+  expect tab.texts(css("#stairs p"))[1]
+    .starts_with("Your step holds 84 cases anywhere from 230 to 260 mm.")
+}
