@@ -180,15 +180,20 @@ pub fn Staircase.tread_under(self, size: Int) -> (Int, Int) {
   spec first = result.0
   spec last = result.1
   claim @side.smallest <= first <= size <= last <= @side.largest
-  claim every other in first..=last { @stacks_alike(other, size) }
-  claim first == @side.smallest or not @stacks_alike(first - 1, size)
-  claim last == @side.largest or not @stacks_alike(last + 1, size)
+  claim every other in first..=last { @are_level(other, size) }
+  claim first == @side.smallest or not @are_level(first - 1, size)
+  claim last == @side.largest or not @are_level(last + 1, size)
 
   var low = size - @side.smallest, high = size - @side.smallest
   while low > 0 and @cliffs_before(low).is_empty() { low -= 1 }
   while high + 1 < @steps.size and @cliffs_before(high + 1).is_empty() { high += 1 }
 
   (@side.smallest + low, @side.smallest + high)
+}
+
+// The chart draws these two sizes at the same height.
+spec fn Staircase.are_level(self, a: Int, b: Int) -> Bool {
+  @step_at(a).cases_per_pallet() == @step_at(b).cases_per_pallet()
 }
 
 spec fn Staircase.stacks_alike(self, a: Int, b: Int) -> Bool {
