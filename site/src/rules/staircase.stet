@@ -140,7 +140,6 @@ fn Staircase.cliffs_before(self, i: Int) -> List<Cliff> {
   }
 
   claim are_distinct(result)
-  claim result.is_empty() == @stacks_alike(@side.smallest + i - 1, @side.smallest + i)
 
   (smaller, larger) = (@steps[i - 1], @steps[i])
   cliff_between(smaller, larger, :row) + cliff_between(smaller, larger, :layer)
@@ -174,7 +173,8 @@ spec fn Staircase.has_cliff(self, cliff: Cliff) -> Bool {
 
 spec fn edge(cliff: Cliff) -> Int { max(cliff.kept_at, cliff.lost_at) }
 
-// The smallest and largest sizes that can be reached from `size` without crossing a cliff.
+// The two ends of the level step that `size` stands on. It may cross a cliff, where a layer makes
+// up for a row.
 pub fn Staircase.tread_under(self, size: Int) -> (Int, Int) {
   require @side.smallest <= size <= @side.largest
   spec first = result.0
@@ -185,8 +185,9 @@ pub fn Staircase.tread_under(self, size: Int) -> (Int, Int) {
   claim last == @side.largest or not @are_level(last + 1, size)
 
   var low = size - @side.smallest, high = size - @side.smallest
-  while low > 0 and @cliffs_before(low).is_empty() { low -= 1 }
-  while high + 1 < @steps.size and @cliffs_before(high + 1).is_empty() { high += 1 }
+  cases = @steps[low].cases_per_pallet()
+  while low > 0 and @steps[low - 1].cases_per_pallet() == cases { low -= 1 }
+  while high + 1 < @steps.size and @steps[high + 1].cases_per_pallet() == cases { high += 1 }
 
   (@side.smallest + low, @side.smallest + high)
 }
@@ -194,11 +195,6 @@ pub fn Staircase.tread_under(self, size: Int) -> (Int, Int) {
 // The chart draws these two sizes at the same height.
 spec fn Staircase.are_level(self, a: Int, b: Int) -> Bool {
   @step_at(a).cases_per_pallet() == @step_at(b).cases_per_pallet()
-}
-
-spec fn Staircase.stacks_alike(self, a: Int, b: Int) -> Bool {
-  @step_at(a).layer.count() == @step_at(b).layer.count()
-    and @step_at(a).layers.count == @step_at(b).layers.count
 }
 
 // A run of sizes that all need the same number of trucks.

@@ -52,7 +52,7 @@ test "sizes that need the same trucks are joined into stretches" {
   expect stretches.map(stretch => stretch.trucks) == [5, 4, 5, 4, 5, 4, 6, 5]
 }
 
-test "a tread runs from cliff to cliff, or to the end of the chart" {
+test "a tread runs from one change of level to the next, or to the end of the chart" {
   stairs = Staircase(:depth, Terms {})
   expect [36, 46, 48, 53, 62].map(size => stairs.tread_under(size))
     == [(36, 38), (46, 48), (46, 48), (53, 53), (60, 62)]
