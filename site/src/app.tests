@@ -34,3 +34,9 @@ test "random clicks, keys and reloads break nothing" {
   tab.set_frame_rate(4)
   tab.run_random_steps(40)
 }
+
+test "on a narrow phone, a unit doesn't run into the next level's count" {
+  tab = open_tab("/")
+  tab.resize(320, 568)
+  expect not tab.bounding_box(css("#to-case span")).overlaps(tab.bounding_box(css("#to-layer b")))
+}
