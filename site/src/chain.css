@@ -28,3 +28,9 @@ i { margin-inline-start: 0.3em; font-style: normal; letter-spacing: 0; }
   small, span { font-size: 0.6rem; letter-spacing: 0; }
   b { font-size: 0.95rem; }
 }
+
+/* There's no room for a unit beside its count, or for a name in capitals beside its change. */
+@media (width < 22.5rem) {
+  span { display: block; }
+  small { text-transform: none; }
+}

@@ -13,3 +13,6 @@
   #size b { font-size: 0.85rem; }
   #size small { font-size: 0.65rem; }
 }
+
+/* A second line would come out of the picture. */
+@media (width < 22.5rem) { .segmented button { padding-inline: 0.15rem; } }
