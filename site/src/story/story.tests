@@ -66,6 +66,21 @@ fn names(sentence: Str, offer: Shipment?) -> Bool {
   sentence.starts_with("The nearest ") and sentence.contains(" is {plan.resize.size} mm, ")
 }
 
+fn expect_true_step(tab: BrowserTab, plan: Shipment, stairs: Staircase) {
+  (first, last) = stairs.tread_under(plan.resize.size)
+  sizes = if first == last { "{first} mm" } else { "{first} to {last} mm" }
+  expect tab.texts(css("#stairs b")) == ["{plan.cases_per_pallet()} cases", sizes]
+
+  peak = stairs.nearest_peak(plan)
+  ending = if peak.cases_per_pallet() == plan.cases_per_pallet() {
+    "No step is higher."
+  } else {
+    "holds {peak.cases_per_pallet()}, and the nearest way onto it is {peak.resize.size} mm."
+  }
+
+  expect tab.texts(css("#stairs p"))[1].ends_with(ending)
+}
+
 fn expect_true_chart(tab: BrowserTab, stairs: Staircase) {
   lanes = tab.bounding_box(css(".lanes"))
   for stake in [Stake.row, Stake.layer] {
@@ -87,13 +102,14 @@ fn expect_true_chart(tab: BrowserTab, stairs: Staircase) {
   }
 }
 
-test "the page shows each count, limit, nearest size and flag that the rules give" {
+test "the page shows each count, limit, nearest size, step and flag that the rules give" {
   set_time_limit(120s)
   samples.show_samples("carton", (tab, plan) => {
     stairs = Staircase(plan.resize.side, plan.terms)
     expect_true_counts(tab, plan)
     expect_true_limits(tab, plan)
     expect_true_advice(tab, plan, stairs)
+    expect_true_step(tab, plan, stairs)
     if plan.resize.size == stairs.side.largest { expect_true_chart(tab, stairs) }
   })
 }
