@@ -21,7 +21,8 @@ pub view TermsChapter() {
     <footer>
       "The brand and the figures are made up. “Today” is today’s box under your settings. "
       "Cases stay upright, pallets aren’t stacked on each other, "
-      "and only the order’s last pallet may end in part of a layer."
+      "and only the order’s last pallet may end in part of a layer. "
+      "It counts as a full pallet toward its truck’s weight."
     </footer>
   </section>
 }
