@@ -13,7 +13,7 @@ It's written in Stet, needs Node 22.15 or later to build, and has no server. Ste
 
 The spec doesn't settle these. Each says what the page does now.
 
-1. **Should a short last pallet count by its real weight?** It counts as a full one, so where weight limits the trucks, the page can charge for a truck that isn't needed. `?size=196&cereal=muesli&order=74000` says that 3 mm costs a sixth truck and $72,800 a year. That truck carries 7 cases, or 132 kg with their pallet, and the fifth has four empty places and 600 kg to spare. This happens at under 1% of sizes and settings. Using the real weight would save the truck, but the picture would then show 23 pallets on a trailer that the story says takes 22.
+1. **Should a short last pallet count by its real weight?** It counts as a full one, so where weight limits the trucks, the page can charge for a truck that isn't needed. `?size=196&cereal=muesli&order=74000` says that 3 mm costs a sixth truck and $72,800 a year. That truck carries 7 cases, or 132 kg with their pallet, and the fifth has four empty places and 600 kg to spare. At the usual height limit, this happens for under 1% of sizes and settings. Using the real weight would save the truck, but the picture would then show 23 pallets on a trailer that the story says takes 22.
 2. **Should three blocks be tried too?** From 196 to 209 mm wide, which includes the opening example, the best of the four patterns holds 8 cases, but 9 fit: a turned row of four, a straight block of four, and one turned case beside it. A client's own software may find that. Trying it would make that pallet 63 cases instead of 56, and the order would still need five trucks. A search of up to five blocks, each of which may be divided again, beats the page for 33 of the 1,881 cases and pallets on offer.
 3. **Should the advice say what else a size changes?** It names the nearest size that wins one thing back, which may lose another. From a depth of 40 mm, 46 mm wins a layer back and gives up a row, so the pallet goes from 72 cases to 70. Two steps down, it names only the nearer step, and says when that wins just part back.
 
