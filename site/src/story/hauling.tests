@@ -17,3 +17,9 @@ test "today's carton needs four trucks, and three millimeters more needs five" {
     == ["6,667 cases", "120 pallets", "5 trucks", "$72,800 a year"]
   expect tab.has_text(css("#order"), "costs an extra")
 }
+
+test "a short last pallet gets no truck of its own when the one before has room for it" {
+  // 46 full pallets of 844 kg fill two trucks to 19,412 kg each, and the last weighs 376 kg.
+  tab = open_tab("/?cereal=granola&order=39000")
+  expect tab.texts(css("#order > p b"))[..3] == ["3,250 cases", "47 pallets", "2 trucks"]
+}
