@@ -47,9 +47,16 @@ pub type Shipment {
   // Every level holds something, so nothing divides by zero.
   claim @layer.count() >= 1 and @layers.count >= 1 and @pallets_per_truck.count >= 1
 
-  // No pallet is too heavy. The trucks have a bound too, so that no count overflows.
+  // No pallet is too heavy.
   claim deck_grams + @layers.count * @layer.count() * @case.grams <= limits.max_pallet_grams
-  claim @pallets_per_truck.count * deck_grams <= limits.max_truck_grams
+
+  // A truck takes as many full pallets as it can, without being overfull or overweight.
+  claim @pallets_per_truck.count <= @trailer.count()
+  claim @pallets_per_truck.count * (deck_grams + @layers.count * @layer.count() * @case.grams)
+    <= limits.max_truck_grams
+  claim @pallets_per_truck.count == @trailer.count()
+    or (@pallets_per_truck.count + 1) * (deck_grams + @layers.count * @layer.count() * @case.grams)
+      > limits.max_truck_grams
 
 pub fn plan(resize: Resize, terms: Terms) -> Shipment {
   // Every carton on offer can be shipped, under any terms.
@@ -67,10 +74,8 @@ pub fn plan(resize: Resize, terms: Terms) -> Shipment {
   claim result.trailer.piece == terms.pallet.deck() and result.trailer.floor == trailer_floor
   claim result.trailer == patterns.choose(trailer_floor, terms.pallet.deck()).layout
 
-  // No pallet is too tall, and no truck is overfull or overweight.
+  // No pallet is too tall.
   claim result.pallet_height() <= terms.height_limit
-  claim result.pallets_per_truck.count <= result.trailer.count()
-  claim result.truck_grams() <= limits.max_truck_grams
 
   // The limits that the page names are just those that one more layer or pallet would break.
   spec taller = result.pallet_height() + result.case.height
@@ -152,6 +157,24 @@ pub fn Shipment.trucks(self) -> Int {
   trucks
 }
 
+// Whether one truck has the places and the strength for so many pallets, with so many cases in all.
+spec fn Shipment.can_haul(self, pallets: Int, cases: Int) -> Bool {
+  pallets <= @trailer.count()
+    and pallets * deck_grams + cases * @case.grams <= limits.max_truck_grams
+}
+
+// However the same pallets are shared out, fewer trucks won't carry them. One truck has the last
+// pallet and `beside_last` full ones, and `others` has the full pallets on each of the rest.
+pub proof fn no_truck_is_needless(shipment: Shipment, beside_last: Int, others: [Int]) {
+  spec full = shipment.cases_per_pallet()
+
+  require others.sum() + beside_last + 1 == shipment.pallets()
+  require shipment.can_haul(beside_last + 1, shipment.cases() - others.sum() * full)
+  require every pallets in others { shipment.can_haul(pallets, pallets * full) }
+
+  claim others.size + 1 >= shipment.trucks()
+}
+
 pub fn Shipment.dollars_per_year(self) -> Int { @trucks() * dollars_per_trip * orders_per_year }
 
 // Each truck's load, as the number of cases on each of its pallets.
@@ -160,6 +183,9 @@ pub fn Shipment.loads(self) -> List<List<Int>> {
   claim result.size == @trucks()
   claim result.sum(load => load.size) == @pallets()
   claim result.sum(load => load.sum()) == @cases()
+
+  // No truck is overfull or overweight.
+  claim every load in result { @can_haul(load.size, load.sum()) }
 
   // No truck or pallet is empty or overfull, and only the last of each may be short.
   claim every load in result { 1 <= load.size <= @pallets_per_truck.count }

@@ -64,3 +64,40 @@ test "every carton can be shipped, even at its heaviest and under the lowest cei
     expect plan(Resize(side, size), terms).cartons_per_truck() > 0
   }
 }
+
+// A plain model of the loading dock, which starts a new truck when the next pallet won't go on.
+fn loaded_one_by_one(shipment: Shipment) -> List<List<Int>> {
+  var loads: List<List<Int>> = [[]], left = shipment.cases(), grams = 0
+  while left > 0 {
+    count = min(left, shipment.cases_per_pallet())
+    pallet_grams = 25_000 + count * shipment.case.grams
+    if loads[loads.size - 1].size == shipment.trailer.count() or grams + pallet_grams > 20_000_000 {
+      loads.push([])
+      grams = 0
+    }
+
+    loads[loads.size - 1].push(count)
+    grams += pallet_grams
+    left -= count
+  }
+
+  loads
+}
+
+test "a truck is only added for a pallet that won't go on the one before" (
+  side: Side,
+  offset: u8,
+  terms: Terms,
+) {
+  resize = Resize(side, side.smallest + offset % (side.largest - side.smallest + 1))
+  drawn = plan(resize, terms)
+
+  // Few orders end just past a full truck, so those are tried on purpose.
+  filled = (drawn.trucks() - 1) * drawn.cartons_per_truck()
+  for extra_cases in 0..=drawn.cases_per_pallet() + 1 by 3 {
+    order = Order.of(filled + extra_cases * terms.pack.count()) else terms.order
+    shipment = plan(resize, Terms { ..terms, order })
+    expect shipment.loads() == loaded_one_by_one(shipment)
+    expect shipment.trucks() == loaded_one_by_one(shipment).size
+  }
+}
