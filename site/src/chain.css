@@ -1,7 +1,9 @@
-nav { display: grid; grid-auto-flow: column; grid-auto-columns: minmax(0, 1fr); gap: 0.4rem; }
+/* Each column suits the length of its unit, and holds still as the counts change. */
+nav { display: grid; grid-template-columns: 21fr 20fr 19fr 20fr 25fr 19fr; gap: 0.4rem; }
 
 button {
   display: block;
+  min-width: 0;
   padding: 0.3rem 0;
   border-top: 3px solid var(--rule);
   border-radius: 0;
@@ -31,6 +33,7 @@ i { margin-inline-start: 0.3em; font-style: normal; letter-spacing: 0; }
 
 /* There's no room for a unit beside its count, or for a name in capitals beside its change. */
 @media (width < 22.5rem) {
+  nav { grid-template-columns: repeat(6, 1fr); }
   span { display: block; }
   small { text-transform: none; }
 }

@@ -19,7 +19,7 @@ fn figure(level: Level, plan: Shipment) -> (Text, Text) {
     :case => ("{plan.terms.pack.count()}", "cartons")
     :layer => ("{plan.layer.count()}", "cases")
     :pallet => ("{plan.layers.count}", "layers")
-    :truck => ("{plan.pallets_per_truck.count}", "pallets")
+    :truck => ("{plan.pallets_per_truck.count}", "full pallets")
     :order => ("{plan.trucks()}", if plan.trucks() == 1 { "truck" } else { "trucks" })
   }
 }

@@ -47,7 +47,7 @@ live description = match reading.chapter {
   :case => "An open case of {choices.terms.pack.count()} cartons"
   :layer => "A layer of {choices.yours.layer.count()} cases, from above"
   :pallet => "A pallet of {choices.yours.layers.count} layers"
-  :truck => "A truck with {choices.yours.pallets_per_truck.count} pallets"
+  :truck => "A truck with {choices.yours.pallets_per_truck.count} full pallets"
   :order | :terms => "The whole order, on {words.trucks(choices.yours.trucks())}"
   :stairs => "Today’s pallet beside yours"
 }

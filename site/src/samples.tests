@@ -11,6 +11,7 @@ const samples: List<(Side, Terms)> = [
   (:depth, Terms { pack: :eight, pallet: :euro, height_limit: 2600, order: 30_000 }),
   (:depth, Terms { pack: :sixteen, pallet: :euro, height_limit: 1600, order: 150_000 }),
   (:height, Terms { cereal: :muesli, pallet: :american, order: 50_000 }),
+  (:depth, Terms { cereal: :granola, order: 39_000 }),
 ]
 
 // Both ends of the chart, and the last size before each cliff, where the fit is tightest.
@@ -20,11 +21,12 @@ fn tight_fits(side: Side, terms: Terms) -> List<Shipment> {
   stairs.steps.filter(step => sizes.has(step.resize.size))
 }
 
-test "the samples have every pattern, every limit, and pallets that lie both ways" {
+test "the samples have every pattern, every limit, a rider, and pallets that lie both ways" {
   plans = samples.flat_map(((side, terms)) => tight_fits(side, terms))
   expect Set.of(plans.map(plan => plan.pattern)).size == 4
   expect Set.of(plans.map(plan => plan.layers.limits)).size == 3
   expect Set.of(plans.flat_map(plan => plan.pallets_per_truck.limits)).size == 2
+  expect plans.any(plan => plan.has_rider())
   expect Set.of(plans.map(plan => plan.trailer.spots()[0].is_turned)).size == 2
 }
 

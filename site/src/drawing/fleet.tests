@@ -17,14 +17,14 @@ fn expect_true_fleet(tab: BrowserTab, plan: Shipment) {
   usual = shipment.plan(Resize.unchanged(plan.resize.side), plan.terms).trucks()
   expect tab.count(css("#picture .extra")) == max(plan.trucks() - usual, 0)
 
-  // Each truck is filled before the next.
+  // Each truck has the pallets of its own load.
   bases = picture.solids(".load .paint-wood", -150.0)
   expect bases.size == plan.pallets()
-  var truck = 0
-  for load in bases.chunks(plan.pallets_per_truck.count) {
+  var loaded = 0
+  for truck, load in plan.loads() {
     expect picture.has_footprint(trailers[truck], 13_500.0, 2450.0)
-    picture.expect_packed(load, trailers[truck])
-    truck += 1
+    picture.expect_packed(bases[loaded..][..load.size], trailers[truck])
+    loaded += load.size
   }
 
   // Each pallet's cases are one block, which has just enough layers for those that are left.

@@ -121,7 +121,7 @@ proof fn one_layer_is_light(count: Int, case: Case, deck: Footprint) {
   claim 4 * (count * case.grams) <= 3 * (deck.length * deck.width)
 }
 
-// These describe a full pallet and a full truck.
+// These describe a full pallet, and a truck of full pallets.
 pub fn Shipment.cases_per_pallet(self) -> Int { @layer.count() * @layers.count }
 pub fn Shipment.pallet_height(self) -> Int { deck_height + @layers.count * @case.height }
 pub fn Shipment.pallet_grams(self) -> Int { deck_grams + @cases_per_pallet() * @case.grams }
@@ -144,17 +144,35 @@ pub fn Shipment.pallets(self) -> Int {
   @cases().ceil_div(@cases_per_pallet())
 }
 
+pub fn Shipment.last_pallet_cases(self) -> Int {
+  claim 1 <= result <= @cases_per_pallet()
+
+  @cases() - (@pallets() - 1) * @cases_per_pallet()
+}
+
+pub fn Shipment.last_pallet_grams(self) -> Int { deck_grams + @last_pallet_cases() * @case.grams }
+
+// Whether the last pallet is light enough to go on a truck that can take no more full ones.
+pub fn Shipment.has_rider(self) -> Bool {
+  @pallets() > 1
+    and (@pallets() - 1) % @pallets_per_truck.count == 0
+    and @pallets_per_truck.count < @trailer.count()
+    and @truck_grams() + @last_pallet_grams() <= limits.max_truck_grams
+}
+
 pub fn Shipment.trucks(self) -> Int {
   claim never panics
   claim terminates
 
-  // No carton is left behind, and one truck fewer wouldn't do.
-  claim result * @cartons_per_truck() >= @terms.order
-  claim (result - 1) * @cartons_per_truck() < @terms.order
+  // Every pallet has a place, and no truck is empty.
+  spec room = @pallets_per_truck.count
+  claim if @has_rider() {
+    @pallets() == result * room + 1
+  } else {
+    (result - 1) * room < @pallets() <= result * room
+  }
 
-  trucks = @pallets().ceil_div(@pallets_per_truck.count)
-  prove (trucks - 1) * @pallets_per_truck.count * @cases_per_pallet() < @cases()
-  trucks
+  (@pallets() - (if @has_rider() { 1 } else { 0 })).ceil_div(@pallets_per_truck.count)
 }
 
 // Whether one truck has the places and the strength for so many pallets, with so many cases in all.
@@ -173,6 +191,17 @@ pub proof fn no_truck_is_needless(shipment: Shipment, beside_last: Int, others: 
   require every pallets in others { shipment.can_haul(pallets, pallets * full) }
 
   claim others.size + 1 >= shipment.trucks()
+
+  // No truck has more full pallets than the count, so only a rider can make room for one more.
+  spec room = shipment.pallets_per_truck.count
+  prove every pallets in others { pallets <= room }
+  prove others.sum() <= others.size * room
+  prove shipment.cases() - others.sum() * full == beside_last * full + shipment.last_pallet_cases()
+  prove beside_last <= room
+  if shipment.pallets() > (others.size + 1) * room {
+    prove beside_last == room and shipment.pallets() - 1 == (others.size + 1) * room
+    prove shipment.has_rider()
+  }
 }
 
 pub fn Shipment.dollars_per_year(self) -> Int { @trucks() * dollars_per_trip * orders_per_year }
@@ -187,8 +216,8 @@ pub fn Shipment.loads(self) -> List<List<Int>> {
   // No truck is overfull or overweight.
   claim every load in result { @can_haul(load.size, load.sum()) }
 
-  // No truck or pallet is empty or overfull, and only the last of each may be short.
-  claim every load in result { 1 <= load.size <= @pallets_per_truck.count }
+  // No truck or pallet is empty, no pallet is overfull, and only the last of each may be short.
+  claim every load in result { 1 <= load.size }
   claim every load in result {
     every count in load { 1 <= count <= @cases_per_pallet() }
   }
@@ -200,34 +229,41 @@ pub fn Shipment.loads(self) -> List<List<Int>> {
     }
   }
 
+  // The last truck has one pallet more than its count of full ones just when the story says so.
+  claim result[result.size - 1].size <= @pallets_per_truck.count + 1
+  claim @has_rider() == (result[result.size - 1].size > @pallets_per_truck.count)
+
   (full, room) = (@cases_per_pallet(), @pallets_per_truck.count)
 
-  // The cases are shared out among the trucks, and then each truck's among its pallets.
-  shares = portions(@cases(), room * full)
-  loads = shares.map(share => portions(share, full))
+  // Every truck before the last has all the full pallets that it can take, and the last has the
+  // rest.
+  before_last = @trucks() - 1
+  beside_last = @pallets() - 1 - before_last * room
+  (full_load, last_load) =
+    (List.filled(room, full), List.filled(beside_last, full) + [@last_pallet_cases()])
+  proof last_truck_is_light(self, beside_last)
+  prove full_load.sum() == room * full
+    and last_load.sum() == beside_last * full + @last_pallet_cases()
+  prove before_last * full_load.sum() + last_load.sum() == @cases()
+  prove @can_haul(full_load.size, full_load.sum()) and @can_haul(last_load.size, last_load.sum())
 
-  // Every truck before the last has full pallets in all its places, and the last has the rest.
-  spec last = shares.size - 1
-  prove last * room < @pallets() <= (last + 1) * room
-  prove shares.size == @trucks()
-  prove every i in 0..last {
-    loads[i].size == room and (every count in loads[i] { count == full })
-  }
-
-  prove 1 <= loads[last].size <= room
-  prove loads[last].size == @pallets() - last * room
-  prove loads[..last].sum(load => load.size) == last * room
-  loads
+  earlier = List.filled(before_last, full_load)
+  prove earlier.sum(load => load.size) == before_last * room
+  prove earlier.sum(load => load.sum()) == before_last * full_load.sum()
+  earlier + [last_load]
 }
 
-// Divides `total` into full portions, and one more for what's left over.
-fn portions(total: Int, full: Int) -> List<Int> {
-  require total >= 1 and full >= 1
-  claim result.sum() == total
-  claim (result.size - 1) * full < total <= result.size * full
-  claim every i in 0..result.size - 1 { result[i] == full }
-  claim result[result.size - 1] == total - (result.size - 1) * full
+proof fn last_truck_is_light(shipment: Shipment, beside_last: Int) {
+  spec room = shipment.pallets_per_truck.count
 
-  before_last = (total - 1) / full
-  List.filled(before_last, full) + [total - before_last * full]
+  require 0 <= beside_last < room or (beside_last == room and shipment.has_rider())
+
+  claim shipment.can_haul(
+    beside_last + 1,
+    beside_last * shipment.cases_per_pallet() + shipment.last_pallet_cases(),
+  )
+
+  prove shipment.last_pallet_grams() <= shipment.pallet_grams()
+  prove beside_last * shipment.pallet_grams() + shipment.last_pallet_grams()
+    <= limits.max_truck_grams
 }

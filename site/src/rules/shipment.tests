@@ -49,7 +49,10 @@ test "the loads hold every case, and none is empty or overfull" (
   expect loads.size == shipment.trucks()
   expect loads.sum(load => load.sum()) == shipment.cases()
   for load in loads {
-    expect 1 <= load.size <= shipment.pallets_per_truck.count
+    expect 1 <= load.size <= shipment.trailer.count()
+    expect load.count(count => count == shipment.cases_per_pallet())
+      <= shipment.pallets_per_truck.count
+    expect load.size * 25_000 + load.sum() * shipment.case.grams <= 20_000_000
     expect load.all(count => 1 <= count <= shipment.cases_per_pallet())
   }
 }

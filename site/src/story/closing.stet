@@ -22,7 +22,7 @@ pub view TermsChapter() {
       "The brand and the figures are made up. “Today” is today’s box under your settings. "
       "Cases stay upright, pallets aren’t stacked on each other, "
       "and only the order’s last pallet may end in part of a layer. "
-      "It counts as a full pallet toward its truck’s weight."
+      "A short last pallet counts by its real weight, and rides on the truck before if that has a free place and can bear it."
     </footer>
   </section>
 }

@@ -10,7 +10,7 @@ test "the ledger sets the reader's box beside today's" {
   expect tab.texts(rows) == [
     "Cases a layer 10 8 floor space",
     "Layers a pallet 7 7 height",
-    "Pallets a truck 26 26 floor space",
+    "Full pallets a truck 26 26 floor space",
     "Trucks a week 4 5",
     "Freight a year $291,200 $364,000",
   ]
@@ -29,7 +29,7 @@ test "with muesli, weight stops both the pallet and the truck" {
   expect tab.count(css("#picture .load")) == 21
   tab.type("Width in millimeters", "180")
   expect tab.texts(rows)[1..3]
-    == ["Layers a pallet 6 6 height and weight", "Pallets a truck 21 21 weight"]
+    == ["Layers a pallet 6 6 height and weight", "Full pallets a truck 21 21 weight"]
 }
 
 test "every setting reaches the counts, and starting over undoes them all" {

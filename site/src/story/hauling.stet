@@ -15,7 +15,7 @@ pub view TruckChapter() {
     <h2>"Every gap rides along"</h2>
     <p>
       "A trailer takes "
-      <b>"{capacity.count} pallets"</b>
+      <b>"{capacity.count} full pallets"</b>
       ", and is limited by "
       <b>{words.limit_names(capacity)}</b>
       ". Whatever room one pallet wastes, the truck wastes {capacity.count} times."
@@ -61,6 +61,16 @@ pub view OrderChapter() {
       <b>{words.trucks(yours.trucks())}</b>
       ", {against_today(yours.trucks() - todays.trucks())}."
     </p>
+    if yours.has_rider() {
+      <p id="rider">
+        "The last pallet is short, with {yours.last_pallet_cases().with_noun("case", "cases")}, and weighs only {words.kg(yours.last_pallet_grams())}. "
+        "It rides along with the last truck’s {yours.pallets_per_truck.count} full ones, so that truck has "
+        <b>"{yours.pallets_per_truck.count + 1} pallets"</b>
+        " and weighs "
+        <b>{words.kg(yours.truck_grams() + yours.last_pallet_grams())}</b>
+        "."
+      </p>
+    }
     <p>
       "A trip costs {words.dollars(dollars_per_trip)}, however full the trailer is. "
       if dollars == 0 {

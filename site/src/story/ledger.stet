@@ -20,7 +20,7 @@ live entries: List<Entry> = [
     limit: words.limit_names(choices.yours.layers),
   ),
   entry(
-    "Pallets a truck",
+    "Full pallets a truck",
     plan => "{plan.pallets_per_truck.count}",
     limit: words.limit_names(choices.yours.pallets_per_truck),
   ),

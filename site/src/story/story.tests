@@ -5,6 +5,7 @@ import ../rules/carton { Resize }
 import ../rules/shipment { Shipment }
 import ../rules/staircase { Stake, Staircase }
 import ../samples
+import ../words
 
 with test_tabs
 
@@ -14,9 +15,13 @@ fn expect_true_counts(tab: BrowserTab, plan: Shipment) {
   expect tab.texts(css("nav b"))[1..] == counts.map(count => "{count}")
   expect tab.texts(css("#layer > p b"))[..2] == ["floor space", "{cases} cases"]
   expect tab.texts(css("#pallet > p b"))[..2] == ["{layers} layers", "{cases * layers} cases"]
-  expect tab.texts(css("#truck > p b"))[0] == "{pallets} pallets"
+  expect tab.texts(css("#truck > p b"))[0] == "{pallets} full pallets"
   expect tab.texts(css("#order > p b"))[..2]
     == ["{plan.cases().with_commas()} cases", "{plan.pallets()} pallets"]
+  last_load = plan.loads()[plan.trucks() - 1]
+  last_grams = last_load.size * 25_000 + last_load.sum() * plan.case.grams
+  rider = ["{last_load.size} pallets", words.kg(last_grams).replace("\u{a0}", " ")]
+  expect tab.texts(css("#rider b")) == if last_load.size > pallets { rider } else { [] }
   expect tab.count(css(".convoy svg")) == plan.trucks()
   expect tab.texts(css(".cursor")) == ["{cases * layers}"]
 }
@@ -29,7 +34,7 @@ fn expect_true_limits(tab: BrowserTab, plan: Shipment) {
     ("height", 150 + (layers + 1) * plan.case.height > plan.terms.height_limit),
     ("weight", 25_000 + (layers + 1) * layer_grams > 1_000_000),
   ])
-  expect_limits(tab, "truck", "Pallets a truck", [
+  expect_limits(tab, "truck", "Full pallets a truck", [
     ("floor space", pallets == if plan.terms.pallet == :euro { 33 } else { 26 }),
     ("weight", (pallets + 1) * (25_000 + layers * layer_grams) > 20_000_000),
   ])
