@@ -47,3 +47,9 @@ test "each gauge is filled to the share that it states" {
   // These are 2,180 of 2,200 mm, and 382 of 1,000 kg.
   expect bars.map(bar => (100.0 * bar.width / track.width).round()) == [99.0, 38.0]
 }
+
+test "the opening example's layer holds nine cases" {
+  // A turned row of four, a straight block of four, and one turned case beside it.
+  tab = open_tab("/?size=196")
+  expect tab.texts(css("#layer > p b"))[1] == "9 cases"
+}
