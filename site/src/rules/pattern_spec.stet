@@ -21,6 +21,24 @@ pub spec fn split_at_y(floor: Footprint, piece: Footprint, y: Int) -> [Int] {
   [fit(floor.length, y, piece, false), fit(floor.length, floor.width - y, piece, true)]
 }
 
+// The same when a plain block goes up to the first cut, and the rest is cut the other way into a
+// straight block and a turned one. A mirror image has blocks of the same sizes.
+pub spec fn three_at_x(floor: Footprint, piece: Footprint, x: Int, y: Int, is_turned: Bool) -> [Int] {
+  [
+    fit(x, floor.width, piece, is_turned),
+    fit(floor.length - x, y, piece, false),
+    fit(floor.length - x, floor.width - y, piece, true),
+  ]
+}
+
+pub spec fn three_at_y(floor: Footprint, piece: Footprint, x: Int, y: Int, is_turned: Bool) -> [Int] {
+  [
+    fit(floor.length, y, piece, is_turned),
+    fit(x, floor.width - y, piece, false),
+    fit(floor.length - x, floor.width - y, piece, true),
+  ]
+}
+
 // The pieces in each block of a pinwheel.
 pub spec fn arms(floor: Footprint, piece: Footprint, hole: Hole, is_turned: Bool) -> [Int] {
   [
@@ -54,6 +72,17 @@ pub spec fn exceeds(blocks: [Int], most: Int) -> Bool {
 pub spec fn no_split_exceeds(most: Int, floor: Footprint, piece: Footprint) -> Bool {
   (every x in 0..=floor.length { not exceeds(split_at_x(floor, piece, x), most) })
     and (every y in 0..=floor.width { not exceeds(split_at_y(floor, piece, y), most) })
+}
+
+pub spec fn no_three_exceed(most: Int, floor: Footprint, piece: Footprint) -> Bool {
+  every x in 0..=floor.length {
+    every y in 0..=floor.width {
+      every is_turned: Bool {
+        not exceeds(three_at_x(floor, piece, x, y, is_turned), most)
+          and not exceeds(three_at_y(floor, piece, x, y, is_turned), most)
+      }
+    }
+  }
 }
 
 pub spec fn no_pinwheel_exceeds(most: Int, floor: Footprint, piece: Footprint) -> Bool {

@@ -2,8 +2,8 @@
 import ./layout { Block, Footprint, Layout, Length, Position }
 import ./pattern_lemmas { has_every_pinwheel, has_every_split }
 import ./pattern_spec {
-  are_all_used, arms, fit, has_pattern, is_flush, no_pinwheel_exceeds, no_split_exceeds, split_at_x,
-  split_at_y,
+  are_all_used, arms, fit, has_pattern, is_flush, no_pinwheel_exceeds, no_split_exceeds,
+  no_three_exceed, split_at_x, split_at_y,
 }
 
 // The simplest pattern comes first, since it wins a tie.
@@ -28,8 +28,9 @@ pub fn choose(floor: Footprint, piece: Footprint) -> Attempt {
   // However the search is changed, it never does worse than plain rows.
   claim result.layout.count() >= (floor.length / piece.length) * (floor.width / piece.width)
 
-  // Nor does it do worse than two blocks that meet at any millimeter, or than a pinwheel.
+  // Nor does it do worse than two or three blocks that meet at any millimeter, or than a pinwheel.
   claim no_split_exceeds(result.layout.count(), floor, piece)
+  claim no_three_exceed(result.layout.count(), floor, piece)
   claim no_pinwheel_exceeds(result.layout.count(), floor, piece)
 
   // The pattern is rightly named, and a tie goes to the simpler one.

@@ -119,3 +119,32 @@ test "the holes that the search leaves out never beat its choice, for any case o
       <= choose(kind.deck(), piece).layout.count()
   }
 }
+
+// A plain model of three blocks, which tries the first cut at every millimeter, and any whole
+// number of straight pieces beyond it.
+fn most_in_three_blocks(floor: Footprint, piece: Footprint) -> Int? {
+  var most: Int? = none
+  for is_across in [false, true] {
+    (room, case) = (floor.turned_if(is_across), piece.turned_if(is_across))
+    (a, b) = (case.length, case.width)
+    for cut in 0..=room.length {
+      rest = room.length - cut
+      for plain in [(cut / a) * (room.width / b), (cut / b) * (room.width / a)] {
+        for rows in 1..=room.width / b {
+          (straight, turned) = ((rest / a) * rows, (rest / b) * ((room.width - rows * b) / a))
+          if plain > 0 and straight > 0 and turned > 0 {
+            most = max(most else 0, plain + straight + turned)
+          }
+        }
+      }
+    }
+  }
+
+  most
+}
+
+test "no three blocks beat the choice" (length: CaseSide, width: CaseSide, kind: Pallet) {
+  piece = Footprint { length, width }
+  expect (most_in_three_blocks(kind.deck(), piece) else 0)
+    <= choose(kind.deck(), piece).layout.count()
+}
