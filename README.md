@@ -13,8 +13,7 @@ It's written in Stet, needs Node 22.15 or later to build, and has no server. Ste
 
 The spec doesn't settle these. Each says what the page does now.
 
-1. **Should three blocks be tried too?** From 196 to 209 mm wide, which includes the opening example, the best of the four patterns holds 8 cases, but 9 fit: a turned row of four, a straight block of four, and one turned case beside it. A client's own software may find that. Trying it would make that pallet 63 cases instead of 56, and the order would still need five trucks. A search of up to five blocks, each of which may be divided again, beats the page for 33 of the 1,881 cases and pallets on offer.
-2. **Should the advice say what else a size changes?** It names the nearest size that wins one thing back, which may lose another. From a depth of 40 mm, 46 mm wins a layer back and gives up a row, so the pallet goes from 72 cases to 70. Two steps down, it names only the nearer step, and says when that wins just part back.
+1. **Should the advice say what else a size changes?** It names the nearest size that wins one thing back, which may lose another. From a depth of 40 mm, 46 mm wins a layer back and gives up a row, so the pallet goes from 72 cases to 70. Two steps down, it names only the nearer step, and says when that wins just part back.
 
 ## Using it
 
@@ -32,7 +31,7 @@ These are **proved** of the code in site/src/rules. Every count there is an inte
 - A case fits its cartons, with under a millimeter to spare each way.
 - The places given to cases never overlap or overhang the pallet, whichever way it's turned, and there are exactly as many as the count. The same goes for the places in a trailer.
 - The chosen layer holds at least as many cases as every layout that was tried, its pattern is rightly named, and a tie goes to the simpler pattern. The same search loads the trailer.
-- The search can't shrink. It does at least as well as straight rows, turned rows, two blocks that meet at any millimeter, and every pinwheel whose hole is flush with whole cases, counting from the top and left. Two blocks or a pinwheel only count if each block holds a case.
+- The search can't shrink. It does at least as well as straight rows, turned rows, two or three blocks that meet at any millimeter, and every pinwheel whose hole is flush with whole cases, counting from the top and left. Two blocks, three blocks or a pinwheel only count if each block holds a case.
 - No pallet is too tall or too heavy, and no truck is overfull or overweight. However the same pallets were shared out, at their real weights, fewer trucks couldn't carry them.
 - The limits named for a stack or a truck are just those that one more layer or full pallet would break, and there's always at least one.
 - The cases and the pallets each have room for the whole order, and one fewer wouldn't. The loads have exactly the trucks, pallets and cases that are counted. None is empty, every truck but the last has its count of full pallets, and only the order's last pallet may be short.
@@ -46,7 +45,7 @@ These are **only tested**:
 - The pictures. For 39 shipments, at the chart's ends and just before each cliff under six sets of settings, tests work out from the screen where the pieces stand. They count the cartons, cases, layers, pallets and trucks, and check their sizes and that none overlaps or overhangs. The small pictures of the patterns are counted and checked for overlap and overhang.
 - The words and the chart. The counts, the limits, the nearest sizes and the reader's step are read back for the same shipments, and the flags for the same settings. The size under the picture is pressed, to see that it wins back what it promised. The rest has examples.
 - That the reader's box and today's are steps of the staircase that's shown. Page tests check that after each event.
-- That a pinwheel around any other hole never beats the chosen layer. That's tried for every case and pallet on offer. Other kinds of pattern sometimes hold more (see question 1).
+- That a pinwheel around any other hole never beats the chosen layer. That's tried for every case and pallet on offer. Patterns of more blocks aren't tried, and may hold more.
 - The line of cases that's blamed for a lost row, which is compared with a scan of every millimeter. The freight bill and the bare share of a pallet have examples.
 - Dragging, pinching, interrupted touches, scrolling, links, and the layout in windows from 320 pixels wide.
 
@@ -59,8 +58,9 @@ Two rules are **checked as the page runs**, and would blank a view if they faile
 - Cases stay upright, every layer has the same pattern, and pallets aren't stacked on each other. Only the order's last pallet may end in part of a layer.
 - A short last pallet weighs 25 kg and its cases. It rides on the truck before if that has a free place and then weighs 20 tonnes or less, and the order's chapter then gives that truck's pallets and weight. The count for one truck is always of full pallets.
 - "Today" means today's box under the current settings. "Loses a row" means that the best layer holds fewer cases, though a new pattern may win part of the row back.
+- For three blocks, one cut runs right across the pallet, either way, with a plain block on one side. A second cut, at right angles, divides the other side into a straight block and a turned one.
 - The pinwheel in the list is the best with a flush hole. Four blocks around another hole sometimes hold more than it does, though never more than the chosen layer.
-- A tie between patterns goes to the simpler one. A tie between sizes goes to the one closer to today's, and then to the larger. If two limits tie, both are named.
+- A tie between patterns goes to the simpler one, in the order straight, turned, two blocks, three blocks, pinwheel. A tie between sizes goes to the one closer to today's, and then to the larger. If two limits tie, both are named.
 - On a truck, pallets are drawn a little narrow so that they can be counted. In the picture of the whole order, each pallet's load is one block. The chart's scale doesn't start at zero.
 
 ## The code

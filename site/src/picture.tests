@@ -17,7 +17,7 @@ test "on the screen, no case overlaps another or hangs over the pallet" {
   wait(2s)
   boards = tab.bounding_boxes(css(".paint-wood.top"))[3..]
   (first, last) = (boards[0], boards[6])
-  for (width, count) in [(160, 12), (173, 11), (195, 10), (196, 8)] {
+  for (width, count) in [(160, 12), (173, 11), (195, 10), (196, 9), (210, 8)] {
     tab.type("Width in millimeters", "{width}")
     cases = tab.bounding_boxes(css("#picture .case .top")).map(inside_outline)
     expect cases.size == count and tab.texts(css("#to-layer b")) == ["{count}"]
@@ -54,11 +54,11 @@ test "every pallet and every truck is drawn, and the extra truck is marked" {
   expect tab.count(css("#picture .truck")) == 4 and tab.count(css("#picture .extra")) == 0
   expect tab.count(css("#picture .load")) == 96
   tab.type("Width in millimeters", "196")
-  expect tab.count(css("#picture .truck")) == 5 and tab.count(css("#picture .load")) == 120
-  expect tab.count(css("#picture .extra .load")) == 16
+  expect tab.count(css("#picture .truck")) == 5 and tab.count(css("#picture .load")) == 106
+  expect tab.count(css("#picture .extra .load")) == 2
   expect tab.texts(css("#picture .label"))
-    == ["26 pallets", "26 pallets", "26 pallets", "26 pallets", "16 pallets"]
-  expect tab.texts(css("nav b")) == ["2.49", "12", "8", "7", "26", "5"]
+    == ["26 pallets", "26 pallets", "26 pallets", "26 pallets", "2 pallets"]
+  expect tab.texts(css("nav b")) == ["2.49", "12", "9", "7", "26", "5"]
 }
 
 test "the most stretched cartons and cases stay inside the picture" {

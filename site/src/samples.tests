@@ -23,7 +23,7 @@ fn tight_fits(side: Side, terms: Terms) -> List<Shipment> {
 
 test "the samples have every pattern, every limit, a rider, and pallets that lie both ways" {
   plans = samples.flat_map(((side, terms)) => tight_fits(side, terms))
-  expect Set.of(plans.map(plan => plan.pattern)).size == 4
+  expect Set.of(plans.map(plan => plan.pattern)).size == 5
   expect Set.of(plans.map(plan => plan.layers.limits)).size == 3
   expect Set.of(plans.flat_map(plan => plan.pallets_per_truck.limits)).size == 2
   expect plans.any(plan => plan.has_rider())

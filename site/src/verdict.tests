@@ -31,7 +31,7 @@ test "the opening button adds three millimeters and one truck, and then takes th
   tab.click("Add 3 mm")
   expect tab.count(css(".convoy svg")) == 5 and tab.count(css(".convoy .extra")) == 1
   expect tab.texts(css(".convoy figcaption")) == ["5 trucks a week"]
-  expect tab.texts(css("nav .worse i")) == ["−2", "+1"]
+  expect tab.texts(css("nav .worse i")) == ["−1", "+1"]
   tab.click("Put it back")
   expect tab.count(css(".convoy svg")) == 4 and tab.count(css("nav .worse i")) == 0
 }

@@ -23,7 +23,13 @@ pub spec fn split_at_y(floor: Footprint, piece: Footprint, y: Int) -> [Int] {
 
 // The same when a plain block goes up to the first cut, and the rest is cut the other way into a
 // straight block and a turned one. A mirror image has blocks of the same sizes.
-pub spec fn three_at_x(floor: Footprint, piece: Footprint, x: Int, y: Int, is_turned: Bool) -> [Int] {
+pub spec fn three_at_x(
+  floor: Footprint,
+  piece: Footprint,
+  x: Int,
+  y: Int,
+  is_turned: Bool,
+) -> [Int] {
   [
     fit(x, floor.width, piece, is_turned),
     fit(floor.length - x, y, piece, false),
@@ -31,7 +37,13 @@ pub spec fn three_at_x(floor: Footprint, piece: Footprint, x: Int, y: Int, is_tu
   ]
 }
 
-pub spec fn three_at_y(floor: Footprint, piece: Footprint, x: Int, y: Int, is_turned: Bool) -> [Int] {
+pub spec fn three_at_y(
+  floor: Footprint,
+  piece: Footprint,
+  x: Int,
+  y: Int,
+  is_turned: Bool,
+) -> [Int] {
   [
     fit(floor.length, y, piece, is_turned),
     fit(x, floor.width - y, piece, false),
@@ -101,6 +113,7 @@ pub spec fn has_pattern(layout: Layout, pattern: Pattern) -> Bool {
     :straight => turns == [false]
     :turned => turns == [true]
     :two_blocks => turns == [false, true]
+    :three_blocks => turns == [false, false, true] or turns == [true, false, true]
     :pinwheel => turns == [false, true, false, true] or turns == [true, false, true, false]
   }
 }

@@ -1,9 +1,9 @@
 // The patterns that are tried on a floor, and the choice among them.
 import ./layout { Block, Footprint, Layout, Length, Position }
-import ./pattern_lemmas { has_every_pinwheel, has_every_split }
+import ./pattern_lemmas { has_every_pinwheel, has_every_split, has_every_three }
 import ./pattern_spec {
   are_all_used, arms, fit, has_pattern, is_flush, no_pinwheel_exceeds, no_split_exceeds,
-  no_three_exceed, split_at_x, split_at_y,
+  no_three_exceed, split_at_x, split_at_y, three_at_x, three_at_y,
 }
 
 // The simplest pattern comes first, since it wins a tie.
@@ -11,6 +11,7 @@ pub table Pattern | label: Str {
   straight        | "Straight"
   turned          | "Turned"
   two_blocks      | "Two blocks"
+  three_blocks    | "Three blocks"
   pinwheel        | "Pinwheel"
 }
 
@@ -42,12 +43,33 @@ pub fn choose(floor: Footprint, piece: Footprint) -> Attempt {
   }
 
   var chosen = Attempt { pattern: :straight, layout: one_block(floor, piece, false) }
-  for pattern in Pattern.all {
+  for done, pattern in Pattern.all {
+    // The choice so far is as good as each pattern that's done, and better than each simpler one.
+    invariant Int(chosen.pattern) <= done
+    invariant every earlier: Pattern {
+      if Int(earlier) < done { most_in(earlier, floor, piece) <= chosen.layout.count() }
+    }
+
+    invariant every simpler: Pattern {
+      if Int(simpler) < Int(chosen.pattern) {
+        most_in(simpler, floor, piece) < chosen.layout.count()
+      }
+    }
+
     layout = fullest(pattern, floor, piece) else continue
     if layout.count() > chosen.layout.count() { chosen = Attempt { pattern, layout } }
   }
 
+  prove most_in(:two_blocks, floor, piece) <= chosen.layout.count()
+  prove most_in(:three_blocks, floor, piece) <= chosen.layout.count()
+  prove most_in(:pinwheel, floor, piece) <= chosen.layout.count()
   chosen
+}
+
+spec fn most_in(pattern: Pattern, floor: Footprint, piece: Footprint) -> Int {
+  claim every other in layouts_tried(pattern, floor, piece) { other.count() <= result }
+
+  fullest(pattern, floor, piece)?.count() else -1
 }
 
 // The best that one pattern can do, or none if the floor has no room for it.
@@ -68,20 +90,28 @@ pub fn fullest(pattern: Pattern, floor: Footprint, piece: Footprint) -> Layout? 
     :straight => most == fit(floor.length, floor.width, piece, false)
     :turned => most == fit(floor.length, floor.width, piece, true)
     :two_blocks => no_split_exceeds(most, floor, piece)
+    :three_blocks => no_three_exceed(most, floor, piece)
     :pinwheel => no_pinwheel_exceeds(most, floor, piece)
   }
 
   layouts = layouts_tried(pattern, floor, piece)
   best: read Layout? = layouts.max_by(layout => layout.count())
   proof pattern_lemmas.bounds_splits(best?.count() else 0, layouts, floor, piece)
+  proof pattern_lemmas.bounds_threes(best?.count() else 0, layouts, floor, piece)
   proof pattern_lemmas.bounds_pinwheels(best?.count() else 0, layouts, floor, piece)
   best
 }
 
 fn layouts_tried(pattern: Pattern, floor: Footprint, piece: Footprint) -> List<Layout> {
+  claim never panics
+  claim terminates
   claim every layout in result { layout.floor == floor and layout.piece == piece }
   claim every layout in result { has_pattern(layout, pattern) }
   claim if pattern == :two_blocks { has_every_split(result, floor, piece) }
+  claim if pattern == :three_blocks {
+    has_every_three(result, floor, piece, false) and has_every_three(result, floor, piece, true)
+  }
+
   claim if pattern == :pinwheel {
     has_every_pinwheel(result, floor, piece, false)
       and has_every_pinwheel(result, floor, piece, true)
@@ -91,6 +121,9 @@ fn layouts_tried(pattern: Pattern, floor: Footprint, piece: Footprint) -> List<L
     :straight => [one_block(floor, piece, false)]
     :turned => [one_block(floor, piece, true)]
     :two_blocks => two_blocks(floor, piece).filter(uses_every_block)
+    :three_blocks => (three_blocks(floor, piece, false) + three_blocks(floor, piece, true)).filter(
+      uses_every_block
+    )
     :pinwheel =>
       (pinwheels(floor, piece, false) + pinwheels(floor, piece, true)).filter(uses_every_block)
   }
@@ -138,6 +171,72 @@ fn back_and_front(floor: Footprint, piece: Footprint, y: Position) -> Layout {
   Layout(floor, piece, [
     Block { left: 0, top: 0, right: floor.length, bottom: y, is_turned: false },
     Block { left: 0, top: y, right: floor.length, bottom: floor.width, is_turned: true },
+  ])
+}
+
+// Some whole columns or rows, which may be turned, and two blocks on the rest of the floor.
+fn three_blocks(floor: Footprint, piece: Footprint, is_turned: Bool) -> List<Layout> {
+  claim every layout in result { layout.floor == floor and layout.piece == piece }
+  claim every layout in result { has_pattern(layout, :three_blocks) }
+  claim has_every_three(result, floor, piece, is_turned)
+
+  plain = piece.turned_if(is_turned)
+  crossings(plain.length, piece.width, floor)
+      .map(((x, y)) => beside_two(floor, piece, x, y, is_turned))
+    + crossings(piece.length, plain.width, floor)
+      .map(((x, y)) => behind_two(floor, piece, x, y, is_turned))
+}
+
+// Where two cuts could meet, after a whole number of lengths and of widths.
+fn crossings(length: Length, width: Length, floor: Footprint) -> List<(Position, Position)> {
+  claim every crossing in result { crossing.0 <= floor.length and crossing.1 <= floor.width }
+  claim every x: Position {
+    every y: Position {
+      if 0 < x <= floor.length and 0 < y <= floor.width and x % length == 0 and y % width == 0 {
+        result.has((x, y))
+      }
+    }
+  }
+
+  ys = cuts(width, floor.width)
+  cuts(length, floor.length).flat_map(x => ys.map(y => (x, y)))
+}
+
+fn beside_two(
+  floor: Footprint,
+  piece: Footprint,
+  x: Position,
+  y: Position,
+  is_turned: Bool,
+) -> Layout {
+  require x <= floor.length and y <= floor.width
+  claim result.floor == floor and result.piece == piece and has_pattern(result, :three_blocks)
+  claim result.block_counts() == three_at_x(floor, piece, x, y, is_turned)
+
+  (right, bottom) = (floor.length, floor.width)
+  Layout(floor, piece, [
+    Block { left: 0, top: 0, right: x, bottom, is_turned },
+    Block { left: x, top: 0, right, bottom: y, is_turned: false },
+    Block { left: x, top: y, right, bottom, is_turned: true },
+  ])
+}
+
+fn behind_two(
+  floor: Footprint,
+  piece: Footprint,
+  x: Position,
+  y: Position,
+  is_turned: Bool,
+) -> Layout {
+  require x <= floor.length and y <= floor.width
+  claim result.floor == floor and result.piece == piece and has_pattern(result, :three_blocks)
+  claim result.block_counts() == three_at_y(floor, piece, x, y, is_turned)
+
+  (right, bottom) = (floor.length, floor.width)
+  Layout(floor, piece, [
+    Block { left: 0, top: 0, right, bottom: y, is_turned },
+    Block { left: 0, top: y, right: x, bottom, is_turned: false },
+    Block { left: x, top: y, right, bottom, is_turned: true },
   ])
 }
 

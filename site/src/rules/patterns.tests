@@ -34,10 +34,16 @@ test "a pinwheel is chosen where it holds more than any rows" {
 test "a tie goes to the simpler pattern" {
   expect chosen(300, 300) == (:straight, 12)
   expect chosen(500, 400) == (:turned, 6)
+  expect counts(396, 256)[2..] == [10, 10, 10] and chosen(396, 256).0 == :two_blocks
+
+  // On a Euro pallet, only three blocks and a pinwheel hold twelve of these.
+  (euro, piece) = (Pallet.euro.deck(), Footprint { length: 203, width: 306 })
+  expect Pattern.all.map(pattern => fullest(pattern, euro, piece)?.count()) == [10, 9, 11, 12, 12]
+  expect choose(euro, piece).pattern == :three_blocks
 }
 
 test "a mixed pattern isn't tried unless each of its blocks holds something" {
-  expect counts(1100, 900) == [1, 0, none, none]
+  expect counts(1100, 900) == [1, 0, none, none, none]
   expect chosen(1300, 1300).1 == 0
 }
 
@@ -64,7 +70,7 @@ test "it doesn't matter which side of a case is called its length" (
 
 test "the best pinwheel may need more than one piece beside or above its hole" {
   // This is a case of eight cartons that are 160 mm wide.
-  expect counts(170, 378) == [14, 15, 17, 15]
+  expect counts(170, 378) == [14, 15, 17, 16, 15]
 }
 
 // A plain model of the pinwheel, which tries every hole whose edges are a whole number of pieces
@@ -147,4 +153,12 @@ test "no three blocks beat the choice" (length: CaseSide, width: CaseSide, kind:
   piece = Footprint { length, width }
   expect (most_in_three_blocks(kind.deck(), piece) else 0)
     <= choose(kind.deck(), piece).layout.count()
+}
+
+test "the three blocks that are listed hold as many as a plain search finds" (
+  length: CaseSide,
+  width: CaseSide,
+) {
+  piece = Footprint { length, width }
+  expect fullest(:three_blocks, pallet, piece)?.count() == most_in_three_blocks(pallet, piece)
 }

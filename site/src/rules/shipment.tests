@@ -17,7 +17,7 @@ test "two millimeters on any side are free, and the third costs a truck" (side: 
 }
 
 test "width and depth lose cases from a layer, and height loses a layer" {
-  expect counts(Resize(:width, 196)) == (8, 7, 26, 5)
+  expect counts(Resize(:width, 196)) == (9, 7, 26, 5)
   expect counts(Resize(:depth, 49)) == (9, 7, 26, 5)
   expect counts(Resize(:height, 283)) == (10, 6, 26, 5)
 }

@@ -5,7 +5,7 @@ with test_tabs
 test "the story leads over the nearest cliff, explains it, and leads back" {
   tab = open_tab("/")
   expect tab.texts(css("#layer .advice p")) == [
-    "The nearest width that loses a row is 196 mm, with 8 cases to a layer.",
+    "The nearest width that loses a row is 196 mm, with 9 cases to a layer.",
     "The nearest width that gains a row is 173 mm, with 11 cases to a layer.",
   ]
   tab.click(css("#layer .advice p:first-child button"))

@@ -8,7 +8,7 @@ test "the ledger sets the reader's box beside today's" {
   tab = open_tab("/")
   tab.click("Add 3 mm")
   expect tab.texts(rows) == [
-    "Cases a layer 10 8 floor space",
+    "Cases a layer 10 9 floor space",
     "Layers a pallet 7 7 height",
     "Full pallets a truck 26 26 floor space",
     "Trucks a week 4 5",

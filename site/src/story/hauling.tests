@@ -7,14 +7,14 @@ test "today's carton needs four trucks, and three millimeters more needs five" {
   expect tab.texts(css("#truck > p b")) == ["26 full pallets", "floor space", "21,840 cartons"]
   expect tab.texts(css("#order > p b")) == ["6,667 cases", "96 pallets", "4 trucks"]
 
-  // A pallet of 56 cases weighs 56 × 5.1 + 25 = 310.6 kg, and a weekly truck costs 52 × $1,400.
+  // A pallet of 63 cases weighs 63 × 5.1 + 25 = 346.3 kg, and a weekly truck costs 52 × $1,400.
   tab.type("Width in millimeters", "196")
   expect tab.texts(css("#truck .gauge"))
-    == ["Floor space the limit 26 of 26 places", "Weight 8,075.6 kg of 20,000 kg"]
+    == ["Floor space the limit 26 of 26 places", "Weight 9,003.8 kg of 20,000 kg"]
   expect tab.texts(css("#truck > p"))[1]
-    == "A full truck carries 12 × 8 × 7 × 26 = 17,472 cartons, 4,368 fewer than today."
+    == "A full truck carries 12 × 9 × 7 × 26 = 19,656 cartons, 2,184 fewer than today."
   expect tab.texts(css("#order > p b"))
-    == ["6,667 cases", "120 pallets", "5 trucks", "$72,800 a year"]
+    == ["6,667 cases", "106 pallets", "5 trucks", "$72,800 a year"]
   expect tab.has_text(css("#order"), "costs an extra")
 }
 

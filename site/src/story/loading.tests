@@ -4,16 +4,17 @@ with test_tabs
 
 test "each pattern is drawn with its count, and the fullest is chosen" {
   tab = open_tab("/")
-  expect tab.texts(css(".patterns li")) == ["Straight 9", "Turned 8", "Two blocks 10", "Pinwheel 8"]
+  expect tab.texts(css(".patterns li"))
+    == ["Straight 9", "Turned 8", "Two blocks 10", "Three blocks 9", "Pinwheel 8"]
   drawn = Pattern.all.map(pattern => tab.count(css(".pattern-{pattern.name} rect")))
-  expect drawn == [9, 8, 10, 8]
+  expect drawn == [9, 8, 10, 9, 8]
   expect tab.texts(css(".patterns [aria-current]")) == ["Two blocks 10"]
   expect tab.texts(css("#layer > p b")) == ["floor space", "10 cases", "6%"]
 
-  // Eight cases of 402 × 286 mm cover 919,776 of the pallet's 1,200,000 square millimeters.
+  // Nine cases of 402 × 286 mm cover 1,034,748 of the pallet's 1,200,000 square millimeters.
   tab.type("Width in millimeters", "196")
-  expect tab.texts(css(".patterns [aria-current]")) == ["Turned 8"]
-  expect tab.texts(css("#layer > p b")) == ["floor space", "8 cases", "23%"]
+  expect tab.texts(css(".patterns [aria-current]")) == ["Three blocks 9"]
+  expect tab.texts(css("#layer > p b")) == ["floor space", "9 cases", "14%"]
 }
 
 test "three millimeters of height cost a layer, by a single millimeter" {
@@ -32,7 +33,7 @@ test "cases of eight go on best as a pinwheel" {
   // A straight row of five leaves room for three turned rows of three.
   tab = open_tab("/?case=eight")
   expect tab.texts(css(".patterns li"))
-    == ["Straight 10", "Turned 12", "Two blocks 14", "Pinwheel 15"]
+    == ["Straight 10", "Turned 12", "Two blocks 14", "Three blocks 14", "Pinwheel 15"]
   tab.click(css("#to-layer"))
   expect tab.count(css("#picture .case")) == 15
   tab.click(css("#to-case"))
@@ -52,4 +53,20 @@ test "the opening example's layer holds nine cases" {
   // A turned row of four, a straight block of four, and one turned case beside it.
   tab = open_tab("/?size=196")
   expect tab.texts(css("#layer > p b"))[1] == "9 cases"
+  expect tab.texts(css(".patterns li"))
+    == ["Straight 6", "Turned 8", "Two blocks 8", "Three blocks 9", "Pinwheel 8"]
+  expect tab.has_text(css("#layer > p"), "The best of five patterns holds 9 cases, in three blocks")
+  expect tab.texts(css("#pallet > p b"))[1] == "63 cases"
+  expect tab.texts(css("#order > p b"))[1..3] == ["106 pallets", "5 trucks"]
+  expect tab.texts(css("tbody tr"))[3] == "Trucks a week 4 5"
+  tab.click(css("#to-layer"))
+  expect tab.count(css("#picture .case")) == 9
+}
+
+test "the ninth case is lost at 210 mm, which has a flag too" {
+  tab = open_tab("/?size=209")
+  expect tab.texts(css(".patterns [aria-current]")) == ["Three blocks 9"]
+  tab.type("Width in millimeters", "210")
+  expect tab.texts(css(".patterns [aria-current]")) == ["Turned 8"]
+  expect tab.texts(css(".flags.stake-row li")).ends_with(["196", "210"])
 }

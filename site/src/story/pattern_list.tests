@@ -1,4 +1,4 @@
-import test_tabs { BoundingBox, BrowserTab, css }
+import test_tabs { BoundingBox, BrowserTab, css, open_tab }
 import ../samples
 
 with test_tabs
@@ -34,4 +34,14 @@ fn expect_true_list(tab: BrowserTab, plan: Shipment) {
 test "each pattern is drawn with its count and no overlap, and the marked one holds the most" {
   set_time_limit(120s)
   samples.show_samples("layer", expect_true_list)
+}
+
+test "each pattern's name fits its place in the list, however narrow the story is" {
+  tab = open_tab("/?size=196")
+  for (width, height) in [(320, 568), (568, 320), (896, 600), (1360, 800)] {
+    tab.resize(width, height)
+    for pattern in Pattern.all {
+      expect not tab.overflows_horizontally(css(".pattern-{pattern.name}"))
+    }
+  }
 }

@@ -7,10 +7,10 @@ test "the reader's step is set beside today's, with the way to the top" {
   tab.type("Width in millimeters", "200")
   tab.click(css("#to-order"))
   tab.scroll_by(css("#order h2"), 0.0, 800.0)
-  expect tab.texts(css("#stairs b")) == ["56 cases", "196 to 219 mm"]
+  expect tab.texts(css("#stairs b")) == ["63 cases", "196 to 209 mm"]
   expect tab.count(css("#picture .todays .case")) == 70
-    and tab.count(css("#picture .yours .case")) == 56
-  expect tab.texts(css("#picture .label")) == ["Today: 70 cases", "Yours: 56 cases"]
+    and tab.count(css("#picture .yours .case")) == 63
+  expect tab.texts(css("#picture .label")) == ["Today: 70 cases", "Yours: 63 cases"]
   tab.click(css("#stairs button"))
   expect tab.texts(css("#size b")) == ["195 mm"]
   expect tab.texts(css("#stairs p"))[1]
