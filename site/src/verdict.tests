@@ -66,3 +66,9 @@ test "pressing the verdict's size wins back just what it promised" {
     expect before.ends_with(" mm wins {prize} {stake.name} back.")
   }
 }
+
+test "a size that wins a row back isn't offered without the layer and the truck that it costs" {
+  tab = open_tab("/?side=depth&size=49&ceiling=1800")
+  expect tab.texts(css("#verdict"))[0]
+    .ends_with(" 48 mm wins a row back, but loses a layer and adds a truck.")
+}
