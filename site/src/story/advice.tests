@@ -1,4 +1,6 @@
-import test_tabs { css, open_tab }
+import test_tabs { BrowserTab, css, open_tab }
+import ../samples
+import ../words
 
 with test_tabs
 
@@ -49,4 +51,58 @@ test "two steps down, the blame falls on the layer that the nearest win would br
   tab = open_tab("/?side=depth&size=58")
   expect tab.texts(css("#layer .advice p"))[0]
     .ends_with("358 + 358 + 358 = 1,074 mm, which is 74 mm too much.")
+}
+
+// The cases in a layer, the layers and the trucks, from the top of the stage.
+fn counts_shown(tab: BrowserTab) -> List<Int> {
+  tab.texts(css("#to-layer b, #to-pallet b, #to-order b")).filter_map(count => count.to_int())
+}
+
+// How an offer has to end, if pressing it changes the counts like this.
+fn admission(before: [Int], after: [Int]) -> Text {
+  (layers, trucks) = (before[1] - after[1], after[2] - before[2])
+  var costs = List<Text>()
+  if after[0] < before[0] { costs.push("loses a row") }
+  if layers > 0 {
+    costs.push(if layers == 1 { "loses a layer" } else { "loses {layers} layers" })
+  }
+
+  if trucks > 0 {
+    costs.push(if trucks == 1 { "adds a truck" } else { "adds {trucks} trucks" })
+  }
+
+  match costs {
+    [] => ""
+    [only] => "{only}."
+    [first, second] => "{first} and {second}."
+    else => panic("a win can't cost all three")
+  }
+}
+
+const places_to_offer: List<Text> = [
+  "#verdict",
+  "#layer .advice p:nth-child(2)",
+  "#pallet .advice p:nth-child(2)",
+  "#order .advice p:nth-child(2)",
+  "#stairs p:has(.link)",
+]
+
+test "every size that's offered as a win names just what pressing it costs" {
+  set_time_limit(120s)
+  samples.show_samples("carton", (tab, plan) => {
+    before = counts_shown(tab)
+    offers = places_to_offer.filter(place => tab.count(css("{place} .link")) > 0)
+
+    // The page's only other sizes are those that it gives as the nearest loss.
+    losses = tab.count(css(".advice:not(.lost) p:first-child .link"))
+    expect tab.count(css(".link")) == offers.size + losses
+
+    for place in offers {
+      offer = tab.texts(css(place))[0]
+      tab.fire_event(css("{place} .link"), "click")
+      expect tab.texts(css("#size b")) != ["{plan.resize.size} mm"]
+      expect (offer.cut_text(", but ").1 else "") == admission(before, counts_shown(tab))
+      tab.type("{words.capitalized(plan.resize.side.name)} in millimeters", "{plan.resize.size}")
+    }
+  })
 }
