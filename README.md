@@ -9,17 +9,12 @@ A scrolling story that shows why a tiny change to a cereal box can cost a whole 
 
 It's written in Stet, needs Node 22.15 or later to build, and has no server. Stet's pages are experimental, and this one has only been tried in Chromium.
 
-## Open questions for the owner
-
-The spec doesn't settle these. Each says what the page does now.
-
-1. **Should the advice say what else a size changes?** It names the nearest size that wins one thing back, which may lose another. From a depth of 40 mm, 46 mm wins a layer back and gives up a row, so the pallet goes from 72 cases to 70. Two steps down, it names only the nearer step, and says when that wins just part back.
-
 ## Using it
 
 - Press **Add 3 mm**, or drag the picture or the staircase chart. After a drag, the arrow keys move a millimeter at a time. A touch that turns into a scroll or a pinch leaves the size as it was.
 - Choose width, depth or height. Each starts over from today's box. Height makes up for a change of width or depth, and depth for a change of height.
 - The chart flags each size that loses a row or a layer. The story names the nearest size that wins it back, and pressing that size takes you there.
+- A size that's offered as a win also names each row, layer or truck that it would cost, compared with your present size. That goes for the way onto the top step too.
 - The last chapter changes the cereal, the case, the pallet, the height limit and the order. Your choices are kept in the address, so you can send them to a client as a link.
 
 ## The rules that it keeps
@@ -37,13 +32,14 @@ These are **proved** of the code in site/src/rules. Every count there is an inte
 - The cases and the pallets each have room for the whole order, and one fewer wouldn't. The loads have exactly the trucks, pallets and cases that are counted. None is empty, every truck but the last has its count of full pallets, and only the order's last pallet may be short.
 - Each step of the staircase is the plan for its size. There's one flag wherever a millimeter loses a row or a layer, and none elsewhere. The stretches of trucks cover the chart, each with the right number, and the reader's step runs just as far as a pallet holds the same number of cases.
 - The size found to win or lose a row, a layer or a truck is the nearest on the chart with more or fewer of them, and none is found only if there's none. The top step that's found is the nearest with the most cases. Ties go as described below.
+- The costs found for a size are just those of the three in which it's worse than the reader's.
 
 The proofs stop at those answers. None says what the page draws or writes, or that the figures below are the right ones. Those about the staircase and the loads are for calls that end.
 
 These are **only tested**:
 
 - The pictures. For 39 shipments, at the chart's ends and just before each cliff under six sets of settings, tests work out from the screen where the pieces stand. They count the cartons, cases, layers, pallets and trucks, and check their sizes and that none overlaps or overhangs. The small pictures of the patterns are counted and checked for overlap and overhang.
-- The words and the chart. The counts, the limits, the nearest sizes and the reader's step are read back for the same shipments, and the flags for the same settings. The size under the picture is pressed, to see that it wins back what it promised. The rest has examples.
+- The words and the chart. The counts, the limits, the nearest sizes and the reader's step are read back for the same shipments, and the flags for the same settings. The size under the picture is pressed, to see that it wins back what it promised. Every size that's offered as a win for those shipments is pressed too, to see that it costs just what it named. The rest has examples.
 - That the reader's box and today's are steps of the staircase that's shown. Page tests check that after each event.
 - That a pinwheel around any other hole never beats the chosen layer. That's tried for every case and pallet on offer. Patterns of more blocks aren't tried, and may hold more.
 - The line of cases that's blamed for a lost row, which is compared with a scan of every millimeter. The freight bill and the bare share of a pallet have examples.

@@ -42,3 +42,6 @@ section > p b { color: var(--primary-text); white-space: nowrap; }
   article, article * { scroll-margin-top: var(--stage-height); }
   h1, h2 { margin-bottom: 0.6rem; }
 }
+
+/* The verdict's third line mustn't come out of the picture, which is small already. */
+@media (width < 28rem) and (orientation: portrait) { :root { --stage-height: calc(60svh + 0.8rem); } }

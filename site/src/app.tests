@@ -41,7 +41,7 @@ test "on a narrow phone, a unit doesn't run into the next level's count" {
   expect not tab.bounding_box(css("#to-case span")).overlaps(tab.bounding_box(css("#to-layer b")))
 }
 
-test "at any size of window, each count stays in its own column and the verdict in its two lines" {
+test "at any size of window, each count stays in its own column and the verdict in its own lines" {
   set_time_limit(120s)
 
   // These have counts of two digits, and the longest kind of verdict.
@@ -49,11 +49,15 @@ test "at any size of window, each count stays in its own column and the verdict 
     each(
       "/?side=depth&size=58&order=150000",
       "/?side=depth&size=62&case=eight&order=150000&ceiling=2600",
+      "/?size=230&case=eight&ceiling=2600",
+      "/?side=height&size=240&case=sixteen&cereal=muesli&pallet=euro&ceiling=2400&order=150000",
     )
   )
-  upright = [320, 344, 352, 360, 390, 559, 560, 768, 895, 896].map(width => (width, 2 * width))
-  sideways = [568, 667, 844, 1055, 1056, 1280].map(width => (width, width * 9 / 16))
-  for (width, height) in upright + sideways {
+  upright = [320, 344, 352, 360, 390, 447, 448, 450, 559, 560, 600, 768, 895, 896].map(
+    width => (width, 2 * width)
+  )
+  sideways = [568, 667, 732, 844, 1055, 1056, 1280].map(width => (width, width * 9 / 16))
+  for (width, height) in upright + sideways + [(800, 600)] {
     tab.resize(width, height)
     columns = tab.bounding_boxes(css("nav button"))
     for i in 1..columns.size {
@@ -64,7 +68,7 @@ test "at any size of window, each count stays in its own column and the verdict 
 
     room = tab.bounding_box(css("#verdict"))
     for part in tab.bounding_boxes(css("#verdict > *")) {
-      expect part.y + part.height / 2.0 < room.y + room.height
+      expect part.y + part.height - 2.0 < room.y + room.height
     }
   }
 }

@@ -1,5 +1,6 @@
 .stage {
   --label-size: 17px;
+  container-type: inline-size;
   position: sticky;
   top: 0;
   z-index: 1;

@@ -2,7 +2,8 @@
 import ./choices
 import ./rules/shipment { Shipment }
 import ./rules/staircase { Stake, is_better }
-import ./story/advice { SizeLink }
+import ./story/advice { Win }
+import ./words
 
 // What has changed since today, as in ["loses a row", "adds a truck"].
 live changes = Stake.all.filter_map(stake => advice.change(choices.todays, choices.yours, stake))
@@ -12,8 +13,7 @@ live first_loss = Stake.all.first_where(stake => is_better(choices.todays, choic
 live summary = match @changes {
   [] if choices.resize.change() == 0 => "This is today’s box. Drag it, or drag the chart."
   [] => "Every count is the same as today."
-  [only] => "This box {only}."
-  else => "This box {@changes[..@changes.size - 1].join(", ")} and {@changes[@changes.size - 1]}."
+  else => "This box {words.listed(@changes)}."
 }
 
 // Lost layers and trucks are counted, but any loss of cases from a layer is called "a row".
@@ -27,7 +27,7 @@ pub view Verdict() {
     <strong class.costly={is_better(choices.todays, choices.yours, :truck)}>{@summary}</strong>
     if @first_loss is some(stake)
         and choices.stairs.nearest_win(choices.yours, stake) is some(win) {
-      " " <SizeLink size={win.resize.size}/> " wins {prize(win, stake)} back."
+      " " <span><Win plan={win}>" wins {prize(win, stake)} back"</Win></span>
     }
   </p>
 }

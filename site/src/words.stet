@@ -29,8 +29,14 @@ pub fn limit_names(capacity: Capacity) -> Text {
   capacity.limits.map(limit => limit.label).join(" and ")
 }
 
+pub fn listed(parts: [Text]) -> Text {
+  if parts.size < 2 { return parts.join("") }
+  "{parts[..parts.size - 1].join(", ")} and {parts[parts.size - 1]}"
+}
+
 pub fn capitalized(text: Str) -> Text { "{text[..1].upper_ascii()}{text[1..]}" }
 
 expect tenths_as_mm(2758) == "275.8\u{a0}mm" and tenths_as_mm(460) == "46\u{a0}mm"
 expect kg(1_000_200) == "1,000.2\u{a0}kg" and kg(382_000) == "382\u{a0}kg"
+expect listed(["a"]) == "a" and listed(["a", "b", "c"]) == "a, b and c"
 expect signed(-4368) == "−4,368" and signed(3) == "+3"

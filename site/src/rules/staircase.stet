@@ -17,6 +17,13 @@ pub fn is_better(a: Shipment, b: Shipment, stake: Stake) -> Bool {
   }
 }
 
+// What a reader gives up by going from one shipment to another.
+pub fn costs(from: Shipment, to: Shipment) -> List<Stake> {
+  claim every stake: Stake { result.has(stake) == (score(to, stake) < score(from, stake)) }
+
+  Stake.all.filter(stake => is_better(from, to, stake))
+}
+
 // There's a step for each millimeter, from the smallest size to the largest.
 pub type Staircase { pub readonly side: Side, pub readonly steps: List<Shipment> }
   claim @steps.size == @side.largest - @side.smallest + 1

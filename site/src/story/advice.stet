@@ -61,6 +61,7 @@ pub view Advice(stake: Stake) {
         stake={stake}
         effect={deed(stake, false)}
         plan={choices.stairs.nearest_loss(yours, stake)}
+        is_win={false}
       />
       <Offer stake={stake} effect={deed(stake, true)} plan={win}/>
     }
@@ -75,18 +76,32 @@ view Overrun(fitting: Shipment) {
   <strong>"{words.mm(line.excess())} too much"</strong> "."
 }
 
-view Offer(stake: Stake, effect: Str, plan: Shipment?) {
+view Offer(stake: Stake, effect: Str, plan: Shipment?, is_win: Bool = true) {
   <p>
     if plan is some(offered) {
       "The nearest {choices.side.name} that {effect} is "
-      <SizeLink size={offered.resize.size}/>
-      ", with {tally(offered, stake)}."
+      if is_win {
+        <Win plan={offered}>", with {tally(offered, stake)}"</Win>
+      } else {
+        <SizeLink size={offered.resize.size}/> ", with {tally(offered, stake)}."
+      }
     } else {
       "No {choices.side.name} on the chart {effect}."
     }
   </p>
 }
 
-pub view SizeLink(size: Int) {
+// Ends a sentence with a size, what's said for it, and what it would cost the reader. Other files
+// can only offer a size this way.
+pub view Win(plan: Shipment, children: view()) {
+  costs =
+    staircase.costs(choices.yours, plan).filter_map(stake => change(choices.yours, plan, stake))
+
+  <SizeLink size={plan.resize.size}/>
+  children()
+  if costs.is_empty() { "." } else { ", but {words.listed(costs)}." }
+}
+
+view SizeLink(size: Int) {
   <button class="link" on.click={choices.set_size(size)}>{words.mm(size)}</button>
 }

@@ -8,7 +8,7 @@ test "the story leads over the nearest cliff, explains it, and leads back" {
   tab = open_tab("/")
   expect tab.texts(css("#layer .advice p")) == [
     "The nearest width that loses a row is 196 mm, with 9 cases to a layer.",
-    "The nearest width that gains a row is 173 mm, with 11 cases to a layer.",
+    "The nearest width that gains a row is 173 mm, with 11 cases to a layer, but loses a layer.",
   ]
   tab.click(css("#layer .advice p:first-child button"))
   expect tab.texts(css("#layer .advice p")) == [
@@ -51,6 +51,19 @@ test "two steps down, the blame falls on the layer that the nearest win would br
   tab = open_tab("/?side=depth&size=58")
   expect tab.texts(css("#layer .advice p"))[0]
     .ends_with("358 + 358 + 358 = 1,074 mm, which is 74 mm too much.")
+}
+
+test "an offer names no cost that it doesn't have" {
+  // Both 40 mm and 46 mm need four trucks.
+  tab = open_tab("/?side=depth&size=40")
+  expect tab.texts(css("#pallet .advice p"))[1..]
+    == ["The nearest depth that wins it back is 46 mm, with 7 layers of 10 cases, but loses a row."]
+}
+
+test "the way onto the top step says what it costs too" {
+  tab = open_tab("/?side=depth")
+  expect tab.texts(css("#stairs p"))[1]
+    .ends_with("The top step holds 72, and the nearest way onto it is 40 mm, but loses a layer.")
 }
 
 // The cases in a layer, the layers and the trucks, from the top of the stage.

@@ -1,7 +1,7 @@
 // The chapter on reading the staircase chart.
 import ../choices
 import ../words
-import ./advice { SizeLink }
+import ./advice { Win }
 
 pub view StairsChapter() {
   (yours, side) = (choices.yours, choices.side)
@@ -25,7 +25,7 @@ pub view StairsChapter() {
         " No step is higher."
       } else {
         " The top step holds {peak.cases_per_pallet()}, and the nearest way onto it is "
-        <SizeLink size={peak.resize.size}/> "."
+        <Win plan={peak}/>
       }
     </p>
     <p>"So before you redraw a box, don’t ask how big the change is. Ask where the edge is."</p>

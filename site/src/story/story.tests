@@ -83,7 +83,10 @@ fn expect_true_step(tab: BrowserTab, plan: Shipment, stairs: Staircase) {
     "holds {peak.cases_per_pallet()}, and the nearest way onto it is {peak.resize.size} mm."
   }
 
-  expect tab.texts(css("#stairs p"))[1].ends_with(ending)
+  // What that size costs is tested in advice.tests.
+  paragraph = tab.texts(css("#stairs p"))[1]
+  (offer, costs) = paragraph.cut_text(", but ")
+  expect (if costs is none { "{offer}" } else { "{offer}." }).ends_with(ending)
 }
 
 fn expect_true_chart(tab: BrowserTab, stairs: Staircase) {
