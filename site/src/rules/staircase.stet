@@ -55,6 +55,22 @@ pub fn Staircase.nearest_win(self, from: Shipment, stake: Stake) -> Shipment? {
   nearest(@steps.filter(step => is_better(step, from, stake)), from)
 }
 
+// The nearest size that's at least as good as `goal` in this one thing.
+pub fn Staircase.nearest_match(self, from: Shipment, goal: Shipment, stake: Stake) -> Shipment? {
+  claim (result is none) == (every step in @steps { score(step, stake) < score(goal, stake) })
+  claim if result is some(found) {
+    @steps.has(found) and score(found, stake) >= score(goal, stake)
+  }
+
+  claim if result is some(found) {
+    every step in @steps {
+      if score(step, stake) >= score(goal, stake) { is_first_choice(found, step, from) }
+    }
+  }
+
+  nearest(@steps.filter(step => not is_better(goal, step, stake)), from)
+}
+
 pub fn Staircase.nearest_loss(self, from: Shipment, stake: Stake) -> Shipment? {
   claim (result is none) == (every step in @steps { score(step, stake) >= score(from, stake) })
   claim if result is some(loss) { @steps.has(loss) and score(loss, stake) < score(from, stake) }

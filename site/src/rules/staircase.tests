@@ -28,6 +28,20 @@ test "two steps down, the nearer row is won back first" {
   expect winning_size(:depth, 58, :row) == 53
 }
 
+test "the whole way back is to the nearest size that's as good as today's" {
+  stairs = Staircase(:depth, Terms {})
+  for (from, stake, size) in [
+    (58, Stake.row, 48),
+    (58, Stake.truck, 53),
+    (36, Stake.layer, 46),
+    (51, Stake.truck, 53),
+    (43, Stake.truck, 46),
+  ] {
+    expect stairs.nearest_match(stairs.steps[from - 36], stairs.steps[46 - 36], stake)?.resize.size
+      == size
+  }
+}
+
 test "a tie goes to the size that's closer to today's" {
   // Both 40 mm and 46 mm save a truck.
   expect winning_size(:depth, 43, :truck) == 46

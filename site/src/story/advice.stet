@@ -56,6 +56,13 @@ pub view Advice(stake: Stake) {
         effect={if is_partial { "wins part of it back" } else { "wins it back" }}
         plan={win}
       />
+      if is_partial {
+        <Offer
+          stake={stake}
+          effect="wins it all back"
+          plan={choices.stairs.nearest_match(yours, todays, stake)}
+        />
+      }
     } else {
       <Offer
         stake={stake}

@@ -38,12 +38,19 @@ test "the story says so when no size does better" {
   expect tab.texts(css("#order .advice p"))[1] == "No width on the chart saves a truck."
 }
 
-test "two steps down, the nearest win isn't passed off as the whole way back" {
+test "two steps down, the story offers part of the way back, and then all of it" {
   tab = open_tab("/")
   tab.click("Depth")
   tab.type("Depth in millimeters", "58")
-  expect tab.texts(css("#layer .advice p"))[1]
-    == "The nearest depth that wins part of it back is 53 mm, with 9 cases to a layer."
+  expect tab.texts(css("#layer .advice p"))[1..] == [
+    "The nearest depth that wins part of it back is 53 mm, with 9 cases to a layer.",
+    "The nearest depth that wins it all back is 48 mm, with 10 cases to a layer, but loses a layer.",
+  ]
+  expect tab.texts(css("#order .advice p"))[1..] == [
+    "The nearest depth that wins part of it back is 60 mm, with 5 trucks.",
+    "The nearest depth that wins it all back is 53 mm, with 4 trucks.",
+  ]
+  expect tab.texts(css("#verdict button")) == ["53 mm"]
 }
 
 test "two steps down, the blame falls on the layer that the nearest win would bring back" {
@@ -95,8 +102,11 @@ fn admission(before: [Int], after: [Int]) -> Text {
 const places_to_offer: List<Text> = [
   "#verdict",
   "#layer .advice p:nth-child(2)",
+  "#layer .advice p:nth-child(3)",
   "#pallet .advice p:nth-child(2)",
+  "#pallet .advice p:nth-child(3)",
   "#order .advice p:nth-child(2)",
+  "#order .advice p:nth-child(3)",
   "#stairs p:has(.link)",
 ]
 

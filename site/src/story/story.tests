@@ -56,9 +56,14 @@ fn expect_true_advice(tab: BrowserTab, plan: Shipment, stairs: Staircase) {
     is_lost = staircase.is_better(todays, plan, stake)
     expect tab.count(css("#{chapter} .lost")) == if is_lost { 1 } else { 0 }
     offers = tab.texts(css("#{chapter} .advice p"))
-    expect offers.size == 2 and names(offers[1], win)
+    is_partial = win is some(better) and staircase.is_better(todays, better, stake)
+    expect offers.size == (if is_partial { 3 } else { 2 }) and names(offers[1], win)
+    if is_partial {
+      expect offers[2].contains("wins it all back")
+      expect names(offers[2], stairs.nearest_match(plan, todays, stake))
+    }
+
     if is_lost {
-      is_partial = win is some(better) and staircase.is_better(todays, better, stake)
       expect offers[1].contains(if is_partial { "wins part of it back" } else { "wins it back" })
     } else {
       expect names(offers[0], loss)
