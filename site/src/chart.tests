@@ -1,4 +1,4 @@
-import test_tabs { BrowserTab, css, open_tab }
+import test_tabs { BoundingBox, BrowserTab, css, open_tab }
 
 with test_tabs
 
@@ -62,4 +62,14 @@ test "the thumb, the cursor and the stretch of trucks all line up with the size"
 
   last_stretch = tab.bounding_box(css(".stretches li:last-child"))
   expect x_of(tab, 195) < last_stretch.x - tab.bounding_box(lanes).x < x_of(tab, 196)
+}
+
+// A number with no room is still there for screen readers, so this goes by its size.
+fn is_legible(number: BoundingBox) -> Bool { number.width > 10.0 }
+
+test "a close neighbor doesn't take the number from the flag that's nearest the reader" {
+  tab = open_tab("/?side=width&case=eight")
+  tab.resize(each(1360, 375), 800)
+  expect is_legible(tab.bounding_box(css(".flags.stake-row span", text: "196")))
+  expect is_legible(tab.bounding_box(css(".flags.stake-layer span", text: "191")))
 }
