@@ -1,4 +1,6 @@
 import test_tabs { BoundingBox, BrowserTab, css, open_tab }
+import ./rules/shipment { Terms }
+import ./samples
 
 with test_tabs
 
@@ -72,4 +74,45 @@ test "a close neighbor doesn't take the number from the flag that's nearest the 
   tab.resize(each(1360, 375), 800)
   expect is_legible(tab.bounding_box(css(".flags.stake-row span", text: "196")))
   expect is_legible(tab.bounding_box(css(".flags.stake-layer span", text: "191")))
+}
+
+fn expect_legible_flags(tab: BrowserTab, stake: Stake, size: Int) {
+  (chart, line) = (tab.bounding_box(lanes), ".flags.stake-{stake.name}")
+  distances =
+    tab.texts(css("{line} li")).filter_map(text => text.to_int()).map(at => (at - size).abs())
+  numbers = tab.bounding_boxes(css("{line} span"))
+  expect numbers.size == distances.size
+  var is_nearest_shown = false
+  for i, number in numbers {
+    if distances[i] == distances.min() and is_legible(number) { is_nearest_shown = true }
+  }
+
+  expect is_nearest_shown
+
+  shown = numbers.filter(is_legible)
+  for i, number in shown {
+    expect chart.x - 0.1 <= number.x and number.x + number.width <= chart.x + chart.width + 0.1
+    for earlier in shown[..i] { expect earlier.x + earlier.width <= number.x + 0.1 }
+  }
+}
+
+test "the nearest flag in each line shows its number, and none overlaps another or leaves the chart" {
+  set_time_limit(120s)
+
+  // These have the most crowded flags, and flags at the very ends.
+  (side, terms) = each(
+    (Side.width, Terms { pack: :eight, height_limit: 2230 }),
+    (Side.depth, Terms { pack: :eight, height_limit: 2350 }),
+    (Side.height, Terms { pack: :eight, height_limit: 2245 }),
+    (Side.height, Terms { cereal: :muesli, pallet: :american }),
+  )
+  tab = open_tab(samples.link_to(side, terms))
+  tab.resize(each(320, 375, 1360), 800)
+  for cliff in Staircase(side, terms).cliffs() {
+    for size in [cliff.kept_at, cliff.lost_at] {
+      tab.type("{words.capitalized(side.name)} in millimeters", "{size}")
+      expect_legible_flags(tab, :row, size)
+      expect_legible_flags(tab, :layer, size)
+    }
+  }
 }
