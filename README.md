@@ -13,7 +13,7 @@ It's written in Stet, needs Node 22.15 or later to build, and has no server. Ste
 
 - Press **Add 3 mm**, or drag the picture or the staircase chart. After a drag, the arrow keys move a millimeter at a time. A touch that turns into a scroll or a pinch leaves the size as it was.
 - Choose width, depth or height. Each starts over from today's box. Height makes up for a change of width or depth, and depth for a change of height.
-- The chart flags each size that loses a row or a layer. The story names the nearest size that wins it back, and pressing that size takes you there. If it only wins part back, the story also names the nearest that wins it all back, while the line under the picture keeps to one size.
+- The chart flags each size that loses a row or a layer. Where flags are crowded, those nearer your size keep their numbers, and the nearest in each line always does. The story names the nearest size that wins it back, and pressing that size takes you there. If it only wins part back, the story also names the nearest that wins it all back, while the line under the picture keeps to one size.
 - A size that's offered as a win also names each row, layer or truck that it would cost, compared with your present size. That goes for the way onto the top step too.
 - The last chapter changes the cereal, the case, the pallet, the height limit and the order. Your choices are kept in the address, so you can send them to a client as a link.
 
@@ -33,6 +33,7 @@ These are **proved** of the code in site/src/rules. Every count there is an inte
 - Each step of the staircase is the plan for its size. There's one flag wherever a millimeter loses a row or a layer, and none elsewhere. The stretches of trucks cover the chart, each with the right number, and the reader's step runs just as far as a pallet holds the same number of cases.
 - The size found to win or lose a row, a layer or a truck is the nearest on the chart with more or fewer of them, and none is found only if there's none. The size found to win it all back is the nearest that's at least as good as today's in that one thing. The top step that's found is the nearest with the most cases. Ties go as described below.
 - The costs found for a size are just those of the three in which it's worse than the reader's.
+- In each line of flags, the one whose number is nearest the reader's size is given room for it, and no two numbers overlap in the room that they're given. That the style sheet draws them so, and that the other flags get what room there is, is only tested.
 
 The proofs stop at those answers. None says what the page draws or writes, or that the figures below are the right ones. Those about the staircase and the loads are for calls that end.
 

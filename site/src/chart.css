@@ -18,7 +18,7 @@
 .y-title { align-self: center; width: 3.2rem; line-height: 1.15; }
 .lanes > * { position: relative; }
 ul { margin: 0; padding: 0; list-style: none; }
-li { margin: 0; container-type: inline-size; }
+li { margin: 0; }
 
 .stake-row { --stake: light-dark(#9a5200, #f0b060); }
 .stake-layer { --stake: light-dark(#74449b, #cba6ee); }
@@ -60,25 +60,39 @@ path { vector-effect: non-scaling-stroke; fill: none; }
 }
 input:focus-visible ~ .thumb { outline: 2px solid var(--primary-text); outline-offset: 2px; }
 
-.flags li { position: absolute; height: 100%; display: flex; }
+/* Each item is a pole. Its box is as wide as a number, or as its room if that's less. */
+.flags { --number-width: calc(3ch + 8px); container-type: inline-size; font-weight: 700; }
+.flags li { position: absolute; width: 2px; height: 100%; background: var(--stake); }
+.flags div {
+  --inset: min(0px, var(--to-end) - var(--number-width));
+  position: absolute;
+  z-index: 1;
+  inset: 2px auto 2px var(--inset);
+  width: min(var(--room), var(--number-width));
+  container-type: inline-size;
+}
+
+/* A number covers any pole in its way, which then shows above and below it. */
 .flags span {
-  box-shadow: inset 2px 0 var(--stake);
-  padding: 0 3px 0 5px;
-  background: color-mix(in srgb, var(--stake) 13%, transparent);
+  position: absolute;
+  inset: 0 0 0 2px;
+  background: color-mix(in srgb, var(--stake) 13%, var(--stage));
   color: var(--stake);
-  font-weight: 700;
+  line-height: calc(var(--lane-height) - 4px);
+  text-align: center;
   white-space: nowrap;
 }
-.flags .leftward { translate: -100%; justify-content: end; }
-.flags .leftward span { padding: 0 5px 0 3px; box-shadow: inset -2px 0 var(--stake); }
+.flags .leftward { margin-left: -2px; }
+.flags .leftward div { left: auto; right: var(--inset); }
+.flags .leftward span { inset: 0 2px 0 0; }
 
 .stretches { display: flex; text-align: center; font-weight: 700; white-space: nowrap; }
-.stretches li { background: var(--rule); box-shadow: inset -1px 0 var(--stage); }
+.stretches li { container-type: inline-size; background: var(--rule); box-shadow: inset -1px 0 var(--stage); }
 .stretches .worse { background: color-mix(in srgb, var(--loss) 16%, transparent); color: var(--loss); }
 .stretches .better { background: color-mix(in srgb, var(--gain) 20%, transparent); color: var(--gain); }
 
 /* A number with no room is left to screen readers, and its mark stays. */
-@container (width < 1.4rem) { .flags li span, .flags li.leftward span { padding: 0 1px; font-size: 0; } }
+@container (width < calc(3ch + 7.9px)) { .flags span { width: 0; font-size: 0; } }
 @container (width < 0.5rem) { .stretches span { font-size: 0; } }
 
 @media (width < 35rem), (height < 35rem) {

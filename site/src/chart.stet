@@ -1,6 +1,7 @@
 // The staircase chart, which is also the slider that sets the carton's size.
 import ./choices
 import ./rules/carton { Side }
+import ./rules/flags
 import ./rules/staircase { Cliff, Stake, Staircase }
 import ./scrubber { Scrubber }
 import ./words
@@ -98,28 +99,21 @@ view Slider(side: Side) {
 
 // A flag stands on each cliff, and flies toward the side where the row or the layer is lost.
 view Flags(stake: Stake) {
-  flags = @cliffs.filter(cliff => cliff.stake == stake)
+  hoisted = flags.hoist(@cliffs.filter(cliff => cliff.stake == stake), choices.resize)
 
   <ul class="flags stake-{stake.name}" aria-label="Sizes that lose a {stake.name}">
-    for i, cliff in flags key i {
+    for i, flag in hoisted.sorted_by(flag => flag.cliff.kept_at + flag.cliff.lost_at) key i {
+      (pole, is_leftward) = (edge_of(flag.cliff), flag.cliff.lost_at < flag.cliff.kept_at)
       <li
-        class.leftward={cliff.lost_at < cliff.kept_at}
-        style.left="{edge_of(cliff)}%"
-        style.width="{room_for(cliff, flags)}%"
+        class.leftward={is_leftward}
+        style.left="{pole}%"
+        style.--room="{F64(flag.room) * @column / 2.0}cqw"
+        style.--to-end="{if is_leftward { pole } else { 100.0 - pole }}cqw"
       >
-        <span>{cliff.lost_at}</span>
+        <div><span>{flag.cliff.lost_at}</span></div>
       </li>
     }
   </ul>
-}
-
-// A flag may reach the next one's pole, or halfway there if that one flies toward it.
-fn room_for(cliff: Cliff, flags: [Cliff]) -> F64 {
-  direction = cliff.lost_at - cliff.kept_at
-  ahead = flags.filter(other => (edge_of(other) - edge_of(cliff)) * F64(direction) > 0.0)
-  next = ahead.min_by(other => (other.lost_at - cliff.lost_at).abs()) else return 10.0
-  gap = (edge_of(next) - edge_of(cliff)).abs()
-  min(10.0, if next.lost_at - next.kept_at == direction { gap } else { gap / 2.0 })
 }
 
 view Stretches() {

@@ -96,6 +96,12 @@ fn expect_legible_flags(tab: BrowserTab, stake: Stake, size: Int) {
   }
 }
 
+test "every flag that has room shows its number" {
+  tab = open_tab("/")
+  tab.resize(each(1360, 375), 800)
+  expect tab.bounding_boxes(css(".flags span")).count(is_legible) == 7
+}
+
 test "the nearest flag in each line shows its number, and none overlaps another or leaves the chart" {
   set_time_limit(120s)
 
