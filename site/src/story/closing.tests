@@ -57,3 +57,8 @@ test "under a lower ceiling, a better box saves a truck" {
   expect tab.texts(css("#verdict")) == ["This box gains a layer and saves a truck."]
   expect tab.has_text(css("#order"), "saves $72,800 a year")
 }
+
+test "the ledger's last two headings don't read as one" {
+  headings = open_tab("/").bounding_boxes(css("thead th > *"))
+  expect headings[3].x - (headings[2].x + headings[2].width) >= 20.0
+}
