@@ -62,3 +62,16 @@ test "the ledger's last two headings don't read as one" {
   headings = open_tab("/").bounding_boxes(css("thead th > *"))
   expect headings[3].x - (headings[2].x + headings[2].width) >= 20.0
 }
+
+test "in any window, all the ledger's headings stand apart and it needs no scrolling" {
+  tab = open_tab(each("/", "/?cereal=muesli&order=150000"))
+  for (width, height) in [(320, 568), (375, 667), (768, 1024), (896, 600), (1360, 800)] {
+    tab.resize(width, height)
+    headings = tab.bounding_boxes(css("thead th > *"))
+    for i in 1..headings.size {
+      expect headings[i].x - (headings[i - 1].x + headings[i - 1].width) >= 20.0
+    }
+
+    expect tab.bounding_box(css("table")).width <= tab.bounding_box(css("#terms h2")).width + 0.5
+  }
+}
