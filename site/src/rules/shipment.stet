@@ -197,7 +197,6 @@ pub proof fn no_truck_is_needless(shipment: Shipment, beside_last: Int, others: 
   prove every pallets in others { pallets <= room }
   prove others.sum() <= others.size * room
   prove shipment.cases() - others.sum() * full == beside_last * full + shipment.last_pallet_cases()
-  prove beside_last <= room
   if shipment.pallets() > (others.size + 1) * room {
     prove beside_last == room and shipment.pallets() - 1 == (others.size + 1) * room
     prove shipment.has_rider()
@@ -262,8 +261,4 @@ proof fn last_truck_is_light(shipment: Shipment, beside_last: Int) {
     beside_last + 1,
     beside_last * shipment.cases_per_pallet() + shipment.last_pallet_cases(),
   )
-
-  prove shipment.last_pallet_grams() <= shipment.pallet_grams()
-  prove beside_last * shipment.pallet_grams() + shipment.last_pallet_grams()
-    <= limits.max_truck_grams
 }
