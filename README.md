@@ -13,7 +13,8 @@ It's written in Stet, needs Node 22.15 or later to build, and has no server. Ste
 
 - Press **Add 3 mm**, or drag the picture or the staircase chart. After a drag, the arrow keys move a millimeter at a time. A touch that turns into a scroll or a pinch leaves the size as it was.
 - Choose width, depth or height. Each starts over from today's box. Height makes up for a change of width or depth, and depth for a change of height.
-- The chart flags each size that loses a row or a layer. Where flags are crowded, those nearer your size keep their numbers, and the nearest in each line always does. The story names the nearest size that wins it back, and pressing that size takes you there. If it only wins part back, the story also names the nearest that wins it all back, while the line under the picture keeps to one size.
+- The chart flags each size that loses a row or a layer. Where flags are crowded, those nearer your size keep their numbers, and the nearest in each line always does.
+- The story names the nearest size that wins back what you've lost, and pressing that size takes you there. If it only wins part back, the story also names the nearest that wins it all back, while the line under the picture keeps to one size.
 - A size that's offered as a win also names each row, layer or truck that it would cost, compared with your present size. That goes for the way onto the top step too.
 - The last chapter changes the cereal, the case, the pallet, the height limit and the order. Your choices are kept in the address, so you can send them to a client as a link.
 
@@ -26,21 +27,21 @@ These are **proved** of the code in site/src/rules. Every count there is an inte
 - A case fits its cartons, with under a millimeter to spare each way.
 - The places given to cases never overlap or overhang the pallet, whichever way it's turned, and there are exactly as many as the count. The same goes for the places in a trailer.
 - The chosen layer holds at least as many cases as every layout that was tried, its pattern is rightly named, and a tie goes to the simpler pattern. The same search loads the trailer.
-- The search can't shrink. It does at least as well as straight rows, turned rows, two or three blocks that meet at any millimeter, and every pinwheel whose hole is flush with whole cases, counting from the top and left. Two blocks, three blocks or a pinwheel only count if each block holds a case.
+- The search can't shrink. It does at least as well as straight rows, turned rows, two or three blocks that meet at any millimeter, and every pinwheel whose hole is flush with whole cases, counting from the top and left. Two blocks, three blocks or a pinwheel only count if each block holds a case. For two or three blocks, a layout stands for its mirror images too.
 - No pallet is too tall or too heavy, and no truck is overfull or overweight. However the same pallets were shared out, at their real weights, fewer trucks couldn't carry them.
 - The limits named for a stack or a truck are just those that one more layer or full pallet would break, and there's always at least one.
 - The cases and the pallets each have room for the whole order, and one fewer wouldn't. The loads have exactly the trucks, pallets and cases that are counted. None is empty, every truck but the last has its count of full pallets, and only the order's last pallet may be short.
 - Each step of the staircase is the plan for its size. There's one flag wherever a millimeter loses a row or a layer, and none elsewhere. The stretches of trucks cover the chart, each with the right number, and the reader's step runs just as far as a pallet holds the same number of cases.
 - The size found to win or lose a row, a layer or a truck is the nearest on the chart with more or fewer of them, and none is found only if there's none. The size found to win it all back is the nearest that's at least as good as today's in that one thing. The top step that's found is the nearest with the most cases. Ties go as described below.
-- The costs found for a size are just those of the three in which it's worse than the reader's.
+- A size is found to cost a row, a layer or a truck just where it's worse in that than the reader's. How many it costs, and the wording, are only tested.
 - In each line of flags, the one whose number is nearest the reader's size is given room for it, and no two numbers overlap in the room that they're given. That the style sheet draws them so, and that the other flags get what room there is, is only tested.
 
-The proofs stop at those answers. None says what the page draws or writes, or that the figures below are the right ones. Those about the staircase and the loads are for calls that end.
+The proofs stop at those answers. None says what the page draws or writes, or that the figures below are the right ones. Those about the staircase, its flags and the loads are for calls that end.
 
 These are **only tested**:
 
-- The pictures. For 39 shipments, at the chart's ends and just before each cliff under six sets of settings, tests work out from the screen where the pieces stand. They count the cartons, cases, layers, pallets and trucks, and check their sizes and that none overlaps or overhangs. The small pictures of the patterns are counted and checked for overlap and overhang.
-- The words and the chart. The counts, the limits, the nearest sizes and the reader's step are read back for the same shipments, and the flags for the same settings. The size under the picture is pressed, to see that it wins back what it promised. Every size that's offered as a win for those shipments is pressed too, to see that it costs just what it named. The rest has examples.
+- The pictures. For 48 shipments, at the chart's ends and just before each cliff under six sets of settings, tests work out from the screen where the pieces stand. They count the cartons, cases, layers, pallets and trucks, and check their sizes and that none overlaps or overhangs. The small pictures of the patterns are counted and checked for overlap and overhang.
+- The words and the chart. The counts, the limits, the short pallet that rides along, the nearest sizes and the reader's step are read back for the same shipments, and the flags for the same settings. The size under the picture is pressed, to see that it wins back what it promised. Every size that's offered as a win for those shipments is pressed too, to see that it costs just what it named. The rest has examples.
 - That the reader's box and today's are steps of the staircase that's shown. Page tests check that after each event.
 - That a pinwheel around any other hole never beats the chosen layer. That's tried for every case and pallet on offer. Patterns of more blocks aren't tried, and may hold more.
 - The line of cases that's blamed for a lost row, which is compared with a scan of every millimeter. The freight bill and the bare share of a pallet have examples.
