@@ -16,7 +16,17 @@ It's written in Stet, needs Node 22.15 or later to build, and has no server. Ste
 - The chart flags each size that loses a row or a layer. Where flags are crowded, those nearer your size keep their numbers, and the nearest in each line always does.
 - The story names the nearest size that wins back what you've lost, and pressing that size takes you there. If it only wins part back, the story also names the nearest that wins it all back, while the line under the picture keeps to one size.
 - A size that's offered as a win also names each row, layer or truck that it would cost, compared with your present size. That goes for the way onto the top step too.
-- The last chapter changes the cereal, the case, the pallet, the height limit and the order. Your choices are kept in the address, so you can send them to a client as a link.
+- The last chapter changes the cereal, the case, the pallet, the height limit, the order and a trip's cost. The last three can be typed, as any whole number from 1,600 to 2,600 mm, from 10,000 to 150,000 cartons and from $100 to $20,000. A bad entry is named, and its field goes back to the number in force.
+- Your choices are kept in the address, so you can send them to a client as a link. **Start over** brings back our box and the usual settings.
+- On a short upright phone the chart folds away behind a button, so that the picture is at least 130 pixels tall at 375 × 553. On any upright phone, the stage makes way for a field that's being filled in.
+
+## A client's own box
+
+- **Use your own box**, in the opening and the last chapter, opens a form with today's figures. It takes a name of 1 to 20 characters, once trimmed, and these whole numbers: width 100–300, depth 40–120 and height 150–400 mm, weight 100–2,000 g, and 1–4 cartons across and 1–12 deep in a case. At today's size, her case must be 150–600 mm long and wide, and weigh 25 kg at most.
+- Nothing changes until the form is applied. If anything's wrong, all of it is refused and the typing stays. Every fault is named with its limit, and a case's with its figure too. Nothing is rounded or clamped.
+- Her box becomes today's box, and the reader starts at its size, with the same side and settings. Each side's chart runs a fifth of today's size, rounded down, either way. The carton bears her name, and our cereal and case choices are gone.
+- At today's size, the opening offers the smallest change on any of the three charts that adds trucks, and the smallest that saves trucks, with what that one costs. Ties go to width, then depth, then height, and then to the larger size.
+- A link carries her box as in `?name=Oats&box=196x72x295&grams=540&pack=2x6`, which outranks `cereal` and `case`. If any of those four is there, all must be, and must pass the form's rules. Otherwise the page shows our box at today's size under the link's other terms, and a notice says why until it's dismissed. A bad `trip` gets the usual $1,400.
 
 ## The rules that it keeps
 
@@ -52,7 +62,7 @@ Two rules are **checked as the page runs**, and would blank a view if they faile
 ## What it assumes
 
 - The brand and the figures are made up. Today's box is 193 × 46 × 280 mm, and was chosen so that three millimeters more on any side costs a truck. With other settings it may not.
-- A pallet is 150 mm high, weighs 25 kg, and may weigh 1,000 kg loaded. A trailer's floor is 13.5 × 2.45 m and carries 20 tonnes. A trip costs $1,400, and there are 52 orders a year.
+- A pallet is 150 mm high, weighs 25 kg, and may weigh 1,000 kg loaded. A trailer's floor is 13.5 × 2.45 m and carries 20 tonnes. A trip costs $1,400 unless you say otherwise, and there are 52 orders a year.
 - Cases stay upright, every layer has the same pattern, and pallets aren't stacked on each other. Only the order's last pallet may end in part of a layer.
 - A short last pallet weighs 25 kg and its cases. It rides on the truck before if that has a free place and then weighs 20 tonnes or less, and the order's chapter then gives that truck's pallets and weight. The count for one truck is always of full pallets.
 - "Today" means today's box under the current settings. "Loses a row" means that the best layer holds fewer cases, though a new pattern may win part of the row back.
