@@ -5,7 +5,7 @@ import widgets/toasts
 import ./rules/carton { Resize, Side }
 import ./rules/cases { Cereal, Pack }
 import ./rules/limits { HeightLimit }
-import ./rules/shipment { Order, Pallet, Terms }
+import ./rules/shipment { Order, Pallet, Terms, TripCost }
 
 // A link may have been cut short or mistyped, so each part that doesn't read gets its usual value.
 pub fn read_resize() -> Resize {
@@ -21,18 +21,20 @@ pub fn read_terms() -> Terms {
     pallet: Pallet.from_name(word("pallet")) else usual.pallet,
     height_limit: read_height_limit() else usual.height_limit,
     order: read_order() else usual.order,
+    trip: read_trip() else usual.trip,
   }
 }
 
 fn read_height_limit() -> HeightLimit? { HeightLimit.of(try word("ceiling").to_int()) }
 fn read_order() -> Order? { Order.of(try word("order").to_int()) }
+fn read_trip() -> TripCost? { TripCost.of(try word("trip").to_int()) }
 fn word(name: Str) -> Text { router.query(name) else "" }
 
 pub fn write(resize: Resize, terms: Terms) {
   if resize == read_resize() and terms == read_terms() { return }
-  Terms { pack, cereal, pallet, height_limit, order } = terms
+  Terms { pack, cereal, pallet, height_limit, order, trip } = terms
   router.replace(
-    "?side={resize.side.name}&size={resize.size}&case={pack.name}&cereal={cereal.name}&pallet={pallet.name}&ceiling={height_limit}&order={order}"
+    "?side={resize.side.name}&size={resize.size}&case={pack.name}&cereal={cereal.name}&pallet={pallet.name}&ceiling={height_limit}&order={order}&trip={trip}"
   )
 }
 

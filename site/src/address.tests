@@ -2,14 +2,15 @@ import test_tabs { css, open_tab, role, wait }
 
 with test_tabs
 
-const link = "/?side=depth&size=49&case=sixteen&cereal=granola&pallet=euro&ceiling=1800&order=20000"
+const link =
+  "/?side=depth&size=49&case=sixteen&cereal=granola&pallet=euro&ceiling=1800&order=20000&trip=950"
 
 test "a link brings back every choice" {
   tab = open_tab(link)
   expect tab.value("Depth in millimeters") == "49"
   settings = ["Case of", "Cereal", "Pallet type"].map(name => tab.value(role(:field, name)))
   expect settings == ["sixteen", "granola", "euro"]
-  expect tab.texts(css(".settings b")) == ["1,800 mm", "20,000"]
+  expect tab.texts(css(".settings b")) == ["1,800 mm", "20,000", "$950"]
 }
 
 test "a copied link has a change that was made just before" {
@@ -35,6 +36,11 @@ test "the address follows the size without losing the reader's place, and surviv
 test "a damaged link keeps the parts that make sense" {
   tab = open_tab("/?side=girth&size=99999&case=0&cereal=muesli&ceiling=5&order=lots")
   expect tab.texts(css("#size b")) == ["230 mm"]
-  expect tab.texts(css(".settings b")) == ["2,200 mm", "80,000"]
+  expect tab.texts(css(".settings b")) == ["2,200 mm", "80,000", "$1,400"]
   expect tab.texts(css("#truck [aria-pressed=true]")) == ["Muesli"]
+}
+
+test "a link's trip sets the bill, and a bad or missing one gets the usual cost" {
+  (trip, extra) = each(("&trip=2000", "$104,000"), ("&trip=99", "$72,800"), ("", "$72,800"))
+  expect open_tab("/?size=196{trip}").has_text(css("#order"), "costs an extra {extra} a year")
 }

@@ -18,11 +18,13 @@ pub fn Pallet.deck(self) -> Footprint { Footprint { length: @length, width: @wid
 // The usable floor of a semi-trailer.
 pub const trailer_floor = Footprint { length: 13_500, width: 2450 }
 
-pub const dollars_per_trip = 1400
 const orders_per_year = 52
 
 // A week's order, in cartons.
 pub type Order = Int where 10_000 <= it <= 150_000
+
+// What one truck's trip costs, in dollars.
+pub type TripCost = Int where 100 <= it <= 20_000
 
 // Everything that the reader can choose, apart from the carton's size.
 pub data Terms {
@@ -31,6 +33,7 @@ pub data Terms {
   pallet: Pallet = :industrial,
   height_limit: HeightLimit = 2200,
   order: Order = 80_000,
+  trip: TripCost = 1400,
 }
 
 // Only `plan` makes one.
@@ -203,7 +206,7 @@ pub proof fn no_truck_is_needless(shipment: Shipment, beside_last: Int, others: 
   }
 }
 
-pub fn Shipment.dollars_per_year(self) -> Int { @trucks() * dollars_per_trip * orders_per_year }
+pub fn Shipment.dollars_per_year(self) -> Int { @trucks() * @terms.trip * orders_per_year }
 
 // Each truck's load, as the number of cases on each of its pallets.
 pub fn Shipment.loads(self) -> List<List<Int>> {

@@ -5,18 +5,26 @@ import ./ledger { Ledger }
 import ./settings { Settings }
 
 pub view TermsChapter() {
+  // Each fresh start gets new settings, with no complaints left over from the old ones.
+  var fresh_starts = 0
+
+  fn start_over() {
+    choices.start_over()
+    @fresh_starts += 1
+  }
+
   <section id="terms">
     <h2>"Now move the edges"</h2>
     <p>
       "Another case, pallet or ceiling builds a different staircase. Can you get your box onto fewer trucks?"
     </p>
-    <Settings/>
+    <Settings key={@fresh_starts}/>
     <Ledger/>
     <div class="row">
       <button class="primary" on.click={await address.copy_link(choices.resize, choices.terms)}>
         "Copy a link to this box"
       </button>
-      <button on.click={choices.start_over()}>"Start over"</button>
+      <button on.click={start_over()}>"Start over"</button>
     </div>
     <footer>
       "The brand and the figures are made up. “Today” is today’s box under your settings. "

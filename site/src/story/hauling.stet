@@ -1,7 +1,6 @@
 // The chapters on one truck, and on all the trucks that the order needs.
 import ../choices
 import ../rules/limits { max_truck_grams }
-import ../rules/shipment { dollars_per_trip }
 import ../words
 import ./advice { Advice }
 import ./gauge { Gauge }
@@ -72,7 +71,7 @@ pub view OrderChapter() {
       </p>
     }
     <p>
-      "A trip costs {words.dollars(dollars_per_trip)}, however full the trailer is. "
+      "A trip costs {words.dollars(yours.terms.trip)}, however full the trailer is. "
       if dollars == 0 {
         "So your box adds nothing to the freight bill."
       } else {

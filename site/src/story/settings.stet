@@ -2,7 +2,7 @@
 import ../choices
 import ../rules/cases { Cereal, Pack }
 import ../rules/shipment { Pallet, Terms }
-import ../words
+import ./term { Term }
 
 pub view CerealChoice() {
   <div class="segmented" role="group" aria-label="Cereal">
@@ -40,29 +40,31 @@ pub view Settings() {
         for pallet in Pallet.all { <option value={pallet.name}>{pallet.label}</option> }
       </select>
     </label>
-    <label class="half">
-      <span>"Height limit " <b>{words.mm(terms.height_limit)}</b></span>
-      <input
-        type="range"
-        aria-label="Height limit"
-        min="1600"
-        max="2600"
-        step="10"
-        value={terms.height_limit}
-        on.input={choices.set_terms(Terms { ..terms, height_limit: value })}
-      />
-    </label>
-    <label class="half">
-      <span>"Weekly cartons " <b>{terms.order.with_commas()}</b></span>
-      <input
-        type="range"
-        aria-label="Weekly cartons"
-        min="10000"
-        max="150000"
-        step="1000"
-        value={terms.order}
-        on.input={choices.set_terms(Terms { ..terms, order: value })}
-      />
-    </label>
+    <Term
+      name="Height limit"
+      unit={:millimeters}
+      number={terms.height_limit}
+      least={1600}
+      most={2600}
+      notch={10}
+      on.choose={choices.set_terms(Terms { ..choices.terms, height_limit: value })}
+    />
+    <Term
+      name="Weekly cartons"
+      unit={:cartons}
+      number={terms.order}
+      least={10_000}
+      most={150_000}
+      notch={1000}
+      on.choose={choices.set_terms(Terms { ..choices.terms, order: value })}
+    />
+    <Term
+      name="Cost of a trip"
+      unit={:dollars}
+      number={terms.trip}
+      least={100}
+      most={20_000}
+      on.choose={choices.set_terms(Terms { ..choices.terms, trip: value })}
+    />
   </div>
 }

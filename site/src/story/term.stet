@@ -1,0 +1,72 @@
+// One of the reader's terms, which she can type as any whole number in its range.
+import ../rules/typing
+import ../words
+
+pub type Unit = millimeters | cartons | dollars
+
+fn Unit.write(self, number: Int) -> Text {
+  match self {
+    :millimeters => words.mm(number)
+    :cartons => number.with_commas()
+    :dollars => words.dollars(number)
+  }
+}
+
+// A term that has a `notch` has a slider too, which moves by that much.
+pub view Term(
+  name: Str,
+  unit: Unit,
+  number: Int,
+  least: Int,
+  most: Int,
+  notch: Int? = none,
+  on.choose: Int,
+) {
+  var refused: Text? = none
+
+  fn choose(chosen: Int) {
+    @refused = none
+    on.choose(chosen)
+  }
+
+  fn enter(typed: Str) {
+    digits = if unit == :dollars { typed.trim().strip_prefix("$") else typed } else { typed }
+    if typing.whole_number(digits) is some(chosen) and least <= chosen <= most {
+      choose(chosen)
+    } else {
+      @refused = typed.trim()
+    }
+  }
+
+  <div class="term">
+    <label>
+      <span>"{name} " <b>{unit.write(number)}</b></span>
+      <input
+        class="typed"
+        inputmode="numeric"
+        autocomplete="off"
+        aria-label="{name}, typed"
+        value={"{number}"}
+        on.change={enter(value)}
+      />
+    </label>
+    if notch is some(step) {
+      // A slider would show a typed number at the nearest notch, so between them it has none.
+      <input
+        type="range"
+        aria-label={name}
+        min={least}
+        max={most}
+        step={if number % step == 0 { step } else { 1 }}
+        value={number}
+        on.input={choose(step * (if value > number { value.ceil_div(step) } else { value / step }))}
+      />
+    }
+    if @refused is some(typed) {
+      <small class="danger" role="alert">
+        if typed.is_empty() { "A blank" } else { "“{typed}”" }
+        " wasn’t used. {name} must be a whole number from {unit.write(least)} to {unit.write(most)}."
+      </small>
+    }
+  </div>
+}
