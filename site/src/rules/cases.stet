@@ -4,7 +4,7 @@ import ./carton { Carton }
 // The board and its clearance take this many millimeters on each of the case's six sides.
 pub const wall = 5
 
-const empty_case_grams = 300
+pub const empty_case_grams = 300
 
 // Cartons stand upright in a case, `across` of them side by side and `deep` of them face to back.
 pub table Pack | across: Int | deep: Int {
