@@ -10,7 +10,7 @@ import ./rules/shipment { Order, Pallet, Terms, TripCost }
 // A link may have been cut short or mistyped, so each part that doesn't read gets its usual value.
 pub fn read_resize() -> Resize {
   side = Side.from_name(word("side")) else :width
-  Resize(side, word("size").to_int() else side.size_today())
+  Resize(side, word("size").to_int() else Resize.unchanged(side).size)
 }
 
 pub fn read_terms() -> Terms {

@@ -16,7 +16,7 @@ table Level | chapter: Chapter {
 fn figure(level: Level, plan: Shipment) -> (Text, Text) {
   match level {
     :carton => (words.liters(plan.resize.carton()), "liters")
-    :case => ("{plan.terms.pack.count()}", "cartons")
+    :case => ("{plan.packing().count()}", "cartons")
     :layer => ("{plan.layer.count()}", "cases")
     :pallet => ("{plan.layers.count}", "layers")
     :truck => ("{plan.pallets_per_truck.count}", "full pallets")

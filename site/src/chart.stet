@@ -14,7 +14,7 @@ live highest = @counts.max() else panic("a staircase has steps")
 // Positions are percentages of the chart. Each size has a column of its own, this wide.
 live column = 100.0 / F64(@counts.size)
 
-fn left_of(size: Int) -> F64 { F64(size - choices.side.smallest) * @column }
+fn left_of(size: Int) -> F64 { F64(size - choices.stairs.smallest()) * @column }
 fn middle_of(size: Int) -> F64 { left_of(size) + @column / 2.0 }
 fn edge_of(cliff: Cliff) -> F64 { left_of(max(cliff.kept_at, cliff.lost_at)) }
 
@@ -82,17 +82,17 @@ view Slider(side: Side) {
   <div class="slider">
     <input
       id="size-slider"
-      key={side}
+      key={(side, choices.stairs.smallest(), choices.stairs.largest())}
       type="range"
       aria-label="{words.capitalized(side.name)} in millimeters"
-      min={side.smallest}
-      max={side.largest}
+      min={choices.stairs.smallest()}
+      max={choices.stairs.largest()}
       value={choices.resize.size}
       on.input={choices.set_size(value)}
     />
-    <span class="first">{words.mm(side.smallest)}</span>
-    <span class="today" style.left="{middle_of(side.size_today())}%">"today"</span>
-    <span class="last">{words.mm(side.largest)}</span>
+    <span class="first">{words.mm(choices.stairs.smallest())}</span>
+    <span class="today" style.left="{middle_of(choices.resize.size_today())}%">"today"</span>
+    <span class="last">{words.mm(choices.stairs.largest())}</span>
     <span class="thumb" style.left="{middle_of(choices.resize.size)}%"></span>
   </div>
 }

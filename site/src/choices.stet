@@ -7,14 +7,15 @@ import ./rules/staircase { Staircase }
 pub var resize = address.read_resize()
 pub var terms = address.read_terms()
 
+pub live product = @resize.product
 pub live side = @resize.side
 pub live yours = shipment.plan(@resize, @terms)
-pub live todays = shipment.plan(Resize.unchanged(@side), @terms)
-pub live stairs = Staircase(@side, @terms)
+pub live todays = shipment.plan(Resize.unchanged(@side, product: @product), @terms)
+pub live stairs = Staircase(@side, @terms, product: @product)
 
 // The story compares these with the chart's steps, so they have to be on it.
-tested claim @stairs.steps[@resize.size - @side.smallest] == @yours
-tested claim @stairs.steps[@side.size_today() - @side.smallest] == @todays
+tested claim @stairs.steps[@resize.size - @resize.smallest()] == @yours
+tested claim @stairs.steps[@resize.size_today() - @resize.smallest()] == @todays
 
 // Browsers limit how often an address may change, so this waits for a pause in the dragging.
 task update_address {
@@ -24,7 +25,7 @@ task update_address {
   address.write(@resize, @terms)
 }
 
-pub fn set_size(size: Int) { @resize = Resize(@side, size) }
+pub fn set_size(size: Int) { @resize = Resize(@side, size, product: @product) }
 
 pub fn set_terms(chosen: Terms) { @terms = chosen }
 
@@ -35,5 +36,5 @@ pub fn start_over() {
 
 // Each side starts over from today's carton, so that only one change is in play at a time.
 pub fn choose_side(chosen: Side) {
-  if chosen != @side { @resize = Resize.unchanged(chosen) }
+  if chosen != @side { @resize = Resize.unchanged(chosen, product: @product) }
 }

@@ -44,7 +44,7 @@ task fly {
 
 live description = match reading.chapter {
   :carton => "The carton"
-  :case => "An open case of {choices.terms.pack.count()} cartons"
+  :case => "An open case of {choices.yours.packing().count()} cartons"
   :layer => "A layer of {choices.yours.layer.count()} cases, from above"
   :pallet => "A pallet of {choices.yours.layers.count} layers"
   :truck => "A truck with {choices.yours.pallets_per_truck.count} full pallets"

@@ -17,7 +17,7 @@ const samples: List<(Side, Terms)> = [
 // Both ends of the chart, and the last size before each cliff, where the fit is tightest.
 fn tight_fits(side: Side, terms: Terms) -> List<Shipment> {
   stairs = Staircase(side, terms)
-  sizes = stairs.cliffs().map(cliff => cliff.kept_at) + [side.smallest, side.largest]
+  sizes = stairs.cliffs().map(cliff => cliff.kept_at) + [side.our_smallest, side.our_largest]
   stairs.steps.filter(step => sizes.has(step.resize.size))
 }
 

@@ -27,13 +27,13 @@ fn position(event: PointerEvent) -> F64 {
 
 // The chart has a column for each size, and the picture counts from where the drag began.
 fn size_at(event: PointerEvent, surface: Surface, held: Grip) -> Int {
-  side = choices.side
+  stairs = choices.stairs
   size = match surface {
     :picture => (F64(held.size) + (position(event) - held.start) / pixels_per_mm).round()
-    :chart => F64(side.smallest) + (F64(choices.stairs.steps.size) * event.x / event.width).floor()
+    :chart => F64(stairs.smallest()) + (F64(stairs.steps.size) * event.x / event.width).floor()
   }
 
-  size.to_int_clamped(side.smallest, side.largest)
+  size.to_int_clamped(stairs.smallest(), stairs.largest())
 }
 
 pub view Scrubber(surface: Surface, children: view()) {

@@ -19,7 +19,7 @@ pub view SizeControls() {
       <button
         class="icon small"
         aria-label="1 mm less"
-        disabled={size == side.smallest}
+        disabled={size == choices.resize.smallest()}
         on.click={choices.set_size(size - 1)}
       >
         <Icon name={icons.minus}/>
@@ -33,7 +33,7 @@ pub view SizeControls() {
       <button
         class="icon small"
         aria-label="1 mm more"
-        disabled={size == side.largest}
+        disabled={size == choices.resize.largest()}
         on.click={choices.set_size(size + 1)}
       >
         <Icon name={icons.plus}/>
@@ -42,7 +42,7 @@ pub view SizeControls() {
         class="icon small ghost"
         aria-label="Back to today's size"
         disabled={change == 0}
-        on.click={choices.set_size(side.size_today())}
+        on.click={choices.set_size(choices.resize.size_today())}
       >
         <Icon name={icons.rotate_ccw}/>
       </button>

@@ -19,11 +19,11 @@ pub fn carton_camera() -> Camera {
 }
 
 pub view CartonScene(camera: Camera, shipment: Shipment) {
-  box = shipment.resize.carton()
+  (box, today) = (shipment.resize.carton(), shipment.resize.product.today())
 
   <PrintedCarton camera={camera} solid={solid_of(box)} cereal={shipment.terms.cereal}/>
-  if box != carton.today {
-    <Outline camera={camera} solid={solid_of(carton.today)}/>
+  if box != today {
+    <Outline camera={camera} solid={solid_of(today)}/>
   }
   for side in Side.all {
     (from, to, placement) = dimension_line(solid_of(box), side)
@@ -68,7 +68,7 @@ pub fn case_camera(steps: [Shipment]) -> Camera {
 
 // The two near walls are cut down, to show the cartons.
 pub view CaseScene(camera: Camera, shipment: Shipment) {
-  (pack, case, wall) = (shipment.terms.pack, shipment.case, F64(cases.wall))
+  (pack, case, wall) = (shipment.packing(), shipment.case, F64(cases.wall))
   box = solid_of(shipment.resize.carton())
   whole = Solid { length: F64(case.length), width: F64(case.width), height: F64(case.height) }
   tray = Solid { ..whole, height: 55.0 }

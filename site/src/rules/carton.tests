@@ -1,5 +1,5 @@
 test "a side that hasn't been dragged gives today's carton" (side: Side) {
-  expect Resize.unchanged(side).carton() == today
+  expect Resize.unchanged(side).carton() == Product.ours.today()
   expect Resize.unchanged(side).change() == 0
 }
 
@@ -13,4 +13,23 @@ test "the partner is rounded up to a tenth of a millimeter" {
 test "a drag stops at the ends of the range" {
   expect Resize(:width, -5).size == 160
   expect Resize(:width, 9000).size == 230
+}
+
+test "a client's charts run a fifth of today's size, rounded down, either way" {
+  oats = Product.own(OwnBox {
+    name: "Oats",
+    width: 196,
+    depth: 72,
+    height: 295,
+    grams: 540,
+    across: 2,
+    deep: 6,
+  })
+
+  expect Side.all.map(side => (oats.smallest(side), oats.largest(side)))
+    == [(157, 235), (58, 86), (236, 354)]
+
+  // 196 × 295 / 157 is 368.28.
+  expect Resize(:width, 0, product: oats).carton()
+    == Carton { width: 1570, depth: 720, height: 3683 }
 }

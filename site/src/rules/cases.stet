@@ -1,12 +1,12 @@
 // The corrugated case that cartons are shipped in.
-import ./carton { Carton }
+import ./carton { Carton, Product }
 
 // The board and its clearance take this many millimeters on each of the case's six sides.
 pub const wall = 5
 
 pub const empty_case_grams = 300
 
-// Cartons stand upright in a case, `across` of them side by side and `deep` of them face to back.
+// The cases that our own box comes in.
 pub table Pack | across: Int | deep: Int {
   eight        | 1           | 8
   twelve       | 2           | 6
@@ -22,28 +22,49 @@ pub table Cereal | label: Str | grams: Int {
   muesli         | "Muesli"   | 1250
 }
 
-pub type CaseSide = Int where 100 <= it <= 600
-pub type CaseGrams = Int where 1000 <= it <= 25_000
+// Cartons stand upright in a case, `across` of them side by side and `deep` of them face to back.
+// Each weighs `grams`.
+pub data Packing {
+  across: Int where 1 <= it <= 4,
+  deep: Int where 1 <= it <= 12,
+  grams: Int where 100 <= it <= 2000,
+}
+
+pub fn Packing.count(self) -> Int { @across * @deep }
+
+// A client's box brings its own case and weight, which outrank our choices.
+pub fn packing(product: Product, pack: Pack, cereal: Cereal) -> Packing {
+  match product {
+    :ours => Packing { across: pack.across, deep: pack.deep, grams: cereal.grams }
+    :own(box) => Packing { across: box.across, deep: box.deep, grams: box.grams }
+  }
+}
+
+// A client's case is limited at today's size, and may pass those limits as it's dragged.
+pub type CaseSide = Int where 100 <= it <= 750
+pub type CaseGrams = Int where 400 <= it <= 25_000
 
 // These are the outside measurements. The length runs along the cartons' width.
 pub data Case { length: CaseSide, width: CaseSide, height: CaseSide, grams: CaseGrams }
 
 pub fn case_for(resize: carton.Resize, pack: Pack, cereal: Cereal) -> Case {
   claim never panics
-  claim is_snug(result.length, pack.across * resize.carton().width)
-  claim is_snug(result.width, pack.deep * resize.carton().depth)
+  spec packed = packing(resize.product, pack, cereal)
+  claim is_snug(result.length, packed.across * resize.carton().width)
+  claim is_snug(result.width, packed.deep * resize.carton().depth)
   claim is_snug(result.height, resize.carton().height)
-  claim result.grams == pack.count() * cereal.grams + empty_case_grams
+  claim result.grams == packed.count() * packed.grams + empty_case_grams
 
   // No case is so dense that a pallet couldn't bear one layer.
   claim 4 * result.grams <= 3 * (result.length * result.width)
 
   Carton { width, depth, height } = resize.carton()
+  Packing { across, deep, grams } = packing(resize.product, pack, cereal)
   Case {
-    length: around(pack.across * width),
-    width: around(pack.deep * depth),
+    length: around(across * width),
+    width: around(deep * depth),
     height: around(height),
-    grams: pack.count() * cereal.grams + empty_case_grams,
+    grams: across * deep * grams + empty_case_grams,
   }
 }
 

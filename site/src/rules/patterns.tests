@@ -118,7 +118,7 @@ test "the holes that the search leaves out never beat its choice, for any case o
   side = Side.all[each(0..Side.all.size)]
   pack = Pack.all[each(0..Pack.all.size)]
   kind = Pallet.all[each(0..Pallet.all.size)]
-  for size in side.smallest..=side.largest {
+  for size in side.our_smallest..=side.our_largest {
     case = cases.case_for(Resize(side, size), pack, :flakes)
     piece = Footprint { length: case.length, width: case.width }
     expect (most_around_a_hole(kind.deck(), piece, false) else 0)

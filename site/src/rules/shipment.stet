@@ -2,7 +2,7 @@
 must not panic
 
 import ./carton { Resize }
-import ./cases { Case, Cereal, Pack }
+import ./cases { Case, Cereal, Pack, Packing }
 import ./layout { Footprint, Layout, Length }
 import ./limits { Capacity, HeightLimit, deck_grams, deck_height }
 import ./patterns { Pattern }
@@ -26,7 +26,8 @@ pub type Order = Int where 10_000 <= it <= 150_000
 // What one truck's trip costs, in dollars.
 pub type TripCost = Int where 100 <= it <= 20_000
 
-// Everything that the reader can choose, apart from the carton's size.
+// Everything that the reader can choose, apart from the carton. The pack and the cereal only
+// apply to our own box.
 pub data Terms {
   pack: Pack = :twelve,
   cereal: Cereal = :flakes,
@@ -124,6 +125,10 @@ proof fn one_layer_is_light(count: Int, case: Case, deck: Footprint) {
   claim 4 * (count * case.grams) <= 3 * (deck.length * deck.width)
 }
 
+pub fn Shipment.packing(self) -> Packing {
+  cases.packing(@resize.product, @terms.pack, @terms.cereal)
+}
+
 // These describe a full pallet, and a truck of full pallets.
 pub fn Shipment.cases_per_pallet(self) -> Int { @layer.count() * @layers.count }
 pub fn Shipment.pallet_height(self) -> Int { deck_height + @layers.count * @case.height }
@@ -131,14 +136,14 @@ pub fn Shipment.pallet_grams(self) -> Int { deck_grams + @cases_per_pallet() * @
 pub fn Shipment.truck_grams(self) -> Int { @pallets_per_truck.count * @pallet_grams() }
 
 pub fn Shipment.cartons_per_truck(self) -> Int {
-  @terms.pack.count() * @cases_per_pallet() * @pallets_per_truck.count
+  @packing().count() * @cases_per_pallet() * @pallets_per_truck.count
 }
 
 // These describe the whole order. Its last pallet and its last truck may be partly empty.
 pub fn Shipment.cases(self) -> Int {
-  claim (result - 1) * @terms.pack.count() < @terms.order <= result * @terms.pack.count()
+  claim (result - 1) * @packing().count() < @terms.order <= result * @packing().count()
 
-  @terms.order.ceil_div(@terms.pack.count())
+  @terms.order.ceil_div(@packing().count())
 }
 
 pub fn Shipment.pallets(self) -> Int {

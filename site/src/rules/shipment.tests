@@ -1,4 +1,5 @@
-import ./carton { Side }
+import ./carton { Product, Side }
+import ./own_box { OwnBox }
 
 // Cases in a layer, layers on a pallet, pallets on a truck, and trucks.
 fn counts(resize: Resize, terms: Terms = Terms {}) -> (Int, Int, Int, Int) {
@@ -12,8 +13,8 @@ fn counts(resize: Resize, terms: Terms = Terms {}) -> (Int, Int, Int, Int) {
 }
 
 test "two millimeters on any side are free, and the third costs a truck" (side: Side) {
-  expect counts(Resize(side, side.size_today() + each(0, 1, 2))) == (10, 7, 26, 4)
-  expect plan(Resize(side, side.size_today() + 3), Terms {}).trucks() == 5
+  expect counts(Resize(side, Product.ours.size_today(side) + each(0, 1, 2))) == (10, 7, 26, 4)
+  expect plan(Resize(side, Product.ours.size_today(side) + 3), Terms {}).trucks() == 5
 }
 
 test "width and depth lose cases from a layer, and height loses a layer" {
@@ -44,7 +45,10 @@ test "the loads hold every case, and none is empty or overfull" (
   offset: u8,
   terms: Terms,
 ) {
-  shipment = plan(Resize(side, side.smallest + offset % (side.largest - side.smallest + 1)), terms)
+  shipment = plan(
+    Resize(side, side.our_smallest + offset % (side.our_largest - side.our_smallest + 1)),
+    terms,
+  )
   loads = shipment.loads()
   expect loads.size == shipment.trucks()
   expect loads.sum(load => load.sum()) == shipment.cases()
@@ -63,7 +67,7 @@ test "every carton can be shipped, even at its heaviest and under the lowest cei
   pallet: Pallet,
 ) {
   terms = Terms { pack, pallet, cereal: :muesli, height_limit: 1600 }
-  for size in side.smallest..=side.largest {
+  for size in side.our_smallest..=side.our_largest {
     expect plan(Resize(side, size), terms).cartons_per_truck() > 0
   }
 }
@@ -92,7 +96,7 @@ test "a truck is only added for a pallet that won't go on the one before" (
   offset: u8,
   terms: Terms,
 ) {
-  resize = Resize(side, side.smallest + offset % (side.largest - side.smallest + 1))
+  resize = Resize(side, side.our_smallest + offset % (side.our_largest - side.our_smallest + 1))
   drawn = plan(resize, terms)
 
   // Few orders end just past a full truck, so those are tried on purpose.
@@ -102,5 +106,27 @@ test "a truck is only added for a pallet that won't go on the one before" (
     shipment = plan(resize, Terms { ..terms, order })
     expect shipment.loads() == loaded_one_by_one(shipment)
     expect shipment.trucks() == loaded_one_by_one(shipment).size
+  }
+}
+
+test "a client's box is shipped in its own case, whichever of our cereals and cases was chosen" (
+  pack: Pack,
+  cereal: Cereal,
+) {
+  oats = OwnBox { name: "Oats", width: 196, depth: 72, height: 295, grams: 540, across: 2, deep: 6 }
+  (today, terms) = (Resize.unchanged(:width, product: :own(oats)), Terms { pack, cereal })
+  expect plan(today, terms).case == Case { length: 402, width: 442, height: 305, grams: 6780 }
+  expect counts(today, terms: terms) == (4, 6, 26, 11) and plan(today, terms).pallets() == 278
+}
+
+test "any client's box can be shipped at both ends of every chart" (
+  box: OwnBox,
+  side: Side,
+  terms: Terms,
+) {
+  for size in [0, 1000] {
+    shipment = plan(Resize(side, size, product: :own(box)), terms)
+    expect shipment.loads() == loaded_one_by_one(shipment)
+    expect shipment.pallet_height() <= terms.height_limit and shipment.pallet_grams() <= 1_000_000
   }
 }

@@ -1,7 +1,7 @@
 // Every size that one side of the carton could be, and the steps between them.
 must not panic
 
-import ./carton { Resize, Side }
+import ./carton { Product, Resize, Side }
 import ./shipment { Shipment, Terms }
 
 // What a change of size can win or lose: a row of cases, a layer on the pallet, or a truck saved.
@@ -25,23 +25,36 @@ pub fn costs(from: Shipment, to: Shipment) -> List<Stake> {
 }
 
 // There's a step for each millimeter, from the smallest size to the largest.
-pub type Staircase { pub readonly side: Side, pub readonly steps: List<Shipment> }
-  claim @steps.size == @side.largest - @side.smallest + 1
+pub type Staircase {
+  pub readonly product: Product,
+  pub readonly side: Side,
+  pub readonly steps: List<Shipment>,
+}
+  claim @steps.size == @product.largest(@side) - @product.smallest(@side) + 1
   claim every i, step in @steps {
-    step.resize.side == @side and step.resize.size == @side.smallest + i
+    step.resize.product == @product
+      and step.resize.side == @side
+      and step.resize.size == @product.smallest(@side) + i
   }
 
-pub fn Staircase.new(side: Side, terms: Terms) -> Staircase {
-  claim result.side == side and (every step in result.steps { step.terms == terms })
+pub fn Staircase.new(side: Side, terms: Terms, product: Product = :ours) -> Staircase {
+  claim result.product == product
+    and result.side == side
+    and (every step in result.steps { step.terms == terms })
   claim every i, step in result.steps {
-    step == shipment.plan(Resize(side, side.smallest + i), terms)
+    step == shipment.plan(Resize(side, product.smallest(side) + i, product: product), terms)
   }
 
   var steps = List<Shipment>()
-  for size in side.smallest..=side.largest { steps.push(shipment.plan(Resize(side, size), terms)) }
+  for size in product.smallest(side)..=product.largest(side) {
+    steps.push(shipment.plan(Resize(side, size, product: product), terms))
+  }
 
-  Staircase { side, steps }
+  Staircase { product, side, steps }
 }
+
+pub fn Staircase.smallest(self) -> Int { @product.smallest(@side) }
+pub fn Staircase.largest(self) -> Int { @product.largest(@side) }
 
 pub fn Staircase.nearest_win(self, from: Shipment, stake: Stake) -> Shipment? {
   claim (result is none) == (every step in @steps { score(step, stake) <= score(from, stake) })
@@ -121,7 +134,7 @@ spec fn score(plan: Shipment, stake: Stake) -> Int {
 // A reader at `from` should be sent to `chosen` rather than to `other`, unless they're the same.
 spec fn is_first_choice(chosen: Shipment, other: Shipment, from: Shipment) -> Bool {
   (a, b, here) = (chosen.resize.size, other.resize.size, from.resize.size)
-  (a_change, b_change) = (a - chosen.resize.side.size_today(), b - other.resize.side.size_today())
+  (a_change, b_change) = (a - chosen.resize.size_today(), b - other.resize.size_today())
   if (a - here).abs() != (b - here).abs() {
     (a - here).abs() < (b - here).abs()
   } else if a_change.abs() != b_change.abs() {
@@ -143,9 +156,9 @@ pub fn Staircase.cliffs(self) -> List<Cliff> {
   var cliffs = List<Cliff>()
   for i in 1..@steps.size {
     // The cliffs so far are just those to the left of this step.
-    invariant every cliff in cliffs { edge(cliff) < @side.smallest + i and @has_cliff(cliff) }
+    invariant every cliff in cliffs { edge(cliff) < @smallest() + i and @has_cliff(cliff) }
     invariant every cliff: Cliff {
-      if @has_cliff(cliff) and edge(cliff) < @side.smallest + i { cliffs.has(cliff) }
+      if @has_cliff(cliff) and edge(cliff) < @smallest() + i { cliffs.has(cliff) }
     }
 
     cliffs.append(@cliffs_before(i))
@@ -157,9 +170,9 @@ pub fn Staircase.cliffs(self) -> List<Cliff> {
 // The cliffs between one step and the one before it.
 fn Staircase.cliffs_before(self, i: Int) -> List<Cliff> {
   require 1 <= i < @steps.size
-  claim every cliff in result { edge(cliff) == @side.smallest + i and @has_cliff(cliff) }
+  claim every cliff in result { edge(cliff) == @smallest() + i and @has_cliff(cliff) }
   claim every cliff: Cliff {
-    if @has_cliff(cliff) and edge(cliff) == @side.smallest + i { result.has(cliff) }
+    if @has_cliff(cliff) and edge(cliff) == @smallest() + i { result.has(cliff) }
   }
 
   claim are_distinct(result)
@@ -184,12 +197,12 @@ spec fn are_distinct(cliffs: [Cliff]) -> Bool {
   }
 }
 
-spec fn Staircase.step_at(self, size: Int) -> Shipment { @steps[size - @side.smallest] }
+spec fn Staircase.step_at(self, size: Int) -> Shipment { @steps[size - @smallest()] }
 
 spec fn Staircase.has_cliff(self, cliff: Cliff) -> Bool {
   cliff.stake != :truck
-    and @side.smallest <= cliff.kept_at <= @side.largest
-    and @side.smallest <= cliff.lost_at <= @side.largest
+    and @smallest() <= cliff.kept_at <= @largest()
+    and @smallest() <= cliff.lost_at <= @largest()
     and (cliff.kept_at - cliff.lost_at).abs() == 1
     and score(@step_at(cliff.lost_at), cliff.stake) < score(@step_at(cliff.kept_at), cliff.stake)
 }
@@ -199,20 +212,20 @@ spec fn edge(cliff: Cliff) -> Int { max(cliff.kept_at, cliff.lost_at) }
 // The two ends of the level step that `size` stands on. It may cross a cliff, where a layer makes
 // up for a row.
 pub fn Staircase.tread_under(self, size: Int) -> (Int, Int) {
-  require @side.smallest <= size <= @side.largest
+  require @smallest() <= size <= @largest()
   spec first = result.0
   spec last = result.1
-  claim @side.smallest <= first <= size <= last <= @side.largest
+  claim @smallest() <= first <= size <= last <= @largest()
   claim every other in first..=last { @are_level(other, size) }
-  claim first == @side.smallest or not @are_level(first - 1, size)
-  claim last == @side.largest or not @are_level(last + 1, size)
+  claim first == @smallest() or not @are_level(first - 1, size)
+  claim last == @largest() or not @are_level(last + 1, size)
 
-  var low = size - @side.smallest, high = size - @side.smallest
+  var low = size - @smallest(), high = size - @smallest()
   cases = @steps[low].cases_per_pallet()
   while low > 0 and @steps[low - 1].cases_per_pallet() == cases { low -= 1 }
   while high + 1 < @steps.size and @steps[high + 1].cases_per_pallet() == cases { high += 1 }
 
-  (@side.smallest + low, @side.smallest + high)
+  (@smallest() + low, @smallest() + high)
 }
 
 // The chart draws these two sizes at the same height.
@@ -225,15 +238,15 @@ pub data Stretch { first: Int, last: Int, trucks: Int }
 
 pub fn Staircase.stretches(self) -> List<Stretch> {
   // They cover the chart from end to end, and each differs from the one before.
-  claim result.first()?.first == @side.smallest and result.last()?.last == @side.largest
+  claim result.first()?.first == @smallest() and result.last()?.last == @largest()
   claim are_joined(result)
   claim every stretch in result { @has_stretch(stretch) }
 
   var stretches = List<Stretch>()
   for done, step in @steps {
     invariant if done > 0 {
-      stretches[0].first == @side.smallest
-        and stretches[stretches.size - 1].last == @side.smallest + done - 1
+      stretches[0].first == @smallest()
+        and stretches[stretches.size - 1].last == @smallest() + done - 1
     }
 
     (size, trucks) = (step.resize.size, step.trucks())
@@ -255,6 +268,6 @@ spec fn are_joined(stretches: [Stretch]) -> Bool {
 }
 
 spec fn Staircase.has_stretch(self, stretch: Stretch) -> Bool {
-  @side.smallest <= stretch.first <= stretch.last <= @side.largest
+  @smallest() <= stretch.first <= stretch.last <= @largest()
     and (every size in stretch.first..=stretch.last { @step_at(size).trucks() == stretch.trucks })
 }

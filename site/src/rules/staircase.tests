@@ -98,10 +98,10 @@ test "there's a cliff just where a count drops, under any terms" (side: Side, te
 // a number for each size, where more is better, and `direction` is 1 for a win or -1 for a loss.
 fn first_met(side: Side, size: Int, scores: [Int], direction: Int) -> Int? {
   for reach in 1..scores.size {
-    toward_today = if size > side.size_today() { -reach } else { reach }
+    toward_today = if size > Product.ours.size_today(side) { -reach } else { reach }
     for other in [size + toward_today, size - toward_today] {
-      score_there = scores.get(other - side.smallest) else continue
-      if (score_there - scores[size - side.smallest]) * direction > 0 { return other }
+      score_there = scores.get(other - side.our_smallest) else continue
+      if (score_there - scores[size - side.our_smallest]) * direction > 0 { return other }
     }
   }
 
@@ -110,8 +110,10 @@ fn first_met(side: Side, size: Int, scores: [Int], direction: Int) -> Int? {
 
 test "the nearest win and loss are the first that a walk outward meets" (side: Side, terms: Terms) {
   stairs = Staircase(side, terms)
-  plans =
-    List.filled_by(stairs.steps.size, i => shipment.plan(Resize(side, side.smallest + i), terms))
+  plans = List.filled_by(
+    stairs.steps.size,
+    i => shipment.plan(Resize(side, side.our_smallest + i), terms),
+  )
   expect stairs.steps == plans
   for (stake, scores) in [
     (Stake.row, plans.map(plan => plan.layer.count())),

@@ -32,14 +32,14 @@ pub view TruckChapter() {
       allowed={max_truck_grams}
     />
     <p>
-      "A full truck carries {yours.terms.pack.count()} × {yours.layer.count()} × "
+      "A full truck carries {yours.packing().count()} × {yours.layer.count()} × "
       "{yours.layers.count} × {capacity.count} = "
       <b>"{yours.cartons_per_truck().with_commas()} cartons"</b>
       ", {against_today(yours.cartons_per_truck() - choices.todays.cartons_per_truck())}."
     </p>
     <p>
       "Light cereal runs out of room, and heavy cereal runs out of weight. "
-      "Each carton now weighs {yours.terms.cereal.grams.with_commas()} g. Try another filling."
+      "Each carton now weighs {yours.packing().grams.with_commas()} g. Try another filling."
     </p>
     <CerealChoice/>
   </section>

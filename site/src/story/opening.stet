@@ -19,7 +19,7 @@ pub view CartonChapter() {
       is_unchanged = choices.resize.change() == 0
       <button
         class="primary"
-        on.click={choices.set_size(side.size_today() + (if is_unchanged { 3 } else { 0 }))}
+        on.click={choices.set_size(choices.resize.size_today() + (if is_unchanged { 3 } else { 0 }))}
       >
         if is_unchanged { "Add 3 mm" } else { "Put it back" }
       </button>
@@ -37,7 +37,7 @@ pub view CartonChapter() {
 }
 
 pub view CaseChapter() {
-  (pack, case) = (choices.terms.pack, choices.yours.case)
+  (pack, case) = (choices.yours.packing(), choices.yours.case)
 
   <section id="case">
     <h2>"The case multiplies it"</h2>

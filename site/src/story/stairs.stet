@@ -11,7 +11,7 @@ pub view StairsChapter() {
   <section id="stairs">
     <h2>"It’s a staircase, not a slope"</h2>
     <p>
-      "The chart loads a pallet for every {side.name} from {side.smallest} to {words.mm(side.largest)}. "
+      "The chart loads a pallet for every {side.name} from {choices.stairs.smallest()} to {words.mm(choices.stairs.largest())}. "
       "Most millimeters are free. At each flag, a single millimeter takes a whole row or layer."
     </p>
     <p>

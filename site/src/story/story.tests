@@ -103,7 +103,7 @@ fn expect_true_chart(tab: BrowserTab, stairs: Staircase) {
       flag = css(".flags.stake-{stake.name} li:nth-child({i + 1})")
       box = tab.bounding_box(flag)
       pole = if cliff.lost_at < cliff.kept_at { box.x + box.width } else { box.x }
-      columns = F64(max(cliff.kept_at, cliff.lost_at) - stairs.side.smallest)
+      columns = F64(max(cliff.kept_at, cliff.lost_at) - stairs.smallest())
       expect (pole - lanes.x - lanes.width * columns / F64(stairs.steps.size)).abs() < 1.5
     }
   }
@@ -123,6 +123,6 @@ test "the page shows each count, limit, nearest size, step and flag that the rul
     expect_true_limits(tab, plan)
     expect_true_advice(tab, plan, stairs)
     expect_true_step(tab, plan, stairs)
-    if plan.resize.size == stairs.side.largest { expect_true_chart(tab, stairs) }
+    if plan.resize.size == stairs.largest() { expect_true_chart(tab, stairs) }
   })
 }
