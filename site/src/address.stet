@@ -2,17 +2,60 @@
 import browser
 import router
 import widgets/toasts
-import ./rules/carton { Resize, Side }
+import ./faults
+import ./rules/carton { Product, Resize, Side }
 import ./rules/cases { Cereal, Pack }
 import ./rules/limits { HeightLimit }
+import ./rules/own_box { Draft }
 import ./rules/shipment { Order, Pallet, Terms, TripCost }
 
-// A link may have been cut short or mistyped, so each part that doesn't read gets its usual value.
+// A link's box is used whole or not at all. Its size was meant for that box, so it goes too.
 pub fn read_resize() -> Resize {
   side = Side.from_name(word("side")) else :width
-  Resize(side, word("size").to_int() else Resize.unchanged(side).size)
+  product: Product = match read_draft().map(own_box.judge) {
+    none => :ours
+    some(:accepted(box)) => :own(box)
+    some(:refused(_)) => return Resize.unchanged(side)
+  }
+
+  Resize(side, word("size").to_int() else product.size_today(side), product: product)
 }
 
+fn read_draft() -> Draft? {
+  if ["name", "box", "grams", "pack"].all(part => router.query(part) is none) { return none }
+  (box, pack) = (word("box"), word("pack"))
+  (width, rest) = box.cut('x')
+  (depth, height) = (rest else "").cut('x')
+  (across, deep) = pack.cut('x')
+  Draft {
+    name: word("name"),
+    width,
+    depth,
+    height: height else "",
+    grams: word("grams"),
+    across,
+    deep: deep else "",
+  }
+}
+
+// Why the link's box can't be used, if it has one that can't.
+fn read_refusal() -> Text? {
+  draft = try read_draft()
+  :refused(found) = own_box.judge(draft) else return none
+  found.map(fault => faults.describe(fault, draft)).join(" ")
+}
+
+task report_refusal {
+  if read_refusal() is some(reasons) {
+    toasts.show(
+      "The box in the link couldn’t be used, so the page opened with ours. {reasons}",
+      kind: :warning,
+      duration: 0s,
+    )
+  }
+}
+
+// A link may have been cut short or mistyped, so each part that doesn't read gets its usual value.
 pub fn read_terms() -> Terms {
   usual = Terms {}
   Terms {
@@ -30,16 +73,27 @@ fn read_order() -> Order? { Order.of(try word("order").to_int()) }
 fn read_trip() -> TripCost? { TripCost.of(try word("trip").to_int()) }
 fn word(name: Str) -> Text { router.query(name) else "" }
 
+// A refused box stays in the address until something changes, so that it can be corrected there.
 pub fn write(resize: Resize, terms: Terms) {
-  if resize == read_resize() and terms == read_terms() { return }
+  if resize != read_resize() or terms != read_terms() { router.replace(href(resize, terms)) }
+}
+
+// The same, but it leaves no refused box behind.
+pub fn write_clean(resize: Resize, terms: Terms) {
+  if read_refusal() is none { write(resize, terms) } else { router.replace(href(resize, terms)) }
+}
+
+fn href(resize: Resize, terms: Terms) -> Href {
   Terms { pack, cereal, pallet, height_limit, order, trip } = terms
-  router.replace(
-    "?side={resize.side.name}&size={resize.size}&case={pack.name}&cereal={cereal.name}&pallet={pallet.name}&ceiling={height_limit}&order={order}&trip={trip}"
-  )
+  (side, size) = (resize.side.name, resize.size)
+  match resize.product {
+    :ours => "?side={side}&size={size}&case={pack.name}&cereal={cereal.name}&pallet={pallet.name}&ceiling={height_limit}&order={order}&trip={trip}"
+    :own(box) => "?name={box.name}&box={box.width}x{box.depth}x{box.height}&grams={box.grams}&pack={box.across}x{box.deep}&side={side}&size={size}&pallet={pallet.name}&ceiling={height_limit}&order={order}&trip={trip}"
+  }
 }
 
 pub fn copy_link(resize: Resize, terms: Terms) {
-  write(resize, terms)
+  write_clean(resize, terms)
   if await Clipboard.write(window.location.href) {
     toasts.show("The link is copied.", kind: :success)
   } else {

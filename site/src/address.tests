@@ -1,4 +1,5 @@
 import test_tabs { css, open_tab, role, wait }
+import ./samples { oat_crunch }
 
 with test_tabs
 
@@ -43,4 +44,75 @@ test "a damaged link keeps the parts that make sense" {
 test "a link's trip sets the bill, and a bad or missing one gets the usual cost" {
   (trip, extra) = each(("&trip=2000", "$104,000"), ("&trip=99", "$72,800"), ("", "$72,800"))
   expect open_tab("/?size=196{trip}").has_text(css("#order"), "costs an extra {extra} a year")
+}
+
+const counts = css("nav b")
+const notice = css(".toast")
+
+test "a link's box becomes today's box, with charts of its own" {
+  tab = open_tab(oat_crunch)
+  expect tab.texts(counts) == ["4.16", "12", "4", "6", "26", "11"] and tab.count(notice) == 0
+  expect tab.texts(css("#size")) == ["196 mm today"]
+  expect tab.texts(css("#case b")) == ["12 cartons", "402 × 442 × 305 mm"]
+  expect tab.texts(css("#order > p b")) == ["6,667 cases", "278 pallets", "11 trucks"]
+  expect tab.texts(css("tbody tr"))[4] == "Freight a year $800,800 $800,800"
+  for (side, first, last) in [("Width", 157, 235), ("Depth", 58, 86), ("Height", 236, 354)] {
+    tab.click(side)
+    expect tab.texts(css(".slider :is(.first, .last)")) == ["{first} mm", "{last} mm"]
+  }
+}
+
+test "a link's box outranks its cereal and case, and goes under its other terms" {
+  tab = open_tab(
+    "/?name=Oats&box=160x55x230&grams=1050&pack=2x5&pallet=euro&order=83400&trip=950&cereal=muesli&case=eight"
+  )
+  expect tab.texts(counts)[1..] == ["10", "8", "8", "27", "5"]
+  expect tab.texts(css("#order > p b")) == ["8,340 cases", "131 pallets", "5 trucks"]
+  expect tab.texts(css("tbody tr"))[1..] == [
+    "Layers a pallet 8 8 height",
+    "Full pallets a truck 27 27 weight",
+    "Trucks a week 5 5",
+    "Freight a year $247,000 $247,000",
+  ]
+}
+
+test "a box that can't be used gives way to ours at today's size, and a notice says why" {
+  set_time_limit(120s)
+  (box, reasons) = each(
+    ("name=Oats&box=196x72x295&pack=2x6", "The weight is missing, and must be 100 to 2,000 g."),
+    (
+      "name=Oats&box=196x39x295&pack=2x6&grams=540",
+      "The depth must be 40 to 120 mm, as a whole number.",
+    ),
+    (
+      "box=196x72x295x1&pack=2&grams=540",
+      "The name is missing, and must be 1 to 20 characters. The height must be 150 to 400 mm, as a whole number. The number of cartons deep is missing, and must be 1 to 12.",
+    ),
+    (
+      "name=Oats&box=196x72x295&pack=4x6&grams=540",
+      "The case’s length would be 794 mm, and must be 150 to 600 mm.",
+    ),
+  )
+  tab = open_tab("/?{box}&size=200&pallet=euro")
+  expect tab.texts(css("#size")) == ["193 mm today"]
+  expect tab.texts(counts) == ["2.49", "12", "8", "7", "33", "4"]
+  expect tab.texts(notice)
+    == ["The box in the link couldn’t be used, so the page opened with ours. {reasons} ×"]
+}
+
+test "any one part of a box is enough for the notice, which stays until it's dismissed" {
+  tab = open_tab("/?{each("name=", "box=196x72x295", "grams=540", "pack=2x6")}")
+  wait(10m)
+  expect tab.count(notice) == 1
+  tab.click(css(".toast button"))
+  wait(1s)
+  expect tab.count(notice) == 0
+}
+
+test "a refused box isn't passed on in a copied link, or kept after starting over" {
+  tab = open_tab("/?name=Oats&cereal=muesli")
+  tab.click(each("Copy a link to this box", "Start over"))
+  seen = tab.texts(counts)
+  tab.reload()
+  expect tab.count(notice) == 0 and tab.texts(counts) == seen
 }

@@ -32,6 +32,7 @@ pub fn set_terms(chosen: Terms) { @terms = chosen }
 pub fn start_over() {
   @resize = Resize.unchanged(:width)
   @terms = Terms {}
+  address.write_clean(@resize, @terms)
 }
 
 // Each side starts over from today's carton, so that only one change is in play at a time.

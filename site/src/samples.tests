@@ -46,3 +46,5 @@ pub fn show_samples(chapter: Str, look: fn(BrowserTab, Shipment)) {
     look(tab, plan)
   }
 }
+
+pub const oat_crunch = "/?name=Oat%20Crunch&box=196x72x295&grams=540&pack=2x6"

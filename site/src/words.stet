@@ -10,6 +10,14 @@ pub fn tenths_as_mm(tenths: Int) -> Text { "{decimal(tenths)}\u{a0}mm" }
 // Tenths are kept, so that a load that's just over its limit doesn't read as equal to it.
 pub fn kg(grams: Int) -> Text { "{decimal(grams.ceil_div(100))}\u{a0}kg" }
 
+pub fn exact_kg(grams: Int) -> Text {
+  var text = "{(grams / 1000).with_commas()}.{(grams % 1000).zero_pad(3)}"
+  while text.ends_with("0") { text.truncate(text.size - 1) }
+  "{text.strip_suffix(".") else text}\u{a0}kg"
+}
+
+pub fn grams(weight: Int) -> Text { "{weight.with_commas()}\u{a0}g" }
+
 fn decimal(tenths: Int) -> Text {
   whole = (tenths / 10).with_commas()
   if tenths % 10 == 0 { whole } else { "{whole}.{tenths % 10}" }
@@ -38,5 +46,6 @@ pub fn capitalized(text: Str) -> Text { "{text[..1].upper_ascii()}{text[1..]}" }
 
 expect tenths_as_mm(2758) == "275.8\u{a0}mm" and tenths_as_mm(460) == "46\u{a0}mm"
 expect kg(1_000_200) == "1,000.2\u{a0}kg" and kg(382_000) == "382\u{a0}kg"
+expect exact_kg(25_020) == "25.02\u{a0}kg" and exact_kg(30_000) == "30\u{a0}kg"
 expect listed(["a"]) == "a" and listed(["a", "b", "c"]) == "a, b and c"
 expect signed(-4368) == "−4,368" and signed(3) == "+3"
