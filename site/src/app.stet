@@ -1,4 +1,5 @@
 import widgets/toasts
+import ./box_form { BoxDialog }
 import ./stage { Stage }
 import ./story/closing { TermsChapter }
 import ./story/hauling { OrderChapter, TruckChapter }
@@ -20,5 +21,6 @@ view Page() {
     </article>
     <Stage/>
   </main>
+  <BoxDialog/>
   <toasts.ToastList/>
 }

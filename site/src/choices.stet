@@ -1,6 +1,7 @@
 // What the reader has chosen, and the shipments that follow from it.
 import ./address
 import ./rules/carton { Resize, Side }
+import ./rules/own_box { OwnBox }
 import ./rules/shipment { Terms }
 import ./rules/staircase { Staircase }
 
@@ -28,6 +29,8 @@ task update_address {
 pub fn set_size(size: Int) { @resize = Resize(@side, size, product: @product) }
 
 pub fn set_terms(chosen: Terms) { @terms = chosen }
+
+pub fn use_box(box: OwnBox) { @resize = Resize.unchanged(@side, product: :own(box)) }
 
 pub fn start_over() {
   @resize = Resize.unchanged(:width)

@@ -1,5 +1,6 @@
 // The last chapter, where the reader sets her own terms.
 import ../address
+import ../box_form { OwnBoxButton }
 import ../choices
 import ./ledger { Ledger }
 import ./settings { Settings }
@@ -24,6 +25,7 @@ pub view TermsChapter() {
       <button class="primary" on.click={await address.copy_link(choices.resize, choices.terms)}>
         "Copy a link to this box"
       </button>
+      <OwnBoxButton/>
       <button on.click={start_over()}>"Start over"</button>
     </div>
     <footer>

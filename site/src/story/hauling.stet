@@ -37,11 +37,18 @@ pub view TruckChapter() {
       <b>"{yours.cartons_per_truck().with_commas()} cartons"</b>
       ", {against_today(yours.cartons_per_truck() - choices.todays.cartons_per_truck())}."
     </p>
-    <p>
-      "Light cereal runs out of room, and heavy cereal runs out of weight. "
-      "Each carton now weighs {yours.packing().grams.with_commas()} g. Try another filling."
-    </p>
-    <CerealChoice/>
+    if choices.product == :ours {
+      <p>
+        "Light cereal runs out of room, and heavy cereal runs out of weight. "
+        "Each carton now weighs {yours.packing().grams.with_commas()} g. Try another filling."
+      </p>
+      <CerealChoice/>
+    } else {
+      <p>
+        "Light goods run out of room, and heavy goods run out of weight. "
+        "Each of your cartons weighs {words.grams(yours.packing().grams)}."
+      </p>
+    }
   </section>
 }
 

@@ -1,5 +1,6 @@
 // The first two chapters, on the carton and its case.
 import icons { Icon }
+import ../box_form { OwnBoxButton }
 import ../choices
 import ../reading
 import ../rules/cases
@@ -23,6 +24,7 @@ pub view CartonChapter() {
       >
         if is_unchanged { "Add 3 mm" } else { "Put it back" }
       </button>
+      <OwnBoxButton/>
       <button class="ghost" on.click={reading.go_to(:case)}>
         "Scroll to see why" <Icon name={icons.arrow_down}/>
       </button>

@@ -22,18 +22,20 @@ pub view Settings() {
   terms = choices.terms
 
   <div class="settings">
-    <label>
-      "Cereal"
-      <select value={terms.cereal} on.change={choices.set_terms(Terms { ..terms, cereal: value })}>
-        for cereal in Cereal.all { <option value={cereal.name}>{cereal.label}</option> }
-      </select>
-    </label>
-    <label>
-      "Case of"
-      <select value={terms.pack} on.change={choices.set_terms(Terms { ..terms, pack: value })}>
-        for pack in Pack.all { <option value={pack.name}>{pack.count()}</option> }
-      </select>
-    </label>
+    if choices.product == :ours {
+      <label>
+        "Cereal"
+        <select value={terms.cereal} on.change={choices.set_terms(Terms { ..terms, cereal: value })}>
+          for cereal in Cereal.all { <option value={cereal.name}>{cereal.label}</option> }
+        </select>
+      </label>
+      <label>
+        "Case of"
+        <select value={terms.pack} on.change={choices.set_terms(Terms { ..terms, pack: value })}>
+          for pack in Pack.all { <option value={pack.name}>{pack.count()}</option> }
+        </select>
+      </label>
+    }
     <label>
       "Pallet type"
       <select value={terms.pallet} on.change={choices.set_terms(Terms { ..terms, pallet: value })}>

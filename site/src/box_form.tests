@@ -1,0 +1,129 @@
+import test_tabs { BrowserTab, css, open_tab, role, wait }
+import ./samples { oat_crunch }
+import ./story/term
+
+with test_tabs
+
+const fields: List<Text> = [
+  "Name", "Width", "Depth", "Height", "Weight", "Cartons across", "Cartons deep",
+]
+
+const counts = css("nav b")
+const complaints = css("#box-faults li")
+
+fn field(name: Str) -> Text { css("dialog input[aria-label='{name}']") }
+fn typing_in(tab: BrowserTab) -> List<Text> { fields.map(name => tab.value(field(name))) }
+
+fn open_form(tab: BrowserTab, chapter: Str = "carton") {
+  tab.click(css("#{chapter} button", text: "Use your own box"))
+}
+
+fn fill(tab: BrowserTab, typed: [Str]) {
+  for i, name in fields { tab.type(field(name), typed[i]) }
+}
+
+fn apply_box(tab: BrowserTab, typed: [Str]) {
+  open_form(tab)
+  fill(tab, typed)
+  tab.click("Apply")
+}
+
+test "the form starts with today's figures, from either chapter" {
+  tab = open_tab("/?size=200&case=sixteen&cereal=granola")
+  open_form(tab, chapter: each("carton", "terms"))
+  expect typing_in(tab) == ["My box", "193", "46", "280", "950", "2", "8"]
+  tab.visit("{oat_crunch}&size=200")
+  open_form(tab)
+  expect typing_in(tab) == ["Oat Crunch", "196", "72", "295", "540", "2", "6"]
+}
+
+test "nothing changes until the form is applied" {
+  tab = open_tab("/")
+  open_form(tab)
+  fill(tab, ["Oat Crunch", "196", "72", "295", "540", "2", "6"])
+  wait(1s)
+  expect tab.texts(counts) == ["2.49", "12", "10", "7", "26", "4"] and tab.address() == "/"
+  tab.click("Apply")
+  expect tab.texts(counts) == ["4.16", "12", "4", "6", "26", "11"] and tab.count(role(:dialog)) == 0
+  expect tab.texts(css("#case b")) == ["12 cartons", "402 × 442 × 305 mm"]
+}
+
+test "a canceled form changes nothing" {
+  tab = open_tab("/?size=196")
+  open_form(tab)
+  tab.type(field("Width"), "200")
+  tab.click("Cancel")
+  expect tab.texts(css("#size")) == ["196 mm +3"] and tab.count(role(:dialog)) == 0
+}
+
+test "the reader starts at her box's size, with the same side and terms" {
+  tab = open_tab("/?side=depth&size=60&pallet=euro&ceiling=1800&order=20000&trip=950")
+  apply_box(tab, ["Oat Crunch", "196", "72", "295", "540", "2", "6"])
+  expect tab.texts(css("#size")) == ["72 mm today"] and tab.value("Depth in millimeters") == "72"
+  expect tab.value("Pallet type") == "euro"
+  expect tab.texts(css(".settings b")) == ["1,800 mm", "20,000", "$950"]
+}
+
+test "a box with any fault is refused whole, with every fault named and her typing kept" {
+  tab = open_tab("/")
+  apply_box(tab, ["Brim", "295", "59", "300", "1,235", "2", "10"])
+  expect tab.texts(css("#case b")) == ["20 cartons", "600 × 600 × 310 mm"]
+  expect tab.texts(counts) == ["5.22", "20", "2", "6", "26", "13"]
+
+  apply_box(tab, ["Brim", "296", "60", "300", "1,236", "2", "10"])
+  expect tab.texts(complaints) == [
+    "The case’s length would be 602 mm, and must be 150 to 600 mm.",
+    "The case’s width would be 610 mm, and must be 150 to 600 mm.",
+    "The case’s weight would be 25.02 kg, and must be 25 kg at most.",
+  ]
+  expect typing_in(tab) == ["Brim", "296", "60", "300", "1,236", "2", "10"]
+
+  fill(tab, ["", "195.5", "59", "300", "1,235", "2", "10"])
+  tab.click("Apply")
+  expect tab.texts(complaints) == [
+    "The name is missing, and must be 1 to 20 characters.",
+    "The width must be 100 to 300 mm, as a whole number.",
+  ]
+  expect tab.count(css("dialog [aria-invalid=true]")) == 2
+  expect tab.texts(css("#case b")) == ["20 cartons", "600 × 600 × 310 mm"]
+}
+
+// Everything that the page says, and what its controls hold.
+fn seen_in(tab: BrowserTab) -> List<Text> {
+  controls = [
+    "Depth in millimeters",
+    "Pallet type",
+    "Height limit",
+    "Weekly cartons",
+    "Cost of a trip, typed",
+  ]
+  tab.texts(css("section, .stage")) + controls.map(name => tab.value(name))
+}
+
+test "a copied link shows what its sender saw, and starting over brings back our box for good" {
+  set_time_limit(120s)
+  tab = open_tab("/?cereal=muesli&case=eight")
+  tab.set_reduced_motion(true)
+  name = each("Jo & Al's <Oats> #1", "100% + x=é?/ 茶")
+  apply_box(tab, [name, "196", "72", "295", "540", "2", "6"])
+  term.enter(tab, "Cost of a trip", "950")
+  term.enter(tab, "Weekly cartons", "83,400")
+  term.enter(tab, "Height limit", "2,175")
+  tab.click("Depth")
+  tab.type("Depth in millimeters", "65")
+  tab.click("Copy a link to this box")
+
+  other = open_tab("/?{(tab.copied() else "").cut('?').1 else ""}", browser: "client")
+  other.click("Copy a link to this box")
+  expect seen_in(other) == seen_in(tab)
+  expect seen_in(other).ends_with(["65", "industrial", "2175", "83400", "950"])
+  open_form(other)
+  expect typing_in(other) == [name, "196", "72", "295", "540", "2", "6"]
+
+  tab.click("Start over")
+  for _ in 0..2 {
+    expect tab.texts(counts) == ["2.49", "12", "10", "7", "26", "4"]
+    expect tab.texts(css("tbody tr"))[4] == "Freight a year $291,200 $291,200"
+    tab.reload()
+  }
+}
