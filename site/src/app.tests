@@ -1,4 +1,5 @@
 import test_tabs { css, open_tab, wait }
+import ./samples { oat_crunch }
 
 with test_tabs
 
@@ -71,4 +72,30 @@ test "at any size of window, each count stays in its own column and the verdict 
       expect part.y + part.height - 2.0 < room.y + room.height
     }
   }
+}
+
+test "with a client's box, nothing speaks of cereal, our brand or made-up figures" {
+  (link, is_ours) = each(("/?size=196", true), ("{oat_crunch}&size=195&cereal=muesli", false))
+  tab = open_tab(link)
+  said = tab.texts(css("main"))[0].lower_ascii()
+  for word in ["cereal", "made up", "early bird", "flakes", "muesli", "filling", "another case"] {
+    expect said.contains(word) == is_ours
+  }
+
+  expect tab.count(css("select")) == if is_ours { 3 } else { 1 }
+  expect tab.texts(css(".carton text"))
+    == if is_ours { ["EARLY BIRD", "Flakes"] } else { ["Oat Crunch"] }
+}
+
+test "a large box holds the same liters at every size" {
+  // At 479 mm its depth is rounded up to 100.3 mm, which makes 14.413 liters.
+  tab = open_tab("/?name=Big&box=300x120x400&grams=200&pack=1x3&side=height&size=479")
+  expect tab.texts(css("#to-carton b")) == ["14.40"]
+  expect tab.has_text(css("#carton"), "the same 14.40 liters")
+}
+
+test "a box so heavy that a pallet bears one layer says so" {
+  tab = open_tab("/?name=Salt&box=100x40x150&grams=2000&pack=3x4")
+  expect tab.texts(css("#pallet > p b")) == ["1 layer", "21 cases", "weight"]
+  expect tab.texts(css("#to-pallet")) == ["Pallet 1 layer"]
 }

@@ -15,10 +15,10 @@ table Level | chapter: Chapter {
 
 fn figure(level: Level, plan: Shipment) -> (Text, Text) {
   match level {
-    :carton => (words.liters(plan.resize.carton()), "liters")
+    :carton => (words.liters(plan.resize.product), "liters")
     :case => ("{plan.packing().count()}", "cartons")
     :layer => ("{plan.layer.count()}", "cases")
-    :pallet => ("{plan.layers.count}", "layers")
+    :pallet => ("{plan.layers.count}", if plan.layers.count == 1 { "layer" } else { "layers" })
     :truck => ("{plan.pallets_per_truck.count}", "full pallets")
     :order => ("{plan.trucks()}", if plan.trucks() == 1 { "truck" } else { "trucks" })
   }

@@ -1,5 +1,5 @@
 // How the page writes its numbers, and its words for the rules' terms.
-import ./rules/carton { Carton }
+import ./rules/carton { Product }
 import ./rules/limits { Capacity }
 
 // A no-break space keeps each number on the same line as its unit.
@@ -23,7 +23,10 @@ fn decimal(tenths: Int) -> Text {
   if tenths % 10 == 0 { whole } else { "{whole}.{tenths % 10}" }
 }
 
-pub fn liters(box: Carton) -> Text { (F64(box.volume()) / 1e9).to_fixed(2) }
+// This is what today's carton holds, since the air that a drag adds would show on a large one.
+pub fn liters(product: Product) -> Text { (F64(product.today().volume()) / 1e9).to_fixed(2) }
+
+pub fn layers(count: Int) -> Text { count.with_noun("layer", "layers") }
 
 pub fn trucks(count: Int) -> Text { count.with_noun("truck", "trucks") }
 

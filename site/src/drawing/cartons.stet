@@ -1,4 +1,5 @@
 // Pictures of the carton.
+import unicode
 import ../rules/carton { Carton, Side }
 import ../rules/cases { Cereal }
 import ../rules/shipment { Shipment }
@@ -21,7 +22,7 @@ pub fn carton_camera() -> Camera {
 pub view CartonScene(camera: Camera, shipment: Shipment) {
   (box, today) = (shipment.resize.carton(), shipment.resize.product.today())
 
-  <PrintedCarton camera={camera} solid={solid_of(box)} cereal={shipment.terms.cereal}/>
+  <PrintedCarton camera={camera} solid={solid_of(box)} shipment={shipment}/>
   if box != today {
     <Outline camera={camera} solid={solid_of(today)}/>
   }
@@ -83,7 +84,7 @@ pub view CaseScene(camera: Camera, shipment: Shipment) {
       <PrintedCarton
         camera={camera}
         solid={Solid { ..box, x, y, z: wall }}
-        cereal={shipment.terms.cereal}
+        shipment={shipment}
       />
     </Arriving>
   }
@@ -125,22 +126,47 @@ fn dimension_line(solid: Solid, side: Side) -> (Point, Point, Placement) {
   }
 }
 
-view PrintedCarton(camera: Camera, solid: Solid, cereal: Cereal) {
+view PrintedCarton(camera: Camera, solid: Solid, shipment: Shipment) {
   <g class="carton">
     <Cuboid camera={camera} solid={solid} paint={:carton}/>
     <g transform="{camera.onto(solid, :front)} scale({solid.length / 200.0} {solid.height / 280.0})">
-      <Artwork cereal={cereal}/>
+      <Backdrop/>
+      match shipment.resize.product {
+        :ours => <OurBrand cereal={shipment.terms.cereal}/>
+        :own(box) => <OwnName name={box.name}/>
+      }
     </g>
   </g>
 }
 
 // The carton's front is designed at 200 by 280, and stretched to fit.
-view Artwork(cereal: Cereal) {
+view Backdrop() {
   <path
     class="rays"
     d="M100 200 1 190V150ZM100 200 1 108V48ZM100 200 24 1H62ZM100 200 86 1H114ZM100 200 138 1H176ZM100 200 199 48V108ZM100 200 199 150V190Z"
   />
   <path class="cloth" d="M0 232Q100 214 200 232V280H0Z"/>
+}
+
+// The name is set to a known length, so that it fits whatever its letters are.
+view OwnName(name: Str) {
+  columns = F64(max(unicode.display_width(name), 1))
+  size = min(46.0, 380.0 / columns)
+
+  <circle class="sun" cx="100" cy="178" r="62"/>
+  <text
+    class="product"
+    x="100"
+    y="78"
+    style.font-size="{size}px"
+    textLength={min(176.0, 0.55 * size * columns)}
+    lengthAdjust="spacingAndGlyphs"
+  >
+    {name}
+  </text>
+}
+
+view OurBrand(cereal: Cereal) {
   <text class="maker" x="100" y="44">"EARLY BIRD"</text>
   <text class="product" x="100" y="88">{cereal.label}</text>
   <circle class="sun" cx="100" cy="178" r="62"/>

@@ -9,7 +9,7 @@ import ../words
 fn tally(plan: Shipment, stake: Stake) -> Text {
   match stake {
     :row => "{plan.layer.count()} cases to a layer"
-    :layer => "{plan.layers.count} layers of {plan.layer.count()} cases"
+    :layer => "{words.layers(plan.layers.count)} of {plan.layer.count()} cases"
     :truck => words.trucks(plan.trucks())
   }
 }

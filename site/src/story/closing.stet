@@ -17,7 +17,7 @@ pub view TermsChapter() {
   <section id="terms">
     <h2>"Now move the edges"</h2>
     <p>
-      "Another case, pallet or ceiling builds a different staircase. Can you get your box onto fewer trucks?"
+      "Another {if choices.product == :ours { "case, pallet" } else { "pallet" }} or ceiling builds a different staircase. Can you get your box onto fewer trucks?"
     </p>
     <Settings key={@fresh_starts}/>
     <Ledger/>
@@ -29,7 +29,8 @@ pub view TermsChapter() {
       <button on.click={start_over()}>"Start over"</button>
     </div>
     <footer>
-      "The brand and the figures are made up. “Today” is today’s box under your settings. "
+      if choices.product == :ours { "The brand and the figures are made up. " }
+      "“Today” is today’s box under your settings. "
       "Cases stay upright, pallets aren’t stacked on each other, "
       "and only the order’s last pallet may end in part of a layer. "
       "A short last pallet counts by its real weight, and rides on the truck before if that has a free place and can bear it."

@@ -40,7 +40,7 @@ pub view PalletChapter() {
     <h2>"Layers come whole"</h2>
     <p>
       "The stack reaches "
-      <b>"{yours.layers.count} layers"</b>
+      <b>{words.layers(yours.layers.count)}</b>
       ", or "
       <b>"{yours.cases_per_pallet()} cases"</b>
       ", and is limited by "

@@ -2,3 +2,5 @@
 
 /* The button keeps its width when its label changes. */
 .primary { min-width: 7.5rem; }
+
+bdi { overflow-wrap: anywhere; }

@@ -13,7 +13,11 @@ pub view CartonChapter() {
   <section id="carton">
     <h1>"Three Millimeters, " <em>"One Truck"</em></h1>
     <p class="lead">
-      "No shopper will notice three millimeters on a cereal box. The loading dock will."
+      if choices.product is :own(own) {
+        "No shopper will notice a few millimeters on a box of " <bdi>{own.name}</bdi> ". The loading dock may."
+      } else {
+        "No shopper will notice three millimeters on a cereal box. The loading dock will."
+      }
     </p>
     <Convoy trucks={choices.yours.trucks()} usual={choices.todays.trucks()}/>
     <div class="row">
@@ -33,7 +37,7 @@ pub view CartonChapter() {
       "Drag the box’s {side.name}, now " <b>{words.mm(choices.resize.size)}</b>
       ". Its {side.partner().name} gives way, to "
       <b>{words.tenths_as_mm(box.along(side.partner()))}</b>
-      ", so it always holds the same {words.liters(box)} liters."
+      ", so it always holds the same {words.liters(choices.product)} liters."
     </p>
   </section>
 }
