@@ -28,6 +28,8 @@ task update_address {
 
 pub fn set_size(size: Int) { @resize = Resize(@side, size, product: @product) }
 
+pub fn go_to(chosen: Resize) { @resize = chosen }
+
 pub fn set_terms(chosen: Terms) { @terms = chosen }
 
 pub fn use_box(box: OwnBox) { @resize = Resize.unchanged(@side, product: :own(box)) }

@@ -1,6 +1,7 @@
 // Says what the reader's size has lost and the nearest size that wins it back, or else where the
 // nearest steps are.
 import ../choices
+import ../rules/carton { Resize }
 import ../rules/overrun
 import ../rules/shipment { Shipment }
 import ../rules/staircase { Stake, is_better }
@@ -90,7 +91,7 @@ view Offer(stake: Stake, effect: Str, plan: Shipment?, is_win: Bool = true) {
       if is_win {
         <Win plan={offered}>", with {tally(offered, stake)}"</Win>
       } else {
-        <SizeLink size={offered.resize.size}/> ", with {tally(offered, stake)}."
+        <SizeLink resize={offered.resize}/> ", with {tally(offered, stake)}."
       }
     } else {
       "No {choices.side.name} on the chart {effect}."
@@ -98,17 +99,17 @@ view Offer(stake: Stake, effect: Str, plan: Shipment?, is_win: Bool = true) {
   </p>
 }
 
-// Ends a sentence with a size, what's said for it, and what it would cost the reader. Other files
-// can only offer a size this way.
-pub view Win(plan: Shipment, children: view()) {
+// Ends a sentence with a size, what's said for it, and what it would cost the reader. Every size
+// that's offered as a win has to be offered this way.
+pub view Win(plan: Shipment, if_free: Str = ".", children: view()) {
   costs =
     staircase.costs(choices.yours, plan).filter_map(stake => change(choices.yours, plan, stake))
 
-  <SizeLink size={plan.resize.size}/>
+  <SizeLink resize={plan.resize}/>
   children()
-  if costs.is_empty() { "." } else { ", but {words.listed(costs)}." }
+  if costs.is_empty() { {if_free} } else { ", but {words.listed(costs)}." }
 }
 
-view SizeLink(size: Int) {
-  <button class="link" on.click={choices.set_size(size)}>{words.mm(size)}</button>
+pub view SizeLink(resize: Resize) {
+  <button class="link" on.click={choices.go_to(resize)}>{words.mm(resize.size)}</button>
 }

@@ -4,3 +4,4 @@
 .primary { min-width: 7.5rem; }
 
 bdi { overflow-wrap: anywhere; }
+section { outline: none; }

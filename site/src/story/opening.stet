@@ -6,11 +6,15 @@ import ../reading
 import ../rules/cases
 import ../words
 import ./convoy { Convoy }
+import ./truck_offers { TruckOffers }
 
 pub view CartonChapter() {
   (side, box) = (choices.side, choices.resize.carton())
+  is_unchanged = choices.resize.change() == 0
+  has_offers = is_unchanged and choices.product != :ours
 
-  <section id="carton">
+  // The tabindex catches the focus when a button takes itself away.
+  <section id="carton" tabindex="-1">
     <h1>"Three Millimeters, " <em>"One Truck"</em></h1>
     <p class="lead">
       if choices.product is :own(own) {
@@ -20,14 +24,16 @@ pub view CartonChapter() {
       }
     </p>
     <Convoy trucks={choices.yours.trucks()} usual={choices.todays.trucks()}/>
+    if has_offers { <TruckOffers/> }
     <div class="row">
-      is_unchanged = choices.resize.change() == 0
-      <button
-        class="primary"
-        on.click={choices.set_size(choices.resize.size_today() + (if is_unchanged { 3 } else { 0 }))}
-      >
-        if is_unchanged { "Add 3 mm" } else { "Put it back" }
-      </button>
+      if not has_offers {
+        <button
+          class="primary"
+          on.click={choices.set_size(choices.resize.size_today() + (if is_unchanged { 3 } else { 0 }))}
+        >
+          if is_unchanged { "Add 3 mm" } else { "Put it back" }
+        </button>
+      }
       <OwnBoxButton/>
       <button class="ghost" on.click={reading.go_to(:case)}>
         "Scroll to see why" <Icon name={icons.arrow_down}/>
