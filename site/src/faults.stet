@@ -1,14 +1,16 @@
 // The words for a client's figures, and for what's wrong with them.
-import ./rules/own_box { Draft, Fault, Figure, heaviest_case_grams, largest_case, longest_name, smallest_case }
+import ./rules/own_box {
+  Draft, Fault, Figure, heaviest_case_grams, largest_case, longest_name, smallest_case,
+}
 import ./words
 
 pub table label(figure: Figure) -> Str {
-  :width => "width"
-  :depth => "depth"
+  :width  => "width"
+  :depth  => "depth"
   :height => "height"
-  :grams => "weight"
+  :grams  => "weight"
   :across => "cartons across"
-  :deep => "cartons deep"
+  :deep   => "cartons deep"
 }
 
 // As in "100 to 2,000 g".
@@ -25,9 +27,11 @@ pub fn range(figure: Figure) -> Text {
 // A link can say anything, so this never repeats the draft's own text.
 pub fn describe(fault: Fault, draft: Draft) -> Text {
   match fault {
-    :name if draft.name.is_blank() => "The name is missing, and must be 1 to {longest_name} characters."
+    :name if draft.name.is_blank() =>
+      "The name is missing, and must be 1 to {longest_name} characters."
     :name => "The name must be 1 to {longest_name} characters."
-    :figure(figure) if draft.typed(figure).is_blank() => "The {subject(figure)} is missing, and must be {range(figure)}."
+    :figure(figure) if draft.typed(figure).is_blank() =>
+      "The {subject(figure)} is missing, and must be {range(figure)}."
     :figure(figure) => "The {subject(figure)} must be {range(figure)}, as a whole number."
     :case_length(size) => case_side("length", size)
     :case_width(size) => case_side("width", size)

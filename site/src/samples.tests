@@ -48,3 +48,7 @@ pub fn show_samples(chapter: Str, look: fn(BrowserTab, Shipment)) {
 }
 
 pub const oat_crunch = "/?name=Oat%20Crunch&box=196x72x295&grams=540&pack=2x6"
+
+// These have the most cases and the most trucks.
+pub const tea = "/?name=Tea&box=140x70x150&grams=100&pack=1x2&pallet=american&ceiling=2600"
+pub const big = "/?name=Big&box=300x120x400&grams=200&pack=1x3&pallet=euro&ceiling=1600&order=150000&side=height&size=480"

@@ -19,6 +19,10 @@ pub fn Solid.right(self) -> F64 { @x + @length }
 pub fn Solid.front(self) -> F64 { @y + @width }
 pub fn Solid.top(self) -> F64 { @z + @height }
 
+pub fn Solid.middle(self) -> Point {
+  Point { x: @x + @length / 2.0, y: @y + @width / 2.0, z: @z + @height / 2.0 }
+}
+
 // The camera stays above, in front and to the right, so it only ever sees these faces.
 pub type Face = top | front | side
 
@@ -27,13 +31,16 @@ pub data Camera { target: Point, yaw: F64, pitch: F64, scale: F64 }
 
 // Looks at the middle of `subject`, from near enough that it fills the picture but for a margin.
 pub fn framing(subject: Solid, yaw: F64, pitch: F64) -> Camera {
-  Solid { x, y, z, length, width, height } = subject
-  target = Point { x: x + length / 2.0, y: y + width / 2.0, z: z + height / 2.0 }
-  unscaled = Camera { target, yaw, pitch, scale: 1.0 }
-  (half_width, _) = unscaled.project(Point { x: subject.right(), y, z })
-  (_, half_height) = unscaled.project(Point { x: subject.right(), y: subject.front(), z })
+  unscaled = Camera { target: subject.middle(), yaw, pitch, scale: 1.0 }
+  (half_width, half_height) = unscaled.half_size(subject)
   scale = min(0.45 * picture_width / half_width, 0.45 * picture_height / half_height)
   Camera { ..unscaled, scale }
+}
+
+// How far a solid reaches from its middle in the picture, sideways and upward.
+pub fn Camera.half_size(self, solid: Solid) -> (F64, F64) {
+  (x, y, z) = (solid.length / 2.0, solid.width / 2.0, solid.height / 2.0)
+  (@direction(Point { x, y: -y }).0, @direction(Point { x, y, z: -z }).1)
 }
 
 // The same view, for drawing something whose own origin stands at `origin`.

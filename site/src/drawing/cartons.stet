@@ -81,11 +81,7 @@ pub view CaseScene(camera: Camera, shipment: Shipment) {
     x = wall + F64(i % pack.across) * box.length
     y = wall + F64(i / pack.across) * box.width
     <Arriving index={i} count={pack.count()}>
-      <PrintedCarton
-        camera={camera}
-        solid={Solid { ..box, x, y, z: wall }}
-        shipment={shipment}
-      />
+      <PrintedCarton camera={camera} solid={Solid { ..box, x, y, z: wall }} shipment={shipment}/>
     </Arriving>
   }
   <Cuboid

@@ -1,1 +1,1 @@
-.fleet { --label-scale: 0.8; }
+.fleet { --label-scale: 0.8; --edge: 0.5px; }

@@ -2,9 +2,25 @@
 import ../rules/shipment { Shipment }
 import ./camera { Camera, Point, Solid, framing }
 import ./shapes { Arriving, Label }
+import ./stamps { Ink, Print, Stamp, is_crowded }
 import ./trucks { Truck, whole_truck }
 
 const room_for_labels = 1500.0
+
+// A larger fleet than this has all but its last truck stamped.
+const most_trucks_drawn = 5
+
+// A truck's shadow reaches a little past it.
+const bounds = Solid {
+  ..whole_truck,
+  length: whole_truck.length + 300.0,
+  width: whole_truck.width + 250.0,
+  height: whole_truck.height + 100.0,
+}
+
+fn ink_of(is_extra: Bool) -> Ink {
+  if is_extra { :extra_truck } else { :truck }
+}
 
 // Trucks park side by side, and a large fleet takes several ranks.
 fn parking_place(index: Int, fleet: Int) -> Point {
@@ -12,8 +28,15 @@ fn parking_place(index: Int, fleet: Int) -> Point {
   Point { x: F64(index / abreast) * 20_000.0, y: F64(index % abreast) * 6400.0 }
 }
 
-fn trucks_abreast(fleet: Int) -> Int {
-  fleet.ceil_div(if fleet <= 7 { 1 } else if fleet <= 18 { 2 } else { 3 })
+fn trucks_abreast(fleet: Int) -> Int { fleet.ceil_div(ranks(fleet)) }
+
+table ranks(fleet: Int) -> Int {
+  0..=7    => 1
+  8..=18   => 2
+  19..=40  => 3
+  41..=70  => 4
+  71..=110 => 5
+  else     => 6
 }
 
 pub fn fleet_camera(fleet: Int) -> Camera {
@@ -26,11 +49,26 @@ pub fn fleet_camera(fleet: Int) -> Camera {
 pub view FleetScene(camera: Camera, shipment: Shipment, usual: Int) {
   live loads = shipment.loads()
 
+  is_stamped = is_crowded(shipment, @loads.size, most_trucks_drawn)
+
   <g class="fleet">
+    if is_stamped {
+      for is_extra in [false, true] if not is_extra or usual + 1 < @loads.size {
+        <Stamp ink={ink_of(is_extra)} camera={camera} bounds={bounds}>
+          <Truck camera={camera} shipment={shipment} load={@loads[0]} is_extra={is_extra}/>
+        </Stamp>
+      }
+    }
     for i, load in @loads key i {
       parked = camera.relative_to(parking_place(i, @loads.size))
       <Arriving index={i} count={@loads.size}>
-        <Truck camera={parked} shipment={shipment} load={load} is_extra={i >= usual}/>
+        <g class="truck" class.extra={i >= usual}>
+          if is_stamped and i + 1 < @loads.size {
+            <Print ink={ink_of(i >= usual)} camera={parked} bounds={bounds}/>
+          } else {
+            <Truck camera={parked} shipment={shipment} load={load} is_extra={i >= usual}/>
+          }
+        </g>
         if @loads.size == trucks_abreast(@loads.size) {
           <Label
             camera={parked}

@@ -1,33 +1,79 @@
 // Pallets as they look on a truck, which is too far off to draw each case.
-import ../rules/layout { Spot }
+import ../rules/layout { Footprint, Spot }
 import ../rules/limits { deck_height }
 import ../rules/shipment { Shipment }
 import ./camera { Camera, Point, Solid }
 import ./ordering { back_to_front }
-import ./pallets { standing_on }
+import ./pallets { over, standing_on }
 import ./shapes { Cuboid, Paint }
+import ./stamps { Ink, Print, Stamp, is_crowded }
 
 // Pallets are drawn a little narrow, so that neighbors can be told apart and counted.
 const shrinkage = 0.88
 
-// Each column of cases is one shape, so the gaps in the pattern show.
-pub view FullPallet(camera: Camera, shipment: Shipment, place: Spot) {
-  live spots = back_to_front(shipment.layer.spots_turned_if(place.is_turned))
+// A truck with more columns of cases than this has its pallets stamped.
+const most_columns_drawn = 160
 
+fn is_stamped(shipment: Shipment) -> Bool {
+  is_crowded(
+    shipment,
+    shipment.pallets_per_truck.count * shipment.layer.count(),
+    most_columns_drawn,
+  )
+}
+
+fn ink_of(is_turned: Bool) -> Ink {
+  if is_turned { :turned_pallet } else { :straight_pallet }
+}
+
+fn bounds_of(shipment: Shipment, is_turned: Bool) -> Solid {
+  Solid {
+    ..over(shipment.layer.floor.turned_if(is_turned), shipment.pallet_height()),
+    z: -F64(deck_height),
+  }
+}
+
+// A scene of full pallets has to draw these too.
+pub view PalletStamps(camera: Camera, shipment: Shipment) {
+  if not is_stamped(shipment) { return }
+  for is_turned in [false, true]
+      if shipment.trailer.blocks.any(block => block.is_turned == is_turned) {
+    <Stamp ink={ink_of(is_turned)} camera={camera} bounds={bounds_of(shipment, is_turned)}>
+      <Columns camera={camera} shipment={shipment} is_turned={is_turned}/>
+    </Stamp>
+  }
+}
+
+pub view FullPallet(camera: Camera, shipment: Shipment, place: Spot) {
   local = camera.relative_to(Point { x: F64(place.x), y: F64(place.y) })
 
   <g class="load">
-    <Base camera={local} place={place}/>
-    for i, spot in @spots key i {
-      <Column
+    if is_stamped(shipment) {
+      <Print
+        ink={ink_of(place.is_turned)}
         camera={local}
-        spot={spot}
-        layers={shipment.layers.count}
-        layer_height={shipment.case.height}
-        paint={if spot.is_turned { :turned } else { :kraft }}
+        bounds={bounds_of(shipment, place.is_turned)}
       />
+    } else {
+      <Columns camera={local} shipment={shipment} is_turned={place.is_turned}/>
     }
   </g>
+}
+
+// Each column of cases is one shape, so the gaps in the pattern show.
+view Columns(camera: Camera, shipment: Shipment, is_turned: Bool) {
+  live spots = back_to_front(shipment.layer.spots_turned_if(is_turned))
+
+  <Base camera={camera} deck={shipment.layer.floor.turned_if(is_turned)}/>
+  for i, spot in @spots key i {
+    <Column
+      camera={camera}
+      spot={spot}
+      layers={shipment.layers.count}
+      layer_height={shipment.case.height}
+      paint={if spot.is_turned { :turned } else { :kraft }}
+    />
+  }
 }
 
 // The whole load is one shape, as tall as its cases make it.
@@ -35,7 +81,7 @@ pub view DistantPallet(camera: Camera, shipment: Shipment, place: Spot, cases: I
   local = camera.relative_to(Point { x: F64(place.x), y: F64(place.y) })
 
   <g class="load">
-    <Base camera={local} place={place}/>
+    <Base camera={local} deck={place.size}/>
     <Column
       camera={local}
       spot={Spot { ..place, x: 0, y: 0 }}
@@ -46,8 +92,8 @@ pub view DistantPallet(camera: Camera, shipment: Shipment, place: Spot, cases: I
   </g>
 }
 
-view Base(camera: Camera, place: Spot) {
-  solid = shrunk(standing_on(Spot { ..place, x: 0, y: 0 }, deck_height))
+view Base(camera: Camera, deck: Footprint) {
+  solid = shrunk(over(deck, deck_height))
 
   <Cuboid camera={camera} solid={Solid { ..solid, z: -solid.height }} paint={:wood}/>
 }

@@ -6,6 +6,10 @@ import ../words
 import ./camera { Camera, Point, Solid, framing }
 import ./ordering { back_to_front }
 import ./shapes { Arriving, Cuboid, Label, Measure, Outline }
+import ./stamps { Ink, Print, Stamp, is_crowded }
+
+// A stack with more cases than this has its layers stamped.
+const most_cases_drawn = 150
 
 pub fn standing_on(spot: Spot, height: Int) -> Solid {
   Solid { ..over(spot.size, height), x: F64(spot.x), y: F64(spot.y) }
@@ -100,7 +104,7 @@ pub view PairScene(camera: Camera, todays: Shipment, yours: Shipment) {
   foot = Point { x: room.right(), y: room.front(), z: room.z }
 
   <g class="todays">
-    <Stack camera={camera} shipment={todays}/>
+    <Stack camera={camera} shipment={todays} ink={:todays_layer}/>
     <Label
       camera={camera}
       at={foot}
@@ -119,23 +123,41 @@ pub view PairScene(camera: Camera, todays: Shipment, yours: Shipment) {
   </g>
 }
 
-view Stack(camera: Camera, shipment: Shipment) {
+view Stack(camera: Camera, shipment: Shipment, ink: Ink = :layer) {
+  live spots = back_to_front(shipment.layer.spots())
+
   (height, layers) = (shipment.case.height, shipment.layers.count)
-  spots = back_to_front(shipment.layer.spots())
+  (is_stamped, bounds) = (
+    is_crowded(shipment, shipment.cases_per_pallet(), most_cases_drawn),
+    over(shipment.layer.floor, height),
+  )
   room = allowance(shipment.terms)
 
   <Deck camera={camera} deck={room}/>
+  if is_stamped {
+    <Stamp ink={ink} camera={camera} bounds={bounds}>
+      <Tier camera={camera} spots={@spots} height={height}/>
+    </Stamp>
+  }
   for layer in 0..layers {
+    raised = camera.relative_to(Point { z: F64(layer * height) })
     <Arriving index={layer} count={layers}>
       <g class="tier">
-        for i, spot in spots key i {
-          solid = Solid { ..standing_on(spot, height), z: F64(layer * height) }
-          <ClosedCase camera={camera} solid={solid} is_turned={spot.is_turned}/>
+        if is_stamped {
+          <Print ink={ink} camera={raised} bounds={bounds}/>
+        } else {
+          <Tier camera={raised} spots={@spots} height={height}/>
         }
       </g>
     </Arriving>
   }
   <Outline camera={camera} solid={room}/>
+}
+
+view Tier(camera: Camera, spots: List<Spot>, height: Int) {
+  for i, spot in spots key i {
+    <ClosedCase camera={camera} solid={standing_on(spot, height)} is_turned={spot.is_turned}/>
+  }
 }
 
 view ClosedCase(camera: Camera, solid: Solid, is_turned: Bool) {

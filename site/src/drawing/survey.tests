@@ -35,6 +35,18 @@ pub fn Survey.floor_plan(self, tops: Str) -> List<Solid> {
   })
 }
 
+// What's in a print can't be measured, so this gives where its middle stands, at the height that
+// `z_of` gives for each.
+pub fn Survey.middles(self, prints: Str, z_of: fn(Int) -> F64) -> List<Point> {
+  lens = @lens()
+  var points = List<Point>()
+  for i, box in @tab.bounding_boxes(css("#picture {prints}")) {
+    points.push(lens.point_at(box.x + box.width / 2.0, box.y + box.height / 2.0, z_of(i)))
+  }
+
+  points
+}
+
 data Pixels { right: F64, down: F64 }
 
 // Where the world's origin is on the screen, and how far a millimeter along each axis goes.

@@ -2,7 +2,7 @@
 import ../rules/limits { deck_height }
 import ../rules/shipment { Shipment, trailer_floor }
 import ./camera { Camera, Solid, framing }
-import ./freight { DistantPallet, FullPallet }
+import ./freight { DistantPallet, FullPallet, PalletStamps }
 import ./ordering { back_to_front }
 import ./pallets { over, standing_on }
 import ./shapes { Arriving, Cuboid, Outline }
@@ -33,7 +33,10 @@ pub fn truck_camera() -> Camera { framing(whole_truck, 27.0, 34.0) }
 pub view TruckScene(camera: Camera, shipment: Shipment) {
   full_load = List.filled(shipment.pallets_per_truck.count, shipment.cases_per_pallet())
 
-  <Truck camera={camera} shipment={shipment} load={full_load} is_close_up={true}/>
+  <g class="truck">
+    <PalletStamps camera={camera} shipment={shipment}/>
+    <Truck camera={camera} shipment={shipment} load={full_load} is_close_up={true}/>
+  </g>
 }
 
 // `load` has the number of cases on each pallet.
@@ -50,21 +53,19 @@ pub view Truck(
   // corner, where nothing hides it.
   empty = @places.size - load.size
 
-  <g class="truck" class.extra={is_extra}>
-    <Chassis camera={camera} is_extra={is_extra}/>
-    for i, place in @places key i {
-      if i < empty {
-        <Outline camera={camera} solid={Solid { ..standing_on(place, 0), z: floor_level }}/>
-      } else if is_close_up {
-        <Arriving index={i - empty} count={load.size}>
-          <FullPallet camera={camera} shipment={shipment} place={place}/>
-        </Arriving>
-      } else {
-        <DistantPallet camera={camera} shipment={shipment} place={place} cases={load[i - empty]}/>
-      }
+  <Chassis camera={camera} is_extra={is_extra}/>
+  for i, place in @places key i {
+    if i < empty {
+      <Outline camera={camera} solid={Solid { ..standing_on(place, 0), z: floor_level }}/>
+    } else if is_close_up {
+      <Arriving index={i - empty} count={load.size}>
+        <FullPallet camera={camera} shipment={shipment} place={place}/>
+      </Arriving>
+    } else {
+      <DistantPallet camera={camera} shipment={shipment} place={place} cases={load[i - empty]}/>
     }
-    <Cab camera={camera} is_extra={is_extra}/>
-  </g>
+  }
+  <Cab camera={camera} is_extra={is_extra}/>
 }
 
 view Chassis(camera: Camera, is_extra: Bool) {

@@ -83,7 +83,8 @@ pub view OrderChapter() {
         "So your box adds nothing to the freight bill."
       } else {
         "So your box {if dollars > 0 { "costs an extra" } else { "saves" }} "
-        <b>"{words.dollars(dollars.abs())} a year"</b> ", and delivers just the same {if choices.product == :ours { "cereal" } else { "goods" }}."
+        <b>"{words.dollars(dollars.abs())} a year"</b>
+        ", and delivers just the same {if choices.product == :ours { "cereal" } else { "goods" }}."
       }
     </p>
     <Advice stake={:truck}/>

@@ -18,7 +18,9 @@ pub view CartonChapter() {
     <h1>"Three Millimeters, " <em>"One Truck"</em></h1>
     <p class="lead">
       if choices.product is :own(own) {
-        "No shopper will notice a few millimeters on a box of " <bdi>{own.name}</bdi> ". The loading dock may."
+        "No shopper will notice a few millimeters on a box of "
+        <bdi>{own.name}</bdi>
+        ". The loading dock may."
       } else {
         "No shopper will notice three millimeters on a cereal box. The loading dock will."
       }
@@ -29,7 +31,9 @@ pub view CartonChapter() {
       if not has_offers {
         <button
           class="primary"
-          on.click={choices.set_size(choices.resize.size_today() + (if is_unchanged { 3 } else { 0 }))}
+          on.click={choices.set_size(
+            choices.resize.size_today() + (if is_unchanged { 3 } else { 0 })
+          )}
         >
           if is_unchanged { "Add 3 mm" } else { "Put it back" }
         </button>

@@ -25,7 +25,10 @@ pub view Settings() {
     if choices.product == :ours {
       <label>
         "Cereal"
-        <select value={terms.cereal} on.change={choices.set_terms(Terms { ..terms, cereal: value })}>
+        <select
+          value={terms.cereal}
+          on.change={choices.set_terms(Terms { ..terms, cereal: value })}
+        >
           for cereal in Cereal.all { <option value={cereal.name}>{cereal.label}</option> }
         </select>
       </label>

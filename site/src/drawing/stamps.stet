@@ -1,0 +1,48 @@
+// A client's box can put thousands of pieces in one picture, which is too many to redraw as she
+// drags. So where a layer, a pallet or a truck repeats that much, it's drawn once and stamped.
+import ../rules/shipment { Shipment }
+import ./camera { Camera, Solid }
+
+// Our own box never has enough pieces to need it.
+pub fn is_crowded(shipment: Shipment, pieces: Int, most: Int) -> Bool {
+  shipment.resize.product != :ours and pieces > most
+}
+
+// A picture may have several stamps at once.
+pub type Ink = layer | todays_layer | straight_pallet | turned_pallet | truck | extra_truck
+
+// Its children are drawn out of sight, and have to lie within `bounds`.
+pub view Stamp(ink: Ink, camera: Camera, bounds: Solid, children: view()) {
+  (left, top, right, bottom) = edges(camera, bounds)
+
+  // A browser paints a pattern's shapes again for each print. So the prints use a second pattern,
+  // whose only shape is one print of the first.
+  <pattern id="original-{Int(ink)}" width="1" height="1">
+    <g transform="translate({-left} {-top})">children()</g>
+  </pattern>
+  <pattern id="stamp-{Int(ink)}" width="1" height="1">
+    <rect fill="url(#original-{Int(ink)})" width={right - left} height={bottom - top}/>
+  </pattern>
+}
+
+// There's no perspective, so a print is true wherever its bounds are moved to.
+pub view Print(ink: Ink, camera: Camera, bounds: Solid) {
+  (left, top, right, bottom) = edges(camera, bounds)
+
+  <rect
+    class="print"
+    fill="url(#stamp-{Int(ink)})"
+    x={left}
+    y={top}
+    width={right - left}
+    height={bottom - top}
+  />
+}
+
+// The margin leaves room for the lines around the outermost faces.
+fn edges(camera: Camera, bounds: Solid) -> (F64, F64, F64, F64) {
+  (x, y) = camera.project(bounds.middle())
+  (half_width, half_height) = camera.half_size(bounds)
+  (across, down) = (half_width + 3.0, half_height + 3.0)
+  (x - across, y - down, x + across, y + down)
+}

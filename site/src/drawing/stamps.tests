@@ -1,0 +1,74 @@
+import test_tabs { BrowserTab, css, open_tab }
+import ../rules/shipment { Terms }
+import ../samples { big, tea }
+import ./camera { Point }
+import ./fleet
+import ./pallets
+import ./survey { Survey }
+import ./trucks
+
+with test_tabs
+
+fn open_at(link: Str, level: Str) -> BrowserTab {
+  tab = open_tab(link)
+  tab.set_reduced_motion(true)
+  tab.click(css("#to-{level}"))
+  tab
+}
+
+fn number(tab: BrowserTab, attribute: Str) -> F64 {
+  lowest = tab.attribute(css("g:not(.arriving) > .tier > .print"), attribute) else ""
+  lowest.to_float() else panic("{lowest} isn't a number")
+}
+
+fn around(middle: Point, length: F64, width: F64) -> Solid {
+  Solid { x: middle.x - length / 2.0, y: middle.y - width / 2.0, length, width, height: 0.0 }
+}
+
+test "a crowded stack has a print for each layer, and its stamp has every case of one" {
+  tab = open_at(tea, "pallet")
+  expect tab.texts(css("#to-layer b, #to-pallet b, #to-order b")) == ["48", "15", "3"]
+  expect tab.count(css("pattern .case")) == 48 and tab.count(css(".tier .print")) == 15
+
+  // Each layer is 160 mm above the last, over the middle of the pallet.
+  camera = pallets.pallet_camera(Terms { pallet: :american, height_limit: 2600 })
+  picture = Survey { tab, camera, slack: 0.5 }
+  for middle in picture.middles(".print", i => 80.0 + 160.0 * F64(i)) {
+    expect picture.is_near(middle.x, 1219.0 / 2.0) and picture.is_near(middle.y, 1016.0 / 2.0)
+  }
+
+  // The stamp starts where the lowest print does, so that print shows it just where it was drawn.
+  (x, y) = (number(tab, "x"), number(tab, "y"))
+  expect tab.attribute(css("pattern > g"), "transform") == "translate({-x} {-y})"
+}
+
+test "a crowded truck has a print for each pallet, and its stamp has every column of one" {
+  tab = open_at(tea, "truck")
+  expect tab.count(css(".load .print")) == 26
+  expect tab.count(css("pattern .top:not(.paint-wood)")) == 48
+
+  // These pallets are turned, and stand 2,550 mm tall from 150 mm below their cases.
+  picture = Survey { tab, camera: trucks.truck_camera(), slack: 2.0 }
+  places = picture.middles(".print", _ => 1125.0).map(middle => around(middle, 1016.0, 1219.0))
+  picture.expect_packed(places, Solid { length: 13_500.0, width: 2450.0, height: 0.0 })
+}
+
+test "a crowded fleet has every truck and pallet, and the extra trucks are marked" {
+  tab = open_at(big, "order")
+  expect tab.texts(css("#to-layer b, #to-pallet b, #to-order b")) == ["6", "2", "127"]
+  expect tab.count(css("#picture .truck")) == 127 and tab.count(css("#picture .extra")) == 127 - 85
+  expect tab.count(css(".print[fill='url(#stamp-{Int(Ink.extra_truck)})']")) == 126 - 85
+
+  // 4,167 pallets fill 126 trucks, and leave nine for the last.
+  for ink in [Ink.truck, Ink.extra_truck] {
+    expect tab.count(css("#original-{Int(ink)} .load")) == 33
+  }
+
+  expect tab.count(css("#original-{Int(Ink.extra_truck)} .paint-alarm.top")) == 2
+  expect tab.count(css(".truck .load")) == 9
+
+  picture = Survey { tab, camera: fleet.fleet_camera(127), slack: 30.0 }
+  places = picture.middles(".print", _ => 600.0).map(middle => around(middle, 16_250.0, 2450.0))
+  expect places.size == 126
+  picture.expect_packed(places, Solid { length: 1e6, width: 1e6, height: 0.0 })
+}
