@@ -1,5 +1,5 @@
 import test_tabs { css, open_tab, wait }
-import ./samples { oat_crunch }
+import ./samples { big, oat_crunch }
 
 with test_tabs
 
@@ -52,6 +52,8 @@ test "at any size of window, each count stays in its own column and the verdict 
       "/?side=depth&size=62&case=eight&order=150000&ceiling=2600",
       "/?size=230&case=eight&ceiling=2600",
       "/?side=height&size=240&case=sixteen&cereal=muesli&pallet=euro&ceiling=2400&order=150000",
+      big,
+      "/?name=Full&box=140x49x150&grams=100&pack=4x12&side=height&size=120&ceiling=2600",
     )
   )
   upright = [320, 344, 352, 360, 390, 447, 448, 450, 559, 560, 600, 768, 895, 896].map(
@@ -88,10 +90,10 @@ test "with a client's box, nothing speaks of cereal, our brand or made-up figure
 }
 
 test "a large box holds the same liters at every size" {
-  // At 479 mm its depth is rounded up to 100.3 mm, which makes 14.413 liters.
-  tab = open_tab("/?name=Big&box=300x120x400&grams=200&pack=1x3&side=height&size=479")
-  expect tab.texts(css("#to-carton b")) == ["14.40"]
-  expect tab.has_text(css("#carton"), "the same 14.40 liters")
+  // At 479 mm its depth is rounded up to 66.9 mm, which makes 9.614 liters.
+  tab = open_tab("/?name=Big&box=300x80x400&grams=200&pack=1x3&side=height&size=479")
+  expect tab.texts(css("#to-carton b")) == ["9.60"]
+  expect tab.has_text(css("#carton"), "the same 9.60 liters")
 }
 
 test "a box so heavy that a pallet bears one layer says so" {

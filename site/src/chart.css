@@ -94,6 +94,8 @@ input:focus-visible ~ .thumb { outline: 2px solid var(--primary-text); outline-o
 /* A number with no room is left to screen readers, and its mark stays. */
 @container (width < calc(3ch + 7.9px)) { .flags span { width: 0; font-size: 0; } }
 @container (width < 0.5rem) { .stretches span { font-size: 0; } }
+@container (width < 2ch) { .digits-2 { font-size: 0; } }
+@container (width < 3ch) { .digits-3 { font-size: 0; } }
 
 @media (width < 35rem), (height < 35rem) {
   .chart { --lane-height: 0.85rem; grid-template-columns: 4.3rem 1fr; margin-top: 0.3rem; font-size: 0.62rem; }

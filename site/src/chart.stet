@@ -127,7 +127,7 @@ view Stretches() {
         style.width="{F64(stretch.last - stretch.first + 1) * @column}%"
         aria-label="{words.trucks(stretch.trucks)} from {stretch.first} to {stretch.last} mm"
       >
-        <span>{stretch.trucks}</span>
+        <span class="digits-{"{stretch.trucks}".size}">{stretch.trucks}</span>
       </li>
     }
   </ul>

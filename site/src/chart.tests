@@ -122,3 +122,13 @@ test "the nearest flag in each line shows its number, and none overlaps another 
     }
   }
 }
+
+test "a number of trucks only shows where its stretch has room for it" {
+  tab = open_tab(
+    "/?name=Big&box=140x120x400&grams=200&pack=1x2&pallet=euro&ceiling=1600&order=150000"
+  )
+  tab.resize(each(320, 1360), 800)
+  for i, stretch in tab.bounding_boxes(css(".stretches li")) {
+    expect tab.bounding_boxes(css(".stretches span"))[i].width <= stretch.width + 0.5
+  }
+}

@@ -11,8 +11,8 @@ import ./words
 const flight_ms = 900.0
 
 live goal = match reading.chapter {
-  :carton => cartons.carton_camera()
-  :case => cartons.case_camera(choices.stairs.steps)
+  :carton => cartons.carton_camera(choices.stairs)
+  :case => cartons.case_camera(choices.stairs)
   :layer => pallets.layer_camera(choices.terms.pallet.deck())
   :pallet => pallets.pallet_camera(choices.terms)
   :truck => trucks.truck_camera()
@@ -20,7 +20,7 @@ live goal = match reading.chapter {
   :stairs => pallets.pair_camera(choices.terms)
 }
 
-var viewpoint = cartons.carton_camera()
+var viewpoint = cartons.carton_camera(choices.stairs)
 
 // The chapter where the camera last came to rest.
 var settled = reading.Chapter.carton

@@ -1,4 +1,5 @@
 import test_tabs { BoundingBox, css, open_tab, wait }
+import ./samples { big, tea }
 
 with test_tabs
 
@@ -106,4 +107,47 @@ test "the order's last pallet is only as tall as its 17 cases make it" {
   tab.click(css("#to-order"))
   expect tab.count(css(`#picture .paint-kraft.front[height="2030"]`)) == 95
   expect tab.count(css(`#picture .paint-kraft.front[height="580"]`)) == 1
+}
+
+fn expect_inside(part: BoundingBox, frame: BoundingBox) {
+  expect frame.x <= part.x and part.x + part.width <= frame.x + frame.width
+  expect frame.y <= part.y and part.y + part.height <= frame.y + frame.height
+}
+
+test "every picture of a client's box fits its frame, on a desk or a phone" {
+  set_time_limit(120s)
+  tab = open_tab(
+    each(
+      tea,
+      big,
+      "/?name=Tall&box=300x120x400&grams=200&pack=1x2&size=240&ceiling=2600",
+      "/?name=Flat&box=295x59x150&grams=100&pack=2x10&size=354&ceiling=1600",
+      "/?name=Deep&box=100x49x150&grams=100&pack=2x12&side=height&size=120&order=10000",
+      "/?name=Wide&box=300x40x150&grams=100&pack=1x4&size=360",
+    )
+  )
+  tab.set_reduced_motion(true)
+  tab.resize(each(1360, 375), 800)
+  for chapter in reading.Chapter.all[..7] {
+    tab.click(css("#to-{if chapter == :stairs { "order" } else { chapter.name }}"))
+    if chapter == :stairs {
+      tab.scroll_by(css("#order h2"), 0.0, tab.bounding_box(css("#order")).height)
+      wait(1s)
+      expect tab.name_of(css("#picture")) == "Today’s pallet beside yours"
+      labels = tab.bounding_boxes(css("#picture .label"))
+      expect labels[0].x + labels[0].width < labels[1].x
+    }
+
+    frame = tab.bounding_box(css("#picture"))
+    for part in tab.bounding_boxes(css("#picture > g, #picture > text, #picture > rect")) {
+      expect_inside(part, frame)
+    }
+  }
+}
+
+test "any name fits on the carton" {
+  name = each("I", "W".repeat(20), "i".repeat(20), "茶".repeat(20))
+  tab = open_tab("/?name={name}&box=196x72x295&grams=540&pack=2x6")
+  expect tab.texts(css(".carton text")) == [name]
+  expect_inside(tab.bounding_box(css(".carton text")), tab.bounding_box(css(".carton .front")))
 }

@@ -1,6 +1,7 @@
 // A spread of shipments for the page tests to look at.
 import test_tabs { BrowserTab, css, open_tab }
-import ./rules/carton { Side }
+import ./rules/carton { Product, Side }
+import ./rules/own_box { OwnBox }
 import ./rules/shipment { Shipment, Terms }
 import ./rules/staircase { Staircase }
 import ./words
@@ -14,10 +15,17 @@ const samples: List<(Side, Terms)> = [
   (:depth, Terms { cereal: :granola, order: 39_000 }),
 ]
 
+// The first of a client's boxes has so few pieces that no picture of it is stamped.
+const own_samples: List<(Side, Terms, OwnBox)> = [
+  (:width, Terms { order: 20_000 }, OwnBox { name: "Oats", width: 240, depth: 72, height: 295, grams: 540, across: 2, deep: 6 }),
+  (:depth, Terms { pallet: :euro }, OwnBox { name: "Brim", width: 140, depth: 49, height: 150, grams: 500, across: 4, deep: 12 }),
+  (:height, Terms { pallet: :american, order: 150_000 }, OwnBox { name: "Tea", width: 140, depth: 70, height: 150, grams: 100, across: 1, deep: 2 }),
+]
+
 // Both ends of the chart, and the last size before each cliff, where the fit is tightest.
-fn tight_fits(side: Side, terms: Terms) -> List<Shipment> {
-  stairs = Staircase(side, terms)
-  sizes = stairs.cliffs().map(cliff => cliff.kept_at) + [side.our_smallest, side.our_largest]
+fn tight_fits(side: Side, terms: Terms, product: Product = :ours) -> List<Shipment> {
+  stairs = Staircase(side, terms, product: product)
+  sizes = stairs.cliffs().map(cliff => cliff.kept_at) + [stairs.smallest(), stairs.largest()]
   stairs.steps.filter(step => sizes.has(step.resize.size))
 }
 
@@ -35,13 +43,22 @@ pub fn link_to(side: Side, terms: Terms) -> Text {
   "/?side={side.name}&case={pack.name}&cereal={cereal.name}&pallet={pallet.name}&ceiling={height_limit}&order={order}&trip={trip}"
 }
 
-// Opens the page on a chapter with the camera at rest, and drags it to each shipment in turn.
+fn link_part(product: Product) -> Text {
+  :own(box) = product else return ""
+  "&name={box.name}&box={box.width}x{box.depth}x{box.height}&grams={box.grams}&pack={box.across}x{box.deep}"
+}
+
+// Opens the page on a chapter with the camera at rest, and drags it to each shipment in turn. In
+// the chapters whose pictures can be stamped, it leaves the crowded ones to stamps.tests.
 pub fn show_samples(chapter: Str, look: fn(BrowserTab, Shipment)) {
-  (side, terms) = samples[each(0..samples.size)]
-  tab = open_tab(link_to(side, terms))
+  owns = if chapter is "carton" | "case" | "layer" { own_samples.size } else { 1 }
+  all = samples.map(((side, terms)) => (side, terms, Product.ours))
+    + own_samples[..owns].map(((side, terms, box)) => (side, terms, Product.own(box)))
+  (side, terms, product) = all[each(0..all.size)]
+  tab = open_tab(link_to(side, terms) + link_part(product))
   tab.set_reduced_motion(true)
   tab.scroll_by(css("h1"), 0.0, tab.bounding_box(css("#{chapter}")).y)
-  for plan in tight_fits(side, terms) {
+  for plan in tight_fits(side, terms, product: product) {
     tab.type("{words.capitalized(side.name)} in millimeters", "{plan.resize.size}")
     look(tab, plan)
   }

@@ -23,8 +23,11 @@ fn decimal(tenths: Int) -> Text {
   if tenths % 10 == 0 { whole } else { "{whole}.{tenths % 10}" }
 }
 
-// This is what today's carton holds, since the air that a drag adds would show on a large one.
-pub fn liters(product: Product) -> Text { (F64(product.today().volume()) / 1e9).to_fixed(2) }
+// This is what today's carton holds, since the air that a drag adds could change its last digit.
+pub fn liters(product: Product) -> Text {
+  volume = F64(product.today().volume()) / 1e9
+  volume.to_fixed(if volume < 10.0 { 2 } else { 1 })
+}
 
 pub fn layers(count: Int) -> Text { count.with_noun("layer", "layers") }
 

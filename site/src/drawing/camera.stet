@@ -37,6 +37,15 @@ pub fn framing(subject: Solid, yaw: F64, pitch: F64) -> Camera {
   Camera { ..unscaled, scale }
 }
 
+// The same, but far enough back for a phone's large labels on every side of `subject`.
+pub fn framing_with_labels(subject: Solid, yaw: F64, pitch: F64) -> Camera {
+  near = framing(subject, yaw, pitch)
+  (half_width, half_height) = near.half_size(subject)
+  share =
+    min((picture_width / 2.0 - 160.0) / half_width, (picture_height / 2.0 - 40.0) / half_height)
+  Camera { ..near, scale: near.scale * share }
+}
+
 // How far a solid reaches from its middle in the picture, sideways and upward.
 pub fn Camera.half_size(self, solid: Solid) -> (F64, F64) {
   (x, y, z) = (solid.length / 2.0, solid.width / 2.0, solid.height / 2.0)

@@ -1,10 +1,11 @@
 // Pictures of the carton.
 import unicode
 import ../rules/carton { Carton, Side }
-import ../rules/cases { Cereal }
+import ../rules/cases { Case, Cereal }
 import ../rules/shipment { Shipment }
+import ../rules/staircase { Staircase }
 import ../words
-import ./camera { Camera, Point, Solid, framing }
+import ./camera { Camera, Point, Solid, framing, framing_with_labels }
 import ./shapes { Arriving, Cuboid, Measure, Outline, Placement }
 
 pub fn solid_of(box: Carton) -> Solid {
@@ -15,8 +16,33 @@ pub fn solid_of(box: Carton) -> Solid {
   }
 }
 
-pub fn carton_camera() -> Camera {
-  framing(Solid { z: -40.0, length: 200.0, width: 50.0, height: 385.0 }, 28.0, 14.0)
+// How far a dimension line stands from what it measures.
+const gap = 18.0
+
+// The camera leaves room for every size on the chart. If it framed only the reader's, it would zoom
+// away her change of size.
+pub fn carton_camera(stairs: Staircase) -> Camera {
+  if stairs.product == :ours {
+    return framing(Solid { z: -40.0, length: 200.0, width: 50.0, height: 385.0 }, 28.0, 14.0)
+  }
+
+  room = room_for(stairs.steps.map(step => solid_of(step.resize.carton())))
+  framing_with_labels(with_dimension_lines(room), 28.0, 14.0)
+}
+
+fn room_for(solids: [Solid]) -> Solid {
+  var room = Solid { length: 0.0, width: 0.0, height: 0.0 }
+  for solid in solids {
+    room.length = max(room.length, solid.length)
+    room.width = max(room.width, solid.width)
+    room.height = max(room.height, solid.height)
+  }
+
+  room
+}
+
+fn with_dimension_lines(room: Solid) -> Solid {
+  Solid { ..room, x: -gap, z: -gap, length: room.length + 2.0 * gap, height: room.height + gap }
 }
 
 pub view CartonScene(camera: Camera, shipment: Shipment) {
@@ -54,24 +80,21 @@ view Handle(camera: Camera, solid: Solid, side: Side) {
   </g>
 }
 
-// The camera leaves room for every case on the chart. If it framed only the reader's, it would zoom
-// away her change of size.
-pub fn case_camera(steps: [Shipment]) -> Camera {
-  var room = Solid { length: 0.0, width: 0.0, height: 0.0 }
-  for step in steps {
-    room.length = max(room.length, F64(step.case.length))
-    room.width = max(room.width, F64(step.case.width))
-    room.height = max(room.height, F64(step.case.height))
-  }
+pub fn case_camera(stairs: Staircase) -> Camera {
+  room = room_for(stairs.steps.map(step => outside_of(step.case)))
+  if stairs.product == :ours { return framing(Solid { ..room, z: -25.0 }, 34.0, 27.0) }
+  framing_with_labels(with_dimension_lines(room), 34.0, 27.0)
+}
 
-  framing(Solid { ..room, z: -25.0 }, 34.0, 27.0)
+fn outside_of(case: Case) -> Solid {
+  Solid { length: F64(case.length), width: F64(case.width), height: F64(case.height) }
 }
 
 // The two near walls are cut down, to show the cartons.
 pub view CaseScene(camera: Camera, shipment: Shipment) {
   (pack, case, wall) = (shipment.packing(), shipment.case, F64(cases.wall))
   box = solid_of(shipment.resize.carton())
-  whole = Solid { length: F64(case.length), width: F64(case.width), height: F64(case.height) }
+  whole = outside_of(case)
   tray = Solid { ..whole, height: 55.0 }
 
   <Cuboid camera={camera} solid={Solid { ..whole, height: wall }} paint={:kraft}/>
@@ -113,7 +136,6 @@ pub view CaseScene(camera: Camera, shipment: Shipment) {
 }
 
 fn dimension_line(solid: Solid, side: Side) -> (Point, Point, Placement) {
-  gap = 18.0
   (right, front) = (solid.right(), solid.front())
   match side {
     :width => (Point { y: front, z: -gap }, Point { x: right, y: front, z: -gap }, :below_left)

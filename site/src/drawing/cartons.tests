@@ -6,14 +6,14 @@ import ./survey { Survey }
 with test_tabs
 
 fn expect_true_case(tab: BrowserTab, plan: Shipment) {
-  steps = Staircase(plan.resize.side, plan.terms).steps
-  picture = Survey { tab, camera: case_camera(steps), slack: 0.1 }
+  stairs = Staircase(plan.resize.side, plan.terms, product: plan.resize.product)
+  picture = Survey { tab, camera: case_camera(stairs), slack: 0.1 }
   bottom = picture.solids(".paint-kraft", 0.0)[0]
   expect picture.is_near(bottom.length, F64(plan.case.length))
   expect picture.is_near(bottom.width, F64(plan.case.width))
 
   cartons = picture.solids(".carton .face", 5.0)
-  expect cartons.size == plan.terms.pack.count()
+  expect cartons.size == plan.packing().count()
   inside = Solid {
     x: 5.0,
     y: 5.0,

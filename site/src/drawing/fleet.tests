@@ -14,7 +14,10 @@ fn expect_true_fleet(tab: BrowserTab, plan: Shipment) {
   expect trailers.size == plan.trucks()
   picture.expect_packed(trailers, Solid { length: 1e6, width: 1e6, height: 0.0 })
 
-  usual = shipment.plan(Resize.unchanged(plan.resize.side), plan.terms).trucks()
+  usual = shipment.plan(
+    Resize.unchanged(plan.resize.side, product: plan.resize.product),
+    plan.terms,
+  ).trucks()
   expect tab.count(css("#picture .extra")) == max(plan.trucks() - usual, 0)
 
   // Each truck has the pallets of its own load.

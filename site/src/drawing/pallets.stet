@@ -19,9 +19,15 @@ pub fn over(floor: Footprint, height: Int) -> Solid {
   Solid { length: F64(floor.length), width: F64(floor.width), height: F64(height) }
 }
 
+// There's room for a label below the pallet, and another to its right.
 pub fn layer_camera(deck: Footprint) -> Camera {
   framing(
-    Solid { y: -20.0, length: F64(deck.length), width: F64(deck.width) + 90.0, height: 0.0 },
+    Solid {
+      y: -20.0,
+      length: F64(deck.length) + 240.0,
+      width: F64(deck.width) + 90.0,
+      height: 0.0,
+    },
     0.0,
     90.0,
   )
@@ -32,12 +38,15 @@ pub view LayerScene(camera: Camera, shipment: Shipment) {
   (right, front) = (deck.length + 30.0, deck.width + 30.0)
   spots = back_to_front(shipment.layer.spots())
 
+  // The writing shrinks to fit a small case.
+  writing = min(1.0, F64(min(shipment.case.length, shipment.case.width)) / 170.0)
+
   <Deck camera={camera} deck={deck}/>
   for i, spot in spots key i {
     solid = standing_on(spot, shipment.case.height)
     <Arriving index={i} count={spots.size}>
       <ClosedCase camera={camera} solid={solid} is_turned={spot.is_turned}/>
-      <g transform="{camera.onto(solid, :top)} translate({solid.length / 2.0} {solid.width / 2.0})">
+      <g transform="{camera.onto(solid, :top)} translate({solid.length / 2.0} {solid.width / 2.0}) scale({writing})">
         <text class="tally" y="12">{i + 1}</text>
         if i == 0 or spot.is_turned != spots[i - 1].is_turned {
           <text class="footprint" y="68">"{spot.size.length} × {spot.size.width}"</text>
@@ -61,7 +70,12 @@ pub view LayerScene(camera: Camera, shipment: Shipment) {
   />
 }
 
-pub fn pallet_camera(terms: Terms) -> Camera { framing(allowance(terms), 34.0, 18.0) }
+pub fn pallet_camera(terms: Terms) -> Camera {
+  near = framing(allowance(terms), 34.0, 18.0)
+
+  // Under a low ceiling it would come so close that the limit's label had no room.
+  Camera { ..near, scale: min(near.scale, 0.216) }
+}
 
 // All the room that a loaded pallet may take up.
 fn allowance(terms: Terms) -> Solid {
@@ -102,8 +116,9 @@ pub view PairScene(camera: Camera, todays: Shipment, yours: Shipment) {
   (room, second) = (allowance(yours.terms), camera.relative_to(beside))
 
   foot = Point { x: room.right(), y: room.front(), z: room.z }
+  has_long_labels = max(todays.cases_per_pallet(), yours.cases_per_pallet()) >= 100
 
-  <g class="todays">
+  <g class="todays" class.long-labels={has_long_labels}>
     <Stack camera={camera} shipment={todays} ink={:todays_layer}/>
     <Label
       camera={camera}
@@ -112,7 +127,7 @@ pub view PairScene(camera: Camera, todays: Shipment, yours: Shipment) {
       text="Today: {todays.cases_per_pallet()} cases"
     />
   </g>
-  <g class="yours">
+  <g class="yours" class.long-labels={has_long_labels}>
     <Stack camera={second} shipment={yours}/>
     <Label
       camera={second}

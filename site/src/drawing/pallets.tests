@@ -68,7 +68,8 @@ test "a stack is drawn with every case, and none overlaps, overhangs or passes t
 test "today's stack and the reader's are each drawn true, side by side" {
   set_time_limit(120s)
   samples.show_samples("stairs", (tab, plan) => {
-    todays = shipment.plan(Resize.unchanged(plan.resize.side), plan.terms)
+    todays =
+      shipment.plan(Resize.unchanged(plan.resize.side, product: plan.resize.product), plan.terms)
     expect_true_stack(tab, pair_camera(plan.terms), ".todays", todays)
     expect_true_stack(tab, pair_camera(plan.terms).relative_to(beside), ".yours", plan)
   })

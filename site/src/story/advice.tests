@@ -116,9 +116,10 @@ test "every size that's offered as a win names just what pressing it costs" {
     before = counts_shown(tab)
     offers = places_to_offer.filter(place => tab.count(css("{place} .link")) > 0)
 
-    // The page's only other sizes are those that it gives as the nearest loss.
+    // The page's only other sizes are those that it gives as the nearest loss, and the
+    // opening's, which truck_offers.tests presses.
     losses = tab.count(css(".advice:not(.lost) p:first-child .link"))
-    expect tab.count(css(".link")) == offers.size + losses
+    expect tab.count(css(".link")) == offers.size + losses + tab.count(css(".offers .link"))
 
     for place in offers {
       offer = tab.texts(css(place))[0]

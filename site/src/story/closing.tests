@@ -1,4 +1,5 @@
 import test_tabs { css, open_tab }
+import ../samples
 
 with test_tabs
 
@@ -64,7 +65,7 @@ test "the ledger's last two headings don't read as one" {
 }
 
 test "in any window, all the ledger's headings stand apart and it needs no scrolling" {
-  tab = open_tab(each("/", "/?cereal=muesli&order=150000"))
+  tab = open_tab(each("/", "/?cereal=muesli&order=150000", "{samples.big}&trip=20000"))
   for (width, height) in [(320, 568), (375, 667), (768, 1024), (896, 600), (1360, 800)] {
     tab.resize(width, height)
     headings = tab.bounding_boxes(css("thead th > *"))

@@ -1,5 +1,6 @@
 .convoy { display: grid; grid-template-columns: repeat(6, 1fr); gap: 0.4rem; margin: min(1.6rem, 3vw) 0; }
 .crowded { grid-template-columns: repeat(12, 1fr); }
+.vast { grid-template-columns: repeat(24, 1fr); gap: 0.15rem; }
 figcaption { grid-column: 1 / -1; font-weight: 700; }
 
 svg { width: 100%; }

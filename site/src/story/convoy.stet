@@ -2,7 +2,7 @@
 import ../words
 
 pub view Convoy(trucks: Int, usual: Int) {
-  <figure class="convoy" class.crowded={trucks > 12}>
+  <figure class="convoy" class.crowded={trucks > 12} class.vast={trucks > 48}>
     for i in 0..trucks {
       <svg viewBox="0 0 64 28" class.extra={i >= usual} aria-hidden="true">
         <path class="trailer" d="M0 1h46v19H0Z"/>

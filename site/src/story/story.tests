@@ -11,7 +11,7 @@ with test_tabs
 
 fn expect_true_counts(tab: BrowserTab, plan: Shipment) {
   (cases, layers, pallets) = (plan.layer.count(), plan.layers.count, plan.pallets_per_truck.count)
-  counts = [plan.terms.pack.count(), cases, layers, pallets, plan.trucks()]
+  counts = [plan.packing().count(), cases, layers, pallets, plan.trucks()]
   expect tab.texts(css("nav b"))[1..] == counts.map(count => "{count}")
   expect tab.texts(css("#layer > p b"))[..2] == ["floor space", "{cases} cases"]
   expect tab.texts(css("#pallet > p b"))[..2] == ["{layers} layers", "{cases * layers} cases"]
@@ -50,7 +50,7 @@ fn expect_limits(tab: BrowserTab, chapter: Str, row: Str, limits: [(Str, Bool)])
 }
 
 fn expect_true_advice(tab: BrowserTab, plan: Shipment, stairs: Staircase) {
-  todays = shipment.plan(Resize.unchanged(stairs.side), plan.terms)
+  todays = shipment.plan(Resize.unchanged(stairs.side, product: stairs.product), plan.terms)
   for (chapter, stake) in [("layer", Stake.row), ("pallet", Stake.layer), ("order", Stake.truck)] {
     (loss, win) = (stairs.nearest_loss(plan, stake), stairs.nearest_win(plan, stake))
     is_lost = staircase.is_better(todays, plan, stake)
@@ -118,7 +118,7 @@ fn expect_true_chart(tab: BrowserTab, stairs: Staircase) {
 test "the page shows each count, limit, nearest size, step and flag that the rules give" {
   set_time_limit(120s)
   samples.show_samples("carton", (tab, plan) => {
-    stairs = Staircase(plan.resize.side, plan.terms)
+    stairs = Staircase(plan.resize.side, plan.terms, product: plan.resize.product)
     expect_true_counts(tab, plan)
     expect_true_limits(tab, plan)
     expect_true_advice(tab, plan, stairs)
