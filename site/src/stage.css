@@ -25,3 +25,20 @@
   .stage { --label-size: 30px; --plot-height: 2.8rem; gap: 0.15rem; padding: 0.4rem 0.75rem; font-size: 0.78rem; }
   .stage.on-stairs { --plot-height: 9svh; --label-size: 36px; }
 }
+
+.scene { flex: 1 1 0; min-height: 0; display: flex; }
+.fold { display: none; }
+
+/* A short phone has room for the chart or the verdict, but not for both and the picture. */
+@media (width < 35rem) and (height < 41rem) and (orientation: portrait) {
+  .fold { display: flex; flex-direction: column; align-self: start; gap: 0; width: 2.4rem; height: 2.75rem; padding: 0; font-size: 0.65rem; }
+  .stage:not(.unfolded) :global(.chart), .unfolded :global(#verdict) { display: none; }
+  .stage, .stage.on-stairs { --plot-height: 2.1rem; }
+}
+
+/* A phone's keyboard can leave no room but the stage's own, so the stage leaves while a field is
+   being filled in. It waits before it comes back, so as not to land on the tap that ended that. */
+@media (width < 56rem) and (orientation: portrait) {
+  .stage { transition: top 0s 0.3s; }
+  :global(main:has(.typed:focus)) .on-terms { top: calc(-1 * var(--stage-height)); transition: none; }
+}

@@ -1,4 +1,5 @@
 // The picture and its controls, which stay in view while the story scrolls past.
+import icons { Icon }
 import ./chain { Chain }
 import ./chart { Chart }
 import ./picture { Picture }
@@ -8,9 +9,29 @@ import ./size_controls { SizeControls }
 import ./verdict { Verdict }
 
 pub view Stage() {
-  <aside class="stage" class.on-stairs={reading.chapter == :stairs} aria-label="The shipment">
+  // Only a short phone folds the chart away. Until the reader chooses, it's out for its own
+  // chapter.
+  var wants_chart: Bool? = none
+  live is_unfolded = @wants_chart else (reading.chapter == :stairs)
+
+  <aside
+    class="stage"
+    class.on-stairs={reading.chapter == :stairs}
+    class.on-terms={reading.chapter == :terms}
+    class.unfolded={@is_unfolded}
+    aria-label="The shipment"
+  >
     <Chain/>
-    <Scrubber surface={:picture}><Picture/></Scrubber>
+    <div class="scene">
+      <Scrubber surface={:picture}><Picture/></Scrubber>
+      <button
+        class="fold ghost"
+        aria-expanded={@is_unfolded}
+        on.click={@wants_chart = not @is_unfolded}
+      >
+        <Icon name={if @is_unfolded { icons.x } else { icons.chart_line }}/> "Chart"
+      </button>
+    </div>
     <Verdict/>
     <SizeControls/>
     <Chart/>

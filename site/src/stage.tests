@@ -1,0 +1,78 @@
+import test_tabs { BrowserTab, css, open_tab, wait }
+import ./samples { oat_crunch }
+
+with test_tabs
+
+const stage = css(".stage")
+
+fn on_a_short_phone(link: Str) -> BrowserTab {
+  tab = open_tab(link)
+  tab.set_reduced_motion(true)
+  tab.resize(375, 553)
+  tab
+}
+
+fn expect_room(tab: BrowserTab) {
+  expect tab.bounding_box(css("#picture")).height >= 130.0
+
+  // The stage has always had 60% of the window and 0.8 rem, and the story the rest.
+  expect tab.bounding_box(stage).height < 344.7
+}
+
+test "on a short phone the picture has 130 pixels, with the chart folded or not" {
+  tab = on_a_short_phone(each("/", oat_crunch))
+  expect_room(tab)
+  expect not tab.is_visible(css(".chart")) and tab.is_visible(css("#verdict"))
+  tab.click("Chart")
+  expect_room(tab)
+  chart = tab.bounding_box(css(".chart"))
+  expect chart.y + chart.height <= tab.bounding_box(stage).height
+  tab.click("Chart")
+  expect not tab.is_visible(css(".chart"))
+}
+
+test "the chart comes out by itself for its own chapter" {
+  tab = on_a_short_phone("/")
+  tab.click(css("#to-order"))
+  tab.scroll_by(css("#order h2"), 0.0, tab.bounding_box(css("#order")).height)
+  wait(1s)
+  expect tab.is_visible(css(".chart"))
+  expect_room(tab)
+}
+
+test "a larger window keeps its chart, and has no button for it" {
+  tab = open_tab("/")
+  (width, height) = each((375, 667), (1360, 800))
+  tab.resize(width, height)
+  expect tab.is_visible(css(".chart")) and not tab.is_visible(css(".fold"))
+}
+
+test "the stage leaves while a field is filled in, wherever that's scrolled to, and then returns" {
+  set_time_limit(120s)
+  tab = on_a_short_phone("/")
+  field = "{each("Height limit", "Weekly cartons", "Cost of a trip")}, typed"
+  tab.focus(field)
+  expect not tab.bounding_box(field).overlaps(tab.bounding_box(stage))
+
+  // A keyboard pushes the field up to where the stage was.
+  tab.scroll_by(field, 0.0, tab.bounding_box(field).y - 200.0)
+  wait(1s)
+  expect tab.bounding_box(field).y < 344.0
+  expect not tab.bounding_box(field).overlaps(tab.bounding_box(stage))
+  tab.focus("Start over")
+  expect test_tabs.becomes_true(2s, () => tab.bounding_box(stage).y == 0.0)
+}
+
+test "on a short phone, the form can be filled in and its faults are brought into view" {
+  tab = on_a_short_phone("/")
+  tab.click(css("#carton button", text: "Use your own box"))
+  for name in ["Name", "Width", "Depth", "Weight"] {
+    tab.type(css("dialog [aria-label={name}]"), "")
+  }
+
+  tab.press("enter")
+  wait(1s)
+  faults = tab.bounding_box(css("#box-faults"))
+  expect 0.0 <= faults.y and faults.y + faults.height <= 553.0
+  expect not tab.overflows_horizontally(css("dialog"))
+}
