@@ -6,13 +6,13 @@ import ./faults
 import ./rules/carton { Product, Resize, Side }
 import ./rules/cases { Cereal, Pack }
 import ./rules/limits { HeightLimit }
-import ./rules/own_box { Draft }
+import ./rules/drafts { Draft }
 import ./rules/shipment { Order, Pallet, Terms, TripCost }
 
 // A link's box is used whole or not at all. Its size was meant for that box, so it goes too.
 pub fn read_resize() -> Resize {
   side = Side.from_name(word("side")) else :width
-  product: Product = match read_draft().map(own_box.judge) {
+  product: Product = match read_draft().map(drafts.judge) {
     none => :ours
     some(:accepted(box)) => :own(box)
     some(:refused(_)) => return Resize.unchanged(side)
@@ -41,7 +41,7 @@ fn read_draft() -> Draft? {
 // Why the link's box can't be used, if it has one that can't.
 fn read_refusal() -> Text? {
   draft = try read_draft()
-  :refused(found) = own_box.judge(draft) else return none
+  :refused(found) = drafts.judge(draft) else return none
   found.map(fault => faults.describe(fault, draft)).join(" ")
 }
 

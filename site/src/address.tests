@@ -116,3 +116,16 @@ test "a refused box isn't passed on in a copied link, or kept after starting ove
   tab.reload()
   expect tab.count(notice) == 0 and tab.texts(counts) == seen
 }
+
+test "a name comes back from a link as it went in, whatever is in it" {
+  set_time_limit(120s)
+  tab = open_tab(
+    "/?name={each("..", "a%0Ab%00c", "%FF%25", "a+%2B+b", "%E2%80%AEoats")}&box=196x72x295&grams=540&pack=2x6"
+  )
+  seen = tab.texts(css(".carton text, bdi"))
+  tab.click("1 mm less")
+  wait(1s)
+  tab.reload()
+  expect tab.texts(css(".carton text, bdi")) == seen and seen.size == 2
+  expect tab.texts(css("#size")) == ["195 mm −1"]
+}

@@ -2,7 +2,7 @@
 import widgets/dialog
 import ./choices
 import ./faults
-import ./rules/own_box { Draft, Fault, Figure, longest_name }
+import ./rules/drafts { Draft, Fault, Figure, longest_name }
 import ./words
 
 var is_open = false
@@ -42,7 +42,7 @@ view BoxForm() {
   var complaints: List<Text> = []
 
   fn apply() {
-    match own_box.judge(@draft) {
+    match drafts.judge(@draft) {
       :accepted(box) => {
         choices.use_box(box)
         @is_open = false

@@ -1,5 +1,5 @@
 // The words for a client's figures, and for what's wrong with them.
-import ./rules/own_box {
+import ./rules/drafts {
   Draft, Fault, Figure, heaviest_case_grams, largest_case, longest_name, smallest_case,
 }
 import ./words

@@ -17,9 +17,21 @@ const samples: List<(Side, Terms)> = [
 
 // The first of a client's boxes has so few pieces that no picture of it is stamped.
 const own_samples: List<(Side, Terms, OwnBox)> = [
-  (:width, Terms { order: 20_000 }, OwnBox { name: "Oats", width: 240, depth: 72, height: 295, grams: 540, across: 2, deep: 6 }),
-  (:depth, Terms { pallet: :euro }, OwnBox { name: "Brim", width: 140, depth: 49, height: 150, grams: 500, across: 4, deep: 12 }),
-  (:height, Terms { pallet: :american, order: 150_000 }, OwnBox { name: "Tea", width: 140, depth: 70, height: 150, grams: 100, across: 1, deep: 2 }),
+  (
+    :width,
+    Terms { order: 20_000 },
+    OwnBox { name: "Oats", width: 240, depth: 72, height: 295, grams: 540, across: 2, deep: 6 },
+  ),
+  (
+    :depth,
+    Terms { pallet: :euro },
+    OwnBox { name: "Brim", width: 140, depth: 49, height: 150, grams: 500, across: 4, deep: 12 },
+  ),
+  (
+    :height,
+    Terms { pallet: :american, order: 150_000 },
+    OwnBox { name: "Tea", width: 140, depth: 70, height: 150, grams: 100, across: 1, deep: 2 },
+  ),
 ]
 
 // Both ends of the chart, and the last size before each cliff, where the fit is tightest.

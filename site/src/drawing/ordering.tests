@@ -5,7 +5,7 @@ import ../rules/patterns { Pattern }
 import ../rules/shipment { Pallet, Terms }
 import ../rules/staircase { Staircase }
 
-type CaseSide = Int where 170 <= it <= 510
+type CaseSide = Int where 120 <= it <= 750
 
 test "no piece is painted over one that stands in front of it" (
   pattern: Pattern,

@@ -43,11 +43,11 @@ pub fn Product.size_today(self, side: Side) -> Int { @today().along(side) / 10 }
 
 // Each side can be dragged between these sizes, in millimeters.
 pub fn Product.smallest(self, side: Side) -> Int {
-  if self == :ours { side.our_smallest } else { @size_today(side) - @size_today(side) / 5 }
+  if self is :ours { side.our_smallest } else { @size_today(side) - @size_today(side) / 5 }
 }
 
 pub fn Product.largest(self, side: Side) -> Int {
-  if self == :ours { side.our_largest } else { @size_today(side) + @size_today(side) / 5 }
+  if self is :ours { side.our_largest } else { @size_today(side) + @size_today(side) / 5 }
 }
 
 // One side of a product's carton, and the size in millimeters that it has been dragged to.
@@ -75,6 +75,7 @@ pub fn Resize.change(self) -> Int { @size - @size_today() }
 
 pub fn Resize.carton(self) -> Carton {
   claim result.along(@side) == @size * 10
+  claim if @change() == 0 { result == @product.today() }
   claim every other: Side {
     other == @side
       or other == @side.partner()
@@ -85,11 +86,34 @@ pub fn Resize.carton(self) -> Carton {
   claim @product.today().volume() <= result.volume()
   claim result.volume() * 1000 <= @product.today().volume() * 1003
 
+  // No side of a client's box shrinks by more than a fifth, or grows by more than a quarter.
+  claim every side: Side {
+    if @product is :own(_) {
+      4 * @product.today().along(side) <= 5 * result.along(side)
+        and 4 * result.along(side) <= 5 * @product.today().along(side) + 3
+    }
+  }
+
   (today, dragged) = (@product.today(), @size * 10)
   partner = (today.along(@side) * today.along(@side.partner())).ceil_div(dragged)
+
+  // The partner stays above 33.3 mm, so the tenth that rounding may add is under 0.3% of it.
+  spec face = today.along(@side) * today.along(@side.partner())
+  prove 1000 * dragged <= 3 * face
+  prove face <= partner * dragged and partner * dragged * 1000 <= face * 1003
+  if @product is :own(_) {
+    proof partner_keeps_near(today.along(@side), today.along(@side.partner()), dragged, partner)
+  }
+
   match @side {
     :width => Carton { ..today, width: dragged, height: partner }
     :depth => Carton { ..today, depth: dragged, height: partner }
     :height => Carton { ..today, height: dragged, depth: partner }
   }
+}
+
+proof fn partner_keeps_near(side: Tenths, partner: Tenths, dragged: Int, moved: Int) {
+  require 4 * side <= 5 * dragged <= 6 * side
+  require (moved - 1) * dragged < side * partner <= moved * dragged
+  claim 4 * partner <= 5 * moved and 4 * moved <= 5 * partner + 3
 }

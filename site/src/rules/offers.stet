@@ -33,15 +33,58 @@ pub fn find(product: Product, terms: Terms) -> Offers {
   }
 
   usual = plan(Resize.unchanged(:width, product: product), terms).trucks()
-  steps = Side.all.flat_map(side => Staircase(side, terms, product: product).steps)
-  Offers {
-    adding: smallest(steps.filter(step => step.trucks() > usual)),
-    saving: smallest(steps.filter(step => step.trucks() < usual)),
-  }
+  steps = charted(product, terms)
+  Offers { adding: smallest(steps, usual, false), saving: smallest(steps, usual, true) }
 }
 
-fn smallest(steps: [Shipment]) -> Shipment? {
-  steps.min_by(step => (step.resize.change().abs(), Int(step.resize.side), -step.resize.size))
+// The steps of all three charts.
+fn charted(product: Product, terms: Terms) -> List<Shipment> {
+  claim every step in result { is_planned(step, product, terms) }
+  claim every other: Resize {
+    if other.product == product { has_plan(result, other, terms) }
+  }
+
+  steps_of(:width, product, terms)
+    + steps_of(:depth, product, terms)
+    + steps_of(:height, product, terms)
+}
+
+fn steps_of(side: Side, product: Product, terms: Terms) -> List<Shipment> {
+  claim every step in result { is_planned(step, product, terms) }
+  claim every other: Resize {
+    if other.product == product and other.side == side { has_plan(result, other, terms) }
+  }
+
+  stairs = Staircase(side, terms, product: product)
+  prove every other: Resize {
+    if other.product == product and other.side == side {
+      stairs.steps[other.size - product.smallest(side)] == plan(other, terms)
+        and stairs.steps[other.size - product.smallest(side)].resize == other
+    }
+  }
+
+  stairs.steps
+}
+
+fn smallest(steps: [Shipment], usual: Int, is_saving: Bool) -> Shipment? {
+  claim if result is some(found) { steps.has(found) and would_do(found, usual, is_saving) }
+  claim every step in steps {
+    if would_do(step, usual, is_saving) {
+      result is some(found) and comes_first(found.resize, step.resize)
+    }
+  }
+
+  steps
+    .filter(step => would_do(step, usual, is_saving))
+    .min_by(step => (step.resize.change().abs(), Int(step.resize.side), -step.resize.size))
+}
+
+fn would_do(step: Shipment, usual: Int, is_saving: Bool) -> Bool {
+  if is_saving { step.trucks() < usual } else { step.trucks() > usual }
+}
+
+spec fn has_plan(steps: [Shipment], resize: Resize, terms: Terms) -> Bool {
+  any step in steps { step.resize == resize and step == plan(resize, terms) }
 }
 
 spec fn is_planned(offer: Shipment, product: Product, terms: Terms) -> Bool {

@@ -1,10 +1,11 @@
 // Follows one carton through its case, its pallet and its truck, to the trucks that an order needs.
 must not panic
 
-import ./carton { Resize }
+import ./carton { Resize, Side }
 import ./cases { Case, Cereal, Pack, Packing }
 import ./layout { Footprint, Layout, Length }
 import ./limits { Capacity, HeightLimit, deck_grams, deck_height }
+import ./own_box { OwnBox }
 import ./patterns { Pattern }
 
 pub table Pallet | label: Str   | length: Length | width: Length {
@@ -117,6 +118,13 @@ pub fn plan(resize: Resize, terms: Terms) -> Shipment {
     trailer,
     pallets_per_truck,
   }
+}
+
+// Today, a client's case is made of her figures alone, whichever cereal and pack were chosen.
+pub proof fn own_box_is_used_whole(box: OwnBox, side: Side, terms: Terms) {
+  spec case = cases.case_for(Resize.unchanged(side, product: :own(box)), terms.pack, terms.cereal)
+  claim case.length == box.across * box.width + 10 and case.width == box.deep * box.depth + 10
+  claim case.height == box.height + 10 and case.grams == box.across * box.deep * box.grams + 300
 }
 
 proof fn one_layer_is_light(count: Int, case: Case, deck: Footprint) {

@@ -1,5 +1,4 @@
-import ./carton { Product, Side }
-import ./own_box { OwnBox }
+import ./carton { Product }
 
 // Cases in a layer, layers on a pallet, pallets on a truck, and trucks.
 fn counts(resize: Resize, terms: Terms = Terms {}) -> (Int, Int, Int, Int) {

@@ -225,6 +225,7 @@ pub fn Staircase.tread_under(self, size: Int) -> (Int, Int) {
   while low > 0 and @steps[low - 1].cases_per_pallet() == cases { low -= 1 }
   while high + 1 < @steps.size and @steps[high + 1].cases_per_pallet() == cases { high += 1 }
 
+  prove every i in low..=high { @steps[i].cases_per_pallet() == cases }
   (@smallest() + low, @smallest() + high)
 }
 
