@@ -97,8 +97,9 @@ pub fn Resize.carton(self) -> Carton {
   (today, dragged) = (@product.today(), @size * 10)
   partner = (today.along(@side) * today.along(@side.partner())).ceil_div(dragged)
 
-  // The partner stays above 33.3 mm, so the tenth that rounding may add is under 0.3% of it.
   spec face = today.along(@side) * today.along(@side.partner())
+
+  // The partner stays above 33.3 mm, so the tenth that rounding may add is under 0.3% of it.
   prove 1000 * dragged <= 3 * face
   prove face <= partner * dragged and partner * dragged * 1000 <= face * 1003
   if @product is :own(_) {

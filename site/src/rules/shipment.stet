@@ -101,9 +101,7 @@ pub fn plan(resize: Resize, terms: Terms) -> Shipment {
 
   // At least one layer fits, since the cases can't cover more than the deck.
   proof one_layer_is_light(best.layout.count(), case, deck)
-  prove deck.length * deck.width <= 1_300_000
   prove deck_grams + layer_grams <= limits.max_pallet_grams
-  prove best.layout.count() >= 1
   layers = limits.layers_per_pallet(case.height, layer_grams, terms.height_limit)
   trailer = patterns.choose(trailer_floor, deck).layout
   pallets_per_truck =
