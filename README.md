@@ -18,21 +18,23 @@ It's written in Stet, needs Node 22.15 or later to build, and has no server. Ste
 - A size that's offered as a win also names each row, layer or truck that it would cost, compared with your present size. That goes for the way onto the top step too.
 - The last chapter changes the cereal, the case, the pallet, the height limit, the order and a trip's cost. The last three can be typed, as any whole number from 1,600 to 2,600 mm, from 10,000 to 150,000 cartons and from $100 to $20,000. A bad entry is named, and its field goes back to the number in force.
 - Your choices are kept in the address, so you can send them to a client as a link. **Start over** brings back our box and the usual settings.
-- On a short upright phone the chart folds away behind a button, so that the picture is at least 130 pixels tall at 375 × 553. On any upright phone, the stage makes way for a field that's being filled in.
+- On a short upright phone the chart folds away behind a button, except in its own chapter. When it's out, it takes the place of the line under the picture, so at 375 × 553 the picture is at least 130 pixels tall either way. On any upright phone, the stage leaves while a term is being typed.
 
 ## A client's own box
 
-- **Use your own box**, in the opening and the last chapter, opens a form with today's figures. It takes a name of 1 to 20 characters, once trimmed, and these whole numbers: width 100–300, depth 40–120 and height 150–400 mm, weight 100–2,000 g, and 1–4 cartons across and 1–12 deep in a case. At today's size, her case must be 150–600 mm long and wide, and weigh 25 kg at most.
-- Nothing changes until the form is applied. If anything's wrong, all of it is refused and the typing stays. Every fault is named with its limit, and a case's with its figure too. Nothing is rounded or clamped.
+- **Use your own box**, in the opening and the last chapter, opens a form with today's figures, named "My box" at first. It takes a name of 1 to 20 characters, once trimmed, and these whole numbers: width 100–300, depth 40–120 and height 150–400 mm, weight 100–2,000 g, and 1–4 cartons across and 1–12 deep in a case. At today's size, her case must be 150–600 mm long and wide, and weigh 25 kg at most.
+- Nothing changes until the form is applied. If anything's wrong, all of it is refused and the typing stays. Every fault is named with its limit, and a case's with its figure too. Nothing is rounded or clamped. A case is judged whenever its figures are whole numbers, even ones that are out of range. Numbers may have commas between their thousands, and an accented letter or an emoji is one character.
 - Her box becomes today's box, and the reader starts at its size, with the same side and settings. Each side's chart runs a fifth of today's size, rounded down, either way. The carton bears her name, and our cereal and case choices are gone.
 - At today's size, the opening offers the smallest change on any of the three charts that adds trucks, and the smallest that saves trucks, with what that one costs. Ties go to width, then depth, then height, and then to the larger size.
-- A link carries her box as in `?name=Oats&box=196x72x295&grams=540&pack=2x6`, which outranks `cereal` and `case`. If any of those four is there, all must be, and must pass the form's rules. Otherwise the page shows our box at today's size under the link's other terms, and a notice says why until it's dismissed. A bad `trip` gets the usual $1,400.
+- A link carries her box as in `?name=Oats&box=196x72x295&grams=540&pack=2x6`, which outranks `cereal` and `case`. If any of those four is there, all must be, and must pass the form's rules. Otherwise the page shows our box at today's size under the link's other terms, and a notice says why until it's dismissed. The refused box stays in the address until something changes, but not in a copied link. A bad `trip` gets the usual $1,400.
 
 ## The rules that it keeps
 
 These are **proved** of the code in site/src/rules. Every count there is an integer.
 
-- Every carton on offer can be shipped, under any settings: each level holds at least one piece, and planning always ends. Nothing in a plan or its staircase overflows, divides by zero or otherwise panics.
+- Our box and every box that the form accepts can be shipped at every size on their charts, under any settings: each level holds at least one piece, and planning always ends. Nothing in a plan or its staircase overflows, divides by zero or otherwise panics.
+- A client's box is refused just when it breaks one of the form's rules, and then every fault is found, a case's with its figure. An accepted one has just the name and the numbers that were read, and its case is made of those alone, whichever cereal and case were chosen. Reading a number or a link from text, and wording the faults, are only tested.
+- Each of the opening's offers is a size on one of the three charts that adds or saves trucks. No smaller change on any of them does, ties go as described above, and there's no offer only if no size would do.
 - The carton never holds less than today's, or more than 0.3% extra.
 - A case fits its cartons, with under a millimeter to spare each way.
 - The places given to cases never overlap or overhang the pallet, whichever way it's turned, and there are exactly as many as the count. The same goes for the places in a trailer.
@@ -50,29 +52,31 @@ The proofs stop at those answers. None says what the page draws or writes, or th
 
 These are **only tested**:
 
-- The pictures. For 48 shipments, at the chart's ends and just before each cliff under six sets of settings, tests work out from the screen where the pieces stand. They count the cartons, cases, layers, pallets and trucks, and check their sizes and that none overlaps or overhangs. The small pictures of the patterns are counted and checked for overlap and overhang.
+- The pictures. For 48 shipments of our box, at the chart's ends and just before each cliff under six sets of settings, and likewise for a client's box (three, for the case and the layer), tests work out from the screen where the pieces stand. They count the cartons, cases, layers, pallets and trucks, and check their sizes and that none overlaps or overhangs. The small pictures of the patterns are counted and checked for overlap and overhang.
+- The crowded pictures, whose pieces are stamped. For the two most crowded examples, the prints are counted and placed, and the pieces in each stamp are counted. That a print shows its stamp was only checked by eye. For six extreme boxes, every picture fits its frame in windows 1,360 and 375 pixels wide.
+- The form, the typed terms, the ranges of a client's charts and the opening's sentences have examples. So does the rule that a copied link shows what its sender saw.
 - The words and the chart. The counts, the limits, the short pallet that rides along, the nearest sizes and the reader's step are read back for the same shipments, and the flags for the same settings. The size under the picture is pressed, to see that it wins back what it promised. Every size that's offered as a win for those shipments is pressed too, to see that it costs just what it named. The rest has examples.
 - That the reader's box and today's are steps of the staircase that's shown. Page tests check that after each event.
-- That a pinwheel around any other hole never beats the chosen layer. That's tried for every case and pallet on offer. Patterns of more blocks aren't tried, and may hold more.
+- That a pinwheel around any other hole never beats the chosen layer. That's tried for every case of our box, on every pallet. For a few of a client's smallest cases it may. Patterns of more blocks aren't tried, and may hold more.
 - The line of cases that's blamed for a lost row, which is compared with a scan of every millimeter. The freight bill and the bare share of a pallet have examples.
 - Dragging, pinching, interrupted touches, scrolling, links, and the layout in windows from 320 pixels wide.
 
-Two rules are **checked as the page runs**, and would blank a view if they failed: that the size whose step is described is on the chart, and that pieces can be painted from back to front. The second is also tested for every layer on offer.
+Two rules are **checked as the page runs**, and would blank a view if they failed: that the size whose step is described is on the chart, and that pieces can be painted from back to front. The second is also tested for every layer of our box, and for generated cases of any size that a client's can have.
 
 ## What it assumes
 
-- The brand and the figures are made up. Today's box is 193 × 46 × 280 mm, and was chosen so that three millimeters more on any side costs a truck. With other settings it may not.
+- Our brand and its figures are made up. Our box is 193 × 46 × 280 mm, and was chosen so that three millimeters more on any side costs a truck. With other settings it may not.
 - A pallet is 150 mm high, weighs 25 kg, and may weigh 1,000 kg loaded. A trailer's floor is 13.5 × 2.45 m and carries 20 tonnes. A trip costs $1,400 unless you say otherwise, and there are 52 orders a year.
 - Cases stay upright, every layer has the same pattern, and pallets aren't stacked on each other. Only the order's last pallet may end in part of a layer.
 - A short last pallet weighs 25 kg and its cases. It rides on the truck before if that has a free place and then weighs 20 tonnes or less, and the order's chapter then gives that truck's pallets and weight. The count for one truck is always of full pallets.
 - "Today" means today's box under the current settings. "Loses a row" means that the best layer holds fewer cases, though a new pattern may win part of the row back.
 - For three blocks, one cut runs right across the pallet, either way, with a plain block on one side. A second cut, at right angles, divides the other side into a straight block and a turned one.
-- The pinwheel in the list is the best with a flush hole. Four blocks around another hole sometimes hold more than it does, though never more than the chosen layer.
-- A tie between patterns goes to the simpler one, in the order straight, turned, two blocks, three blocks, pinwheel. A tie between sizes goes to the one closer to today's, and then to the larger. If two limits tie, both are named.
-- On a truck, pallets are drawn a little narrow so that they can be counted. In the picture of the whole order, each pallet's load is one block. The chart's scale doesn't start at zero.
+- The pinwheel in the list is the best with a flush hole. Four blocks around another hole sometimes hold more than it does, though for our box never more than the chosen layer.
+- A tie between patterns goes to the simpler one, in the order straight, turned, two blocks, three blocks, pinwheel. Outside the opening, a tie between sizes goes to the one closer to today's, and then to the larger. If two limits tie, both are named.
+- On a truck, pallets are drawn a little narrow so that they can be counted. In the picture of the whole order, each pallet's load is one block. Where a client's box makes more than 150 cases on a pallet, 160 columns on a truck or 5 trucks, the repeated layer, pallet or truck is drawn once and stamped, which is a little less sharp. The chart's scale doesn't start at zero.
 
 ## The code
 
-In site/src, rules/ has the arithmetic and its claims, drawing/ has the camera and the scenes, and story/ has the chapters. choices.stet and reading.stet hold the state, and stage.stet gathers the picture, the chart and their controls. rules/pattern_spec.stet says what each pattern should hold, and has to stay apart from the search that it judges. For the page tests, samples.tests has the shipments, and drawing/survey.tests measures the picture.
+In site/src, rules/ has the arithmetic and its claims, drawing/ has the camera and the scenes, and story/ has the chapters. choices.stet and reading.stet hold the state, and stage.stet gathers the picture, the chart and their controls. box_form.stet and address.stet both put a client's box through rules/drafts.stet. rules/pattern_spec.stet says what each pattern should hold, and has to stay apart from the search that it judges. For the page tests, samples.tests has the shipments, and drawing/survey.tests measures the picture.
 
-Of Stet's own parts it uses the look, extra/data_table, icons and toasts. It leaves out tabs, since choosing a side changes the whole page and not one panel; tooltips, since the chart's flags carry their own numbers and the whole chart is a surface to drag; and extra/zoomable, since dragging the picture resizes the box. Stet has no part for charts here.
+Of Stet's own parts it uses the look, extra/data_table, dialog, icons and toasts. It leaves out tabs, since choosing a side changes the whole page and not one panel; tooltips, since the chart's flags carry their own numbers and the whole chart is a surface to drag; and extra/zoomable, since dragging the picture resizes the box. A term's slider is the browser's own, since widgets/range_slider is for two thumbs. Stet has no part for charts here.
