@@ -57,7 +57,7 @@ These are **only tested**:
 - The form, the typed terms, the ranges of a client's charts and the opening's sentences have examples. So does the rule that a copied link shows what its sender saw.
 - The words and the chart. The counts, the limits, the short pallet that rides along, the nearest sizes and the reader's step are read back for the same shipments, and the flags for the same settings. The size under the picture is pressed, to see that it wins back what it promised. Every size that's offered as a win for those shipments is pressed too, to see that it costs just what it named. The rest has examples.
 - That the reader's box and today's are steps of the staircase that's shown. Page tests check that after each event.
-- That a pinwheel around any other hole never beats the chosen layer. That's tried for every case of our box, on every pallet. For a few of a client's smallest cases it may. Patterns of more blocks aren't tried, and may hold more.
+- That a pinwheel around any other hole never beats the chosen layer. That's tried for every case of our box, on every pallet, but not for a client's. Patterns of more blocks aren't tried, and may hold more.
 - The line of cases that's blamed for a lost row, which is compared with a scan of every millimeter. The freight bill and the bare share of a pallet have examples.
 - Dragging, pinching, interrupted touches, scrolling, links, and the layout in windows from 320 pixels wide.
 
