@@ -9,6 +9,10 @@ A scrolling story that shows why a tiny change to a cereal box can cost a whole 
 
 It's written in Stet, needs Node 22.15 or later to build, and has no server. Stet's pages are experimental, and this one has only been tried in Chromium.
 
+## A question for the owner
+
+**What should happen when one whole layer is over the pallet's weight limit?** The ticket doesn't say, and under 1,000 kg a client's heavy box can do that. Every accepted box has to ship under any settings, and no pallet may be too heavy. So for now the pallet takes one layer, with as many cases as it can bear, and the page says that weight limits the layer. The other way would be to refuse that limit, or that box.
+
 ## Using it
 
 - Press **Add 3 mm**, or drag the picture or the staircase chart. After a drag, the arrow keys move a millimeter at a time. A touch that turns into a scroll or a pinch leaves the size as it was.
@@ -16,8 +20,8 @@ It's written in Stet, needs Node 22.15 or later to build, and has no server. Ste
 - The chart flags each size that loses a row or a layer. Where flags are crowded, those nearer your size keep their numbers, and the nearest in each line always does.
 - The story names the nearest size that wins back what you've lost, and pressing that size takes you there. If it only wins part back, the story also names the nearest that wins it all back, while the line under the picture keeps to one size.
 - A size that's offered as a win also names each row, layer or truck that it would cost, compared with your present size. That goes for the way onto the top step too.
-- The last chapter changes the cereal, the case, the pallet, the height limit, the order and a trip's cost. The last three can be typed, as any whole number from 1,600 to 2,600 mm, from 10,000 to 150,000 cartons and from $100 to $20,000. A bad entry is named, and its field goes back to the number in force.
-- Your choices are kept in the address, so you can send them to a client as a link. **Start over** brings back our box and the usual settings.
+- The last chapter changes the cereal, the case, the pallet, the height limit, the pallet's weight limit, the order and a trip's cost. The last four can be typed, as any whole number from 1,600 to 2,600 mm, from 250 to 1,500 kg, from 10,000 to 150,000 cartons and from $100 to $20,000. A bad entry is named, and its field goes back to the number in force.
+- Your choices are kept in the address, so you can send them to a client as a link. The weight limit is `maxkg` there, and a link with none or a bad one gets 1,000 kg. **Start over** brings back our box and the usual settings.
 - On a short upright phone the chart folds away behind a button, except in its own chapter. When it's out, it takes the place of the line under the picture, so at 375 × 553 the picture is at least 130 pixels tall either way. On any upright phone, the stage leaves while a term is being typed.
 
 ## A client's own box
@@ -66,14 +70,14 @@ Two rules are **checked as the page runs**, and would blank a view if they faile
 ## What it assumes
 
 - Our brand and its figures are made up. Our box is 193 × 46 × 280 mm, and was chosen so that three millimeters more on any side costs a truck. With other settings it may not.
-- A pallet is 150 mm high, weighs 25 kg, and may weigh 1,000 kg loaded. A trailer's floor is 13.5 × 2.45 m and carries 20 tonnes. A trip costs $1,400 unless you say otherwise, and there are 52 orders a year.
-- Cases stay upright, every layer has the same pattern, and pallets aren't stacked on each other. Only the order's last pallet may end in part of a layer.
+- A pallet is 150 mm high, weighs 25 kg, and may weigh 1,000 kg loaded unless you say otherwise. That limit counts the pallet itself, and may be met exactly. A trailer's floor is 13.5 × 2.45 m and carries 20 tonnes. A trip costs $1,400 unless you say otherwise, and there are 52 orders a year.
+- Cases stay upright, every layer has the same pattern, and pallets aren't stacked on each other. Only the order's last pallet may end in part of a layer, unless one whole layer is over the weight limit. Then every pallet has one layer with some places left empty, and rows are won and lost by the cases that are on it.
 - A short last pallet weighs 25 kg and its cases. It rides on the truck before if that has a free place and then weighs 20 tonnes or less, and the order's chapter then gives that truck's pallets and weight. The count for one truck is always of full pallets.
 - "Today" means today's box under the current settings. "Loses a row" means that the best layer holds fewer cases, though a new pattern may win part of the row back.
 - For three blocks, one cut runs right across the pallet, either way, with a plain block on one side. A second cut, at right angles, divides the other side into a straight block and a turned one.
 - The pinwheel in the list is the best with a flush hole. Four blocks around another hole sometimes hold more than it does, though for our box never more than the chosen layer.
 - A tie between patterns goes to the simpler one, in the order straight, turned, two blocks, three blocks, pinwheel. Outside the opening, a tie between sizes goes to the one closer to today's, and then to the larger. If two limits tie, both are named.
-- On a truck, pallets are drawn a little narrow so that they can be counted. In the picture of the whole order, each pallet's load is one block. Where a client's box makes more than 150 cases on a pallet, 160 columns on a truck or 5 trucks, the repeated layer, pallet or truck is drawn once and stamped, which is a little less sharp. The chart's scale doesn't start at zero.
+- On a truck, pallets are drawn a little narrow so that they can be counted. In the picture of the whole order, each pallet's load is one block. Where a client's box makes more than 150 cases on a pallet, 160 columns on a truck or 12 trucks, the repeated layer, pallet or truck is drawn once and stamped, which is a little less sharp. So is our box's truck where there are more than 17, which takes a low weight limit. The chart's scale doesn't start at zero.
 
 ## The code
 
