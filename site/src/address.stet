@@ -84,7 +84,7 @@ pub fn write_clean(resize: Resize, terms: Terms) {
 }
 
 fn href(resize: Resize, terms: Terms) -> Href {
-  Terms { pack, cereal, pallet, height_limit, order, trip } = terms
+  Terms { pack, cereal, pallet, height_limit, order, trip, .. } = terms
   (side, size) = (resize.side.name, resize.size)
   match resize.product {
     :ours => "?side={side}&size={size}&case={pack.name}&cereal={cereal.name}&pallet={pallet.name}&ceiling={height_limit}&order={order}&trip={trip}"

@@ -51,7 +51,7 @@ test "the samples have every pattern, every limit, a rider, and pallets that lie
 }
 
 pub fn link_to(side: Side, terms: Terms) -> Text {
-  Terms { pack, cereal, pallet, height_limit, order, trip } = terms
+  Terms { pack, cereal, pallet, height_limit, order, trip, .. } = terms
   "/?side={side.name}&case={pack.name}&cereal={cereal.name}&pallet={pallet.name}&ceiling={height_limit}&order={order}&trip={trip}"
 }
 

@@ -55,7 +55,7 @@ pub fn case_for(resize: carton.Resize, pack: Pack, cereal: Cereal) -> Case {
   claim is_snug(result.height, resize.carton().height)
   claim result.grams == packed.count() * packed.grams + empty_case_grams
 
-  // No case is so dense that a pallet couldn't bear one layer.
+  // No case is so dense that a pallet couldn't bear one layer within 1,000 kg.
   claim 4 * result.grams <= 3 * (result.length * result.width)
 
   Carton { width, depth, height } = resize.carton()

@@ -4,7 +4,7 @@ must not panic
 import ./carton { Resize, Side }
 import ./cases { Case, Cereal, Pack, Packing }
 import ./layout { Footprint, Layout, Length }
-import ./limits { Capacity, HeightLimit, deck_grams, deck_height }
+import ./limits { Capacity, HeightLimit, WeightLimit, deck_grams, deck_height }
 import ./own_box { OwnBox }
 import ./patterns { Pattern }
 
@@ -34,33 +34,42 @@ pub data Terms {
   cereal: Cereal = :flakes,
   pallet: Pallet = :industrial,
   height_limit: HeightLimit = 2200,
+  weight_limit: WeightLimit = 1000,
   order: Order = 80_000,
   trip: TripCost = 1400,
 }
 
-// Only `plan` makes one.
+// Only `plan` makes one. `layer` and `trailer` have the places, and weight may leave some empty.
 pub type Shipment {
   pub readonly resize: Resize,
   pub readonly terms: Terms,
   pub readonly case: Case,
   pub readonly pattern: Pattern,
   pub readonly layer: Layout,
+  pub readonly cases_per_layer: Capacity,
   pub readonly layers: Capacity,
   pub readonly trailer: Layout,
   pub readonly pallets_per_truck: Capacity,
 }
   // Every level holds something, so nothing divides by zero.
-  claim @layer.count() >= 1 and @layers.count >= 1 and @pallets_per_truck.count >= 1
+  claim @cases_per_layer.count >= 1 and @layers.count >= 1 and @pallets_per_truck.count >= 1
+
+  // Every case has a place, and a layer with an empty place has nothing on top of it.
+  claim @cases_per_layer.count <= @layer.count()
+  claim @cases_per_layer.count == @layer.count() or @layers.count == 1
 
   // No pallet is too heavy.
-  claim deck_grams + @layers.count * @layer.count() * @case.grams <= limits.max_pallet_grams
+  claim deck_grams + @layers.count * @cases_per_layer.count * @case.grams
+    <= 1000 * @terms.weight_limit
 
   // A truck takes as many full pallets as it can, without being overfull or overweight.
   claim @pallets_per_truck.count <= @trailer.count()
-  claim @pallets_per_truck.count * (deck_grams + @layers.count * @layer.count() * @case.grams)
+  claim @pallets_per_truck.count
+      * (deck_grams + @layers.count * @cases_per_layer.count * @case.grams)
     <= limits.max_truck_grams
   claim @pallets_per_truck.count == @trailer.count()
-    or (@pallets_per_truck.count + 1) * (deck_grams + @layers.count * @layer.count() * @case.grams)
+    or (@pallets_per_truck.count + 1)
+        * (deck_grams + @layers.count * @cases_per_layer.count * @case.grams)
       > limits.max_truck_grams
 
 pub fn plan(resize: Resize, terms: Terms) -> Shipment {
@@ -82,27 +91,42 @@ pub fn plan(resize: Resize, terms: Terms) -> Shipment {
   // No pallet is too tall.
   claim result.pallet_height() <= terms.height_limit
 
-  // The limits that the page names are just those that one more layer or pallet would break.
+  // A layer is whole if the pallet can bear it, as it always can from 1,000 kg up.
+  spec layer = result.cases_per_layer
+  claim (layer.count == result.layer.count())
+    == (deck_grams + result.layer.count() * result.case.grams <= 1000 * terms.weight_limit)
+  claim if terms.weight_limit >= 1000 {
+    layer.count == result.layer.count() and not layer.limits.has(:weight)
+  }
+
+  // The limits that the page names are just those that one more case, layer or pallet would break.
   spec taller = result.pallet_height() + result.case.height
-  spec heavier = result.pallet_grams() + result.layer.count() * result.case.grams
+  spec heavier = result.pallet_grams() + layer.count * result.case.grams
   spec truck = result.pallets_per_truck
+  claim layer.limits.has(:floor_space) == (layer.count == result.layer.count())
+  claim layer.limits.has(:weight)
+    == (deck_grams + (layer.count + 1) * result.case.grams > 1000 * terms.weight_limit)
   claim result.layers.limits.has(:height) == (taller > terms.height_limit)
-  claim result.layers.limits.has(:weight) == (heavier > limits.max_pallet_grams)
+  claim result.layers.limits.has(:weight) == (heavier > 1000 * terms.weight_limit)
   claim truck.limits.has(:floor_space) == (truck.count == result.trailer.count())
   claim truck.limits.has(:weight)
     == (result.truck_grams() + result.pallet_grams() > limits.max_truck_grams)
+  claim layer.limits.has(:floor_space) or layer.limits.has(:weight)
   claim result.layers.limits.has(:height) or result.layers.limits.has(:weight)
   claim truck.limits.has(:floor_space) or truck.limits.has(:weight)
 
   case = cases.case_for(resize, terms.pack, terms.cereal)
   deck = terms.pallet.deck()
   best = patterns.choose(deck, Footprint { length: case.length, width: case.width })
-  layer_grams = best.layout.count() * case.grams
+  cases_per_layer = limits.cases_per_layer(best.layout.count(), case.grams, terms.weight_limit)
+  layer_grams = cases_per_layer.count * case.grams
 
-  // At least one layer fits, since the cases can't cover more than the deck.
+  // A whole layer and one more case are within 1,000 kg, since the cases can't cover more than the
+  // deck.
   proof one_layer_is_light(best.layout.count(), case, deck)
-  prove deck_grams + layer_grams <= limits.max_pallet_grams
-  layers = limits.layers_per_pallet(case.height, layer_grams, terms.height_limit)
+  prove deck_grams + (best.layout.count() + 1) * case.grams <= 1_000_000
+  layers =
+    limits.layers_per_pallet(case.height, layer_grams, terms.height_limit, terms.weight_limit)
   trailer = patterns.choose(trailer_floor, deck).layout
   pallets_per_truck =
     limits.pallets_per_truck(trailer.count(), deck_grams + layers.count * layer_grams)
@@ -112,6 +136,7 @@ pub fn plan(resize: Resize, terms: Terms) -> Shipment {
     case,
     pattern: best.pattern,
     layer: best.layout,
+    cases_per_layer,
     layers,
     trailer,
     pallets_per_truck,
@@ -136,7 +161,7 @@ pub fn Shipment.packing(self) -> Packing {
 }
 
 // These describe a full pallet, and a truck of full pallets.
-pub fn Shipment.cases_per_pallet(self) -> Int { @layer.count() * @layers.count }
+pub fn Shipment.cases_per_pallet(self) -> Int { @cases_per_layer.count * @layers.count }
 pub fn Shipment.pallet_height(self) -> Int { deck_height + @layers.count * @case.height }
 pub fn Shipment.pallet_grams(self) -> Int { deck_grams + @cases_per_pallet() * @case.grams }
 pub fn Shipment.truck_grams(self) -> Int { @pallets_per_truck.count * @pallet_grams() }

@@ -4,7 +4,7 @@ import ./carton { Product }
 fn counts(resize: Resize, terms: Terms = Terms {}) -> (Int, Int, Int, Int) {
   shipment = plan(resize, terms)
   (
-    shipment.layer.count(),
+    shipment.cases_per_layer.count,
     shipment.layers.count,
     shipment.pallets_per_truck.count,
     shipment.trucks(),
@@ -25,6 +25,14 @@ test "width and depth lose cases from a layer, and height loses a layer" {
 test "heavier cereal runs into the truck's weight limit, and then the pallet's" {
   expect counts(Resize(:width, 193), Terms { cereal: :granola }) == (10, 7, 23, 5)
   expect counts(Resize(:width, 193), Terms { cereal: :muesli }) == (10, 6, 21, 6)
+}
+
+test "a lower weight limit takes layers off, and a higher one lets them on" {
+  today = Resize(:width, 193)
+  expect counts(today, terms: Terms { weight_limit: 382 }) == (10, 7, 26, 4)
+  expect counts(today, terms: Terms { weight_limit: 381 }) == (10, 6, 26, 5)
+  expect counts(today, terms: Terms { weight_limit: 250 }) == (10, 4, 26, 7)
+  expect counts(today, terms: Terms { cereal: :muesli, weight_limit: 1500 }) == (10, 7, 18, 6)
 }
 
 test "a trailer takes the numbers of pallets that haulers quote" {
@@ -60,14 +68,16 @@ test "the loads hold every case, and none is empty or overfull" (
   }
 }
 
-test "every carton can be shipped, even at its heaviest and under the lowest ceiling" (
+test "every carton can be shipped, in whole layers, even at its heaviest and under the lowest limits" (
   side: Side,
   pack: Pack,
   pallet: Pallet,
 ) {
-  terms = Terms { pack, pallet, cereal: :muesli, height_limit: 1600 }
+  terms = Terms { pack, pallet, cereal: :muesli, height_limit: 1600, weight_limit: each(250, 1000) }
   for size in side.our_smallest..=side.our_largest {
-    expect plan(Resize(side, size), terms).cartons_per_truck() > 0
+    shipment = plan(Resize(side, size), terms)
+    expect shipment.cartons_per_truck() > 0
+    expect shipment.cases_per_layer.count == shipment.layer.count()
   }
 }
 
@@ -118,6 +128,42 @@ test "a client's box is shipped in its own case, whichever of our cereals and ca
   expect counts(today, terms: terms) == (4, 6, 26, 11) and plan(today, terms).pallets() == 278
 }
 
+// A plain model of loading a pallet. The first layer goes on case by case, and the rest go on
+// whole.
+fn stacked_one_by_one(shipment: Shipment) -> Int {
+  (places, case, terms) = (shipment.layer.count(), shipment.case, shipment.terms)
+  var count = 0, height = 150 + case.height
+  while count < places and 25_000 + (count + 1) * case.grams <= terms.weight_limit * 1000 {
+    count += 1
+  }
+
+  while height + case.height <= terms.height_limit
+      and 25_000 + (count + places) * case.grams <= terms.weight_limit * 1000 {
+    count += places
+    height += case.height
+  }
+
+  count
+}
+
+test "a pallet that can't bear a whole layer takes the cases that it can" {
+  // A layer has places for 21 cases of 24.3 kg, which make 535.3 kg with the pallet.
+  salt = OwnBox {
+    name: "Salt",
+    width: 100,
+    depth: 40,
+    height: 150,
+    grams: 2000,
+    across: 3,
+    deep: 4,
+  }
+
+  today = Resize.unchanged(:width, product: :own(salt))
+  expect counts(today, terms: Terms { weight_limit: 536 }) == (21, 1, 26, 13)
+  expect counts(today, terms: Terms { weight_limit: 535 }) == (20, 1, 26, 13)
+  expect counts(today, terms: Terms { weight_limit: 250 }) == (9, 1, 26, 29)
+}
+
 test "any client's box can be shipped at both ends of every chart" (
   box: OwnBox,
   side: Side,
@@ -126,6 +172,8 @@ test "any client's box can be shipped at both ends of every chart" (
   for size in [0, 1000] {
     shipment = plan(Resize(side, size, product: :own(box)), terms)
     expect shipment.loads() == loaded_one_by_one(shipment)
-    expect shipment.pallet_height() <= terms.height_limit and shipment.pallet_grams() <= 1_000_000
+    expect shipment.pallet_height() <= terms.height_limit
+    expect shipment.pallet_grams() <= 1000 * terms.weight_limit
+    expect shipment.cases_per_pallet() == stacked_one_by_one(shipment)
   }
 }

@@ -11,7 +11,7 @@ pub fn is_better(a: Shipment, b: Shipment, stake: Stake) -> Bool {
   claim result == (score(a, stake) > score(b, stake))
 
   match stake {
-    :row => a.layer.count() > b.layer.count()
+    :row => a.cases_per_layer.count > b.cases_per_layer.count
     :layer => a.layers.count > b.layers.count
     :truck => a.trucks() < b.trucks()
   }
@@ -125,7 +125,7 @@ fn distance(a: Shipment, b: Shipment) -> Int { (a.resize.size - b.resize.size).a
 // The claims judge by these two, which mustn't call `is_better` or `distance`. A higher score wins.
 spec fn score(plan: Shipment, stake: Stake) -> Int {
   match stake {
-    :row => plan.layer.count()
+    :row => plan.cases_per_layer.count
     :layer => plan.layers.count
     :truck => -plan.trucks()
   }

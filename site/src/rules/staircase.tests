@@ -87,7 +87,7 @@ test "there's a cliff just where a count drops, under any terms" (side: Side, te
     ] {
       (kept_at, lost_at) = (from.resize.size, to.resize.size)
       expect cliffs.has(Cliff { stake: :row, kept_at, lost_at })
-        == (to.layer.count() < from.layer.count())
+        == (to.cases_per_layer.count < from.cases_per_layer.count)
       expect cliffs.has(Cliff { stake: :layer, kept_at, lost_at })
         == (to.layers.count < from.layers.count)
     }
@@ -116,7 +116,7 @@ test "the nearest win and loss are the first that a walk outward meets" (side: S
   )
   expect stairs.steps == plans
   for (stake, scores) in [
-    (Stake.row, plans.map(plan => plan.layer.count())),
+    (Stake.row, plans.map(plan => plan.cases_per_layer.count)),
     (Stake.layer, plans.map(plan => plan.layers.count)),
     (Stake.truck, plans.map(plan => -plan.trucks())),
   ] {

@@ -1,6 +1,5 @@
 // The chapters on loading a pallet.
 import ../choices
-import ../rules/limits { max_pallet_grams }
 import ../rules/patterns { Pattern }
 import ../rules/shipment { Shipment }
 import ../words
@@ -57,7 +56,7 @@ pub view PalletChapter() {
       limit={:weight}
       capacity={yours.layers}
       used={yours.pallet_grams()}
-      allowed={max_pallet_grams}
+      allowed={1000 * yours.terms.weight_limit}
     />
     <Advice stake={:layer}/>
   </section>
