@@ -5,7 +5,7 @@ import widgets/toasts
 import ./faults
 import ./rules/carton { Product, Resize, Side }
 import ./rules/cases { Cereal, Pack }
-import ./rules/limits { HeightLimit }
+import ./rules/limits { HeightLimit, WeightLimit }
 import ./rules/drafts { Draft }
 import ./rules/shipment { Order, Pallet, Terms, TripCost }
 
@@ -63,12 +63,14 @@ pub fn read_terms() -> Terms {
     cereal: Cereal.from_name(word("cereal")) else usual.cereal,
     pallet: Pallet.from_name(word("pallet")) else usual.pallet,
     height_limit: read_height_limit() else usual.height_limit,
+    weight_limit: read_weight_limit() else usual.weight_limit,
     order: read_order() else usual.order,
     trip: read_trip() else usual.trip,
   }
 }
 
 fn read_height_limit() -> HeightLimit? { HeightLimit.of(try word("ceiling").to_int()) }
+fn read_weight_limit() -> WeightLimit? { WeightLimit.of(try word("maxkg").to_int()) }
 fn read_order() -> Order? { Order.of(try word("order").to_int()) }
 fn read_trip() -> TripCost? { TripCost.of(try word("trip").to_int()) }
 fn word(name: Str) -> Text { router.query(name) else "" }
@@ -84,11 +86,11 @@ pub fn write_clean(resize: Resize, terms: Terms) {
 }
 
 fn href(resize: Resize, terms: Terms) -> Href {
-  Terms { pack, cereal, pallet, height_limit, order, trip, .. } = terms
+  Terms { pack, cereal, pallet, height_limit, weight_limit, order, trip } = terms
   (side, size) = (resize.side.name, resize.size)
   match resize.product {
-    :ours => "?side={side}&size={size}&case={pack.name}&cereal={cereal.name}&pallet={pallet.name}&ceiling={height_limit}&order={order}&trip={trip}"
-    :own(box) => "?name={box.name}&box={box.width}x{box.depth}x{box.height}&grams={box.grams}&pack={box.across}x{box.deep}&side={side}&size={size}&pallet={pallet.name}&ceiling={height_limit}&order={order}&trip={trip}"
+    :ours => "?side={side}&size={size}&case={pack.name}&cereal={cereal.name}&pallet={pallet.name}&ceiling={height_limit}&maxkg={weight_limit}&order={order}&trip={trip}"
+    :own(box) => "?name={box.name}&box={box.width}x{box.depth}x{box.height}&grams={box.grams}&pack={box.across}x{box.deep}&side={side}&size={size}&pallet={pallet.name}&ceiling={height_limit}&maxkg={weight_limit}&order={order}&trip={trip}"
   }
 }
 

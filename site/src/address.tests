@@ -1,17 +1,16 @@
 import test_tabs { css, open_tab, role, wait }
-import ./samples { oat_crunch }
+import ./samples { oat_crunch, oats }
 
 with test_tabs
 
-const link =
-  "/?side=depth&size=49&case=sixteen&cereal=granola&pallet=euro&ceiling=1800&order=20000&trip=950"
+const link = "/?side=depth&size=49&case=sixteen&cereal=granola&pallet=euro&ceiling=1800&maxkg=750&order=20000&trip=950"
 
 test "a link brings back every choice" {
   tab = open_tab(link)
   expect tab.value("Depth in millimeters") == "49"
   settings = ["Case of", "Cereal", "Pallet type"].map(name => tab.value(role(:field, name)))
   expect settings == ["sixteen", "granola", "euro"]
-  expect tab.texts(css(".settings b")) == ["1,800 mm", "20,000", "$950"]
+  expect tab.texts(css(".settings b")) == ["1,800 mm", "750 kg", "20,000", "$950"]
 }
 
 test "a copied link has a change that was made just before" {
@@ -37,7 +36,7 @@ test "the address follows the size without losing the reader's place, and surviv
 test "a damaged link keeps the parts that make sense" {
   tab = open_tab("/?side=girth&size=99999&case=0&cereal=muesli&ceiling=5&order=lots")
   expect tab.texts(css("#size b")) == ["230 mm"]
-  expect tab.texts(css(".settings b")) == ["2,200 mm", "80,000", "$1,400"]
+  expect tab.texts(css(".settings b")) == ["2,200 mm", "1,000 kg", "80,000", "$1,400"]
   expect tab.texts(css("#truck [aria-pressed=true]")) == ["Muesli"]
 }
 
@@ -63,9 +62,7 @@ test "a link's box becomes today's box, with charts of its own" {
 }
 
 test "a link's box outranks its cereal and case, and goes under its other terms" {
-  tab = open_tab(
-    "/?name=Oats&box=160x55x230&grams=1050&pack=2x5&pallet=euro&order=83400&trip=950&cereal=muesli&case=eight"
-  )
+  tab = open_tab("{oats}&cereal=muesli&case=eight")
   expect tab.texts(counts)[1..] == ["10", "8", "8", "27", "5"]
   expect tab.texts(css("#order > p b")) == ["8,340 cases", "131 pallets", "5 trucks"]
   expect tab.texts(css("tbody tr"))[1..] == [

@@ -57,11 +57,11 @@ test "a canceled form changes nothing" {
 }
 
 test "the reader starts at her box's size, with the same side and terms" {
-  tab = open_tab("/?side=depth&size=60&pallet=euro&ceiling=1800&order=20000&trip=950")
+  tab = open_tab("/?side=depth&size=60&pallet=euro&ceiling=1800&maxkg=750&order=20000&trip=950")
   apply_box(tab, ["Oat Crunch", "196", "72", "295", "540", "2", "6"])
   expect tab.texts(css("#size")) == ["72 mm today"] and tab.value("Depth in millimeters") == "72"
   expect tab.value("Pallet type") == "euro"
-  expect tab.texts(css(".settings b")) == ["1,800 mm", "20,000", "$950"]
+  expect tab.texts(css(".settings b")) == ["1,800 mm", "750 kg", "20,000", "$950"]
 }
 
 test "a box with any fault is refused whole, with every fault named and her typing kept" {

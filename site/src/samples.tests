@@ -51,8 +51,8 @@ test "the samples have every pattern, every limit, a rider, and pallets that lie
 }
 
 pub fn link_to(side: Side, terms: Terms) -> Text {
-  Terms { pack, cereal, pallet, height_limit, order, trip, .. } = terms
-  "/?side={side.name}&case={pack.name}&cereal={cereal.name}&pallet={pallet.name}&ceiling={height_limit}&order={order}&trip={trip}"
+  Terms { pack, cereal, pallet, height_limit, weight_limit, order, trip } = terms
+  "/?side={side.name}&case={pack.name}&cereal={cereal.name}&pallet={pallet.name}&ceiling={height_limit}&maxkg={weight_limit}&order={order}&trip={trip}"
 }
 
 fn link_part(product: Product) -> Text {
@@ -77,6 +77,8 @@ pub fn show_samples(chapter: Str, look: fn(BrowserTab, Shipment)) {
 }
 
 pub const oat_crunch = "/?name=Oat%20Crunch&box=196x72x295&grams=540&pack=2x6"
+
+pub const oats = "/?name=Oats&box=160x55x230&grams=1050&pack=2x5&pallet=euro&order=83400&trip=950"
 
 // These have the most cases and the most trucks.
 pub const tea = "/?name=Tea&box=140x70x150&grams=100&pack=1x2&pallet=american&ceiling=2600"

@@ -50,7 +50,7 @@ test "a larger window keeps its chart, and has no button for it" {
 test "the stage leaves while a field is filled in, wherever that's scrolled to, and then returns" {
   set_time_limit(120s)
   tab = on_a_short_phone("/")
-  field = "{each("Height limit", "Weekly cartons", "Cost of a trip")}, typed"
+  field = "{each("Height limit", "Pallet weight limit", "Weekly cartons", "Cost of a trip")}, typed"
   tab.focus(field)
   expect not tab.bounding_box(field).overlaps(tab.bounding_box(stage))
 

@@ -55,6 +55,14 @@ pub view Settings() {
       on.choose={choices.set_terms(Terms { ..choices.terms, height_limit: value })}
     />
     <Term
+      name="Pallet weight limit"
+      unit={:kilograms}
+      number={terms.weight_limit}
+      least={250}
+      most={1500}
+      on.choose={choices.set_terms(Terms { ..choices.terms, weight_limit: value })}
+    />
+    <Term
       name="Weekly cartons"
       unit={:cartons}
       number={terms.order}

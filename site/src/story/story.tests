@@ -32,7 +32,7 @@ fn expect_true_limits(tab: BrowserTab, plan: Shipment) {
   layer_grams = plan.layer.count() * plan.case.grams
   expect_limits(tab, "pallet", "Layers a pallet", [
     ("height", 150 + (layers + 1) * plan.case.height > plan.terms.height_limit),
-    ("weight", 25_000 + (layers + 1) * layer_grams > 1_000_000),
+    ("weight", 25_000 + (layers + 1) * layer_grams > 1000 * plan.terms.weight_limit),
   ])
   expect_limits(tab, "truck", "Full pallets a truck", [
     ("floor space", pallets == if plan.terms.pallet == :euro { 33 } else { 26 }),

@@ -2,11 +2,12 @@
 import ../rules/typing
 import ../words
 
-pub type Unit = millimeters | cartons | dollars
+pub type Unit = millimeters | kilograms | cartons | dollars
 
 fn Unit.write(self, number: Int) -> Text {
   match self {
     :millimeters => words.mm(number)
+    :kilograms => words.kg(1000 * number)
     :cartons => number.with_commas()
     :dollars => words.dollars(number)
   }

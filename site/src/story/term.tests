@@ -14,7 +14,7 @@ test "a typed order and height limit count exactly, and every control shows them
   enter(tab, "Weekly cartons", "83,400")
   enter(tab, "Height limit", "2175")
   expect tab.texts(layers_and_trucks) == ["6", "5"]
-  expect tab.texts(css(".settings b")) == ["2,175 mm", "83,400", "$1,400"]
+  expect tab.texts(css(".settings b")) == ["2,175 mm", "1,000 kg", "83,400", "$1,400"]
   expect ["Height limit", "Weekly cartons"].map(name => tab.value(name)) == ["2175", "83400"]
   expect tab.value("Weekly cartons, typed") == "83400"
   enter(tab, "Height limit", "2,180")
@@ -36,6 +36,7 @@ test "each term takes the ends of its range, and nothing past them" {
   set_time_limit(120s)
   (name, least, most) = each(
     ("Height limit", 1600, 2600),
+    ("Pallet weight limit", 250, 1500),
     ("Weekly cartons", 10_000, 150_000),
     ("Cost of a trip", 100, 20_000),
   )

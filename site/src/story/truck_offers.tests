@@ -1,5 +1,5 @@
 import test_tabs { css, open_tab }
-import ../samples { oat_crunch }
+import ../samples { oat_crunch, oats }
 
 with test_tabs
 
@@ -36,7 +36,7 @@ test "an offer names its costs, and goes to its own side" {
 }
 
 test "the offers follow the reader's terms" {
-  tab = open_tab("/?name=Oats&box=160x55x230&grams=1050&pack=2x5&pallet=euro&order=83400&trip=950")
+  tab = open_tab(oats)
   expect tab.texts(sentences) == [
     "A height of 218 mm adds a truck and $49,400 a year.",
     "No change on any side’s chart saves a truck.",
