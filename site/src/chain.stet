@@ -17,7 +17,7 @@ fn figure(level: Level, plan: Shipment) -> (Text, Text) {
   match level {
     :carton => (words.liters(plan.resize.product), "liters")
     :case => ("{plan.packing().count()}", "cartons")
-    :layer => ("{plan.layer.count()}", "cases")
+    :layer => ("{plan.cases_per_layer.count}", "cases")
     :pallet => ("{plan.layers.count}", if plan.layers.count == 1 { "layer" } else { "layers" })
     :truck => ("{plan.pallets_per_truck.count}", "full pallets")
     :order => ("{plan.trucks()}", if plan.trucks() == 1 { "truck" } else { "trucks" })
@@ -28,7 +28,7 @@ fn figure(level: Level, plan: Shipment) -> (Text, Text) {
 fn difference(level: Level, yours: Shipment, todays: Shipment) -> Int {
   match level {
     :carton | :case => 0
-    :layer => yours.layer.count() - todays.layer.count()
+    :layer => yours.cases_per_layer.count - todays.cases_per_layer.count
     :pallet => yours.layers.count - todays.layers.count
     :truck => yours.pallets_per_truck.count - todays.pallets_per_truck.count
     :order => yours.trucks() - todays.trucks()

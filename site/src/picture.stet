@@ -45,7 +45,7 @@ task fly {
 live description = match reading.chapter {
   :carton => "The carton"
   :case => "An open case of {choices.yours.packing().count()} cartons"
-  :layer => "A layer of {choices.yours.layer.count()} cases, from above"
+  :layer => "A layer of {choices.yours.cases_per_layer.count} cases, from above"
   :pallet => "A pallet of {words.layers(choices.yours.layers.count)}"
   :truck => "A truck with {choices.yours.pallets_per_truck.count} full pallets"
   :order | :terms => "The whole order, on {words.trucks(choices.yours.trucks())}"

@@ -15,12 +15,18 @@ const samples: List<(Side, Terms)> = [
   (:depth, Terms { cereal: :granola, order: 39_000 }),
 ]
 
-// The first of a client's boxes has so few pieces that no picture of it is stamped.
+// The first of a client's boxes has so few pieces that no picture of it is stamped. The second is
+// too heavy for a whole layer at some sizes, and has too many pieces on its trucks.
 const own_samples: List<(Side, Terms, OwnBox)> = [
   (
     :width,
     Terms { order: 20_000 },
     OwnBox { name: "Oats", width: 240, depth: 72, height: 295, grams: 540, across: 2, deep: 6 },
+  ),
+  (
+    :width,
+    Terms { weight_limit: 250, order: 10_000 },
+    OwnBox { name: "Rice", width: 160, depth: 55, height: 230, grams: 1900, across: 2, deep: 6 },
   ),
   (
     :depth,
@@ -50,6 +56,12 @@ test "the samples have every pattern, every limit, a rider, and pallets that lie
   expect Set.of(plans.map(plan => plan.trailer.spots()[0].is_turned)).size == 2
 }
 
+test "the heavy sample has layers that are limited by floor space, by weight and by both" {
+  (side, terms, box) = own_samples[1]
+  plans = tight_fits(side, terms, product: :own(box))
+  expect Set.of(plans.map(plan => plan.cases_per_layer.limits)).size == 3
+}
+
 pub fn link_to(side: Side, terms: Terms) -> Text {
   Terms { pack, cereal, pallet, height_limit, weight_limit, order, trip } = terms
   "/?side={side.name}&case={pack.name}&cereal={cereal.name}&pallet={pallet.name}&ceiling={height_limit}&maxkg={weight_limit}&order={order}&trip={trip}"
@@ -63,7 +75,12 @@ fn link_part(product: Product) -> Text {
 // Opens the page on a chapter with the camera at rest, and drags it to each shipment in turn. In
 // the chapters whose pictures can be stamped, it leaves the crowded ones to stamps.tests.
 pub fn show_samples(chapter: Str, look: fn(BrowserTab, Shipment)) {
-  owns = if chapter is "carton" | "case" | "layer" { own_samples.size } else { 1 }
+  owns = match chapter {
+    "carton" | "case" | "layer" => own_samples.size
+    "truck" | "order" => 1
+    else => 2
+  }
+
   all = samples.map(((side, terms)) => (side, terms, Product.ours))
     + own_samples[..owns].map(((side, terms, box)) => (side, terms, Product.own(box)))
   (side, terms, product) = all[each(0..all.size)]
@@ -79,6 +96,9 @@ pub fn show_samples(chapter: Str, look: fn(BrowserTab, Shipment)) {
 pub const oat_crunch = "/?name=Oat%20Crunch&box=196x72x295&grams=540&pack=2x6"
 
 pub const oats = "/?name=Oats&box=160x55x230&grams=1050&pack=2x5&pallet=euro&order=83400&trip=950"
+
+// A layer has places for 21 of these cases, and this pallet bears 9.
+pub const salt = "/?name=Salt&box=100x40x150&grams=2000&pack=3x4&maxkg=250"
 
 // These have the most cases and the most trucks.
 pub const tea = "/?name=Tea&box=140x70x150&grams=100&pack=1x2&pallet=american&ceiling=2600"

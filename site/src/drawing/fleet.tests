@@ -35,7 +35,7 @@ fn expect_true_fleet(tab: BrowserTab, plan: Shipment) {
   expect blocks.size == bases.size
   for i, block in blocks {
     picture.expect_packed([block], bases[i])
-    layers_left = plan.cases().ceil_div(plan.layer.count()) - i * plan.layers.count
+    layers_left = plan.cases().ceil_div(plan.cases_per_layer.count) - i * plan.layers.count
     expect picture.is_near(
       block.height,
       F64(min(layers_left, plan.layers.count) * plan.case.height),

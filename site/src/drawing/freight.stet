@@ -17,7 +17,7 @@ const most_columns_drawn = 160
 fn is_stamped(shipment: Shipment) -> Bool {
   is_crowded(
     shipment,
-    shipment.pallets_per_truck.count * shipment.layer.count(),
+    shipment.pallets_per_truck.count * shipment.cases_per_layer.count,
     most_columns_drawn,
   )
 }
@@ -62,7 +62,7 @@ pub view FullPallet(camera: Camera, shipment: Shipment, place: Spot) {
 
 // Each column of cases is one shape, so the gaps in the pattern show.
 view Columns(camera: Camera, shipment: Shipment, is_turned: Bool) {
-  live spots = back_to_front(shipment.layer.spots_turned_if(is_turned))
+  live spots = back_to_front(shipment.case_spots(is_turned: is_turned))
 
   <Base camera={camera} deck={shipment.layer.floor.turned_if(is_turned)}/>
   for i, spot in @spots key i {
@@ -85,7 +85,7 @@ pub view DistantPallet(camera: Camera, shipment: Shipment, place: Spot, cases: I
     <Column
       camera={local}
       spot={Spot { ..place, x: 0, y: 0 }}
-      layers={cases.ceil_div(shipment.layer.count())}
+      layers={cases.ceil_div(shipment.cases_per_layer.count)}
       layer_height={shipment.case.height}
       paint={:kraft}
     />

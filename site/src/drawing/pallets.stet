@@ -36,12 +36,15 @@ pub fn layer_camera(deck: Footprint) -> Camera {
 pub view LayerScene(camera: Camera, shipment: Shipment) {
   deck = over(shipment.layer.floor, 0)
   (right, front) = (deck.length + 30.0, deck.width + 30.0)
-  spots = back_to_front(shipment.layer.spots())
+  spots = back_to_front(shipment.case_spots())
 
   // The writing shrinks to fit a small case.
   writing = min(1.0, F64(min(shipment.case.length, shipment.case.width)) / 170.0)
 
   <Deck camera={camera} deck={deck}/>
+  for i, empty in shipment.layer.spots()[spots.size..] key i {
+    <Outline camera={camera} solid={standing_on(empty, 0)}/>
+  }
   for i, spot in spots key i {
     solid = standing_on(spot, shipment.case.height)
     <Arriving index={i} count={spots.size}>
@@ -139,7 +142,7 @@ pub view PairScene(camera: Camera, todays: Shipment, yours: Shipment) {
 }
 
 view Stack(camera: Camera, shipment: Shipment, ink: Ink = :layer) {
-  live spots = back_to_front(shipment.layer.spots())
+  live spots = back_to_front(shipment.case_spots())
 
   (height, layers) = (shipment.case.height, shipment.layers.count)
   (is_stamped, bounds) = (

@@ -16,7 +16,8 @@ fn deck_of(picture: Survey, boards: [Solid], terms: Terms) -> Solid {
 fn expect_true_layer(tab: BrowserTab, plan: Shipment) {
   picture = Survey { tab, camera: layer_camera(plan.layer.floor), slack: 0.1 }
   cases = picture.floor_plan(".case .top")
-  expect cases.size == plan.layer.count()
+  expect cases.size == plan.cases_per_layer.count
+  expect tab.count(css("#picture .outline")) == 3 * (plan.layer.count() - cases.size)
   expect tab.texts(css(".tally")) == List.filled_by(cases.size, i => "{i + 1}")
   picture.expect_packed(
     cases,
@@ -38,7 +39,7 @@ test "a layer is drawn with every case, numbered, and none overlaps or overhangs
 
 fn expect_true_stack(tab: BrowserTab, camera: Camera, within: Str, plan: Shipment) {
   picture = Survey { tab, camera, slack: 0.5 }
-  (per_layer, height) = (plan.layer.count(), F64(plan.case.height))
+  (per_layer, height) = (plan.cases_per_layer.count, F64(plan.case.height))
   deck = deck_of(picture, picture.solids("{within} .paint-wood", -30.0)[3..], plan.terms)
 
   // Each layer is taken to stand on the one below, so one that floats or sinks is out of line.

@@ -1,6 +1,6 @@
 import test_tabs { BrowserTab, css, open_tab }
 import ../rules/shipment { Terms }
-import ../samples { big, tea }
+import ../samples { big, salt, tea }
 import ./camera { Point }
 import ./fleet
 import ./pallets
@@ -51,6 +51,12 @@ test "a crowded truck has a print for each pallet, and its stamp has every colum
   picture = Survey { tab, camera: trucks.truck_camera(), slack: 2.0 }
   places = picture.middles(".print", _ => 1125.0).map(middle => around(middle, 1016.0, 1219.0))
   picture.expect_packed(places, Solid { length: 13_500.0, width: 2450.0, height: 0.0 })
+}
+
+test "on a truck, a pallet that can't bear a whole layer has just the cases that are counted" {
+  tab = open_at(salt, "truck")
+  expect tab.count(css(".load .print")) == 26
+  expect tab.count(css("pattern .top:not(.paint-wood)")) == 9
 }
 
 test "a crowded fleet has every truck and pallet, and the extra trucks are marked" {

@@ -19,10 +19,10 @@ fn expect_true_close_up(tab: BrowserTab, plan: Shipment) {
   picture.expect_packed(bases, trailer)
 
   columns = picture.solids(".load .face:not(.paint-wood)", 0.0)
-  expect columns.size == bases.size * plan.layer.count()
+  expect columns.size == bases.size * plan.cases_per_layer.count
   for i, base in bases {
     expect picture.has_footprint(base, narrowing * F64(deck.length), narrowing * F64(deck.width))
-    picture.expect_packed(columns[i * plan.layer.count()..][..plan.layer.count()], base)
+    picture.expect_packed(columns[i * plan.cases_per_layer.count..][..plan.cases_per_layer.count], base)
   }
 
   for column in columns {

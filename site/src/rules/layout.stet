@@ -14,7 +14,7 @@ pub fn Footprint.turned_if(self, is_turned: Bool) -> Footprint {
 // The place that one piece takes up.
 pub data Spot { x: Int, y: Int, size: Footprint, is_turned: Bool }
 
-spec fn is_on(spot: Spot, floor: Footprint) -> Bool {
+pub spec fn is_on(spot: Spot, floor: Footprint) -> Bool {
   0 <= spot.x
     and spot.x + spot.size.length <= floor.length
     and 0 <= spot.y
@@ -28,7 +28,7 @@ spec fn are_apart(a: Spot, b: Spot) -> Bool {
     or b.y + b.size.width <= a.y
 }
 
-spec fn none_overlap(spots: [Spot]) -> Bool {
+pub spec fn none_overlap(spots: [Spot]) -> Bool {
   every j in 0..spots.size {
     every i in 0..j { are_apart(spots[i], spots[j]) }
   }
@@ -145,12 +145,13 @@ proof fn covers_no_more(blocks: [Block], piece: Footprint) {
   if blocks.size > 0 { covers_no_more(blocks[..blocks.size - 1], piece) }
 }
 
-// How much of the floor has nothing on it, to the nearest percent.
-pub fn Layout.bare_percent(self) -> Int {
+// How much of the floor has nothing on it when so many places are filled, to the nearest percent.
+pub fn Layout.bare_percent(self, filled: Int) -> Int {
+  require 0 <= filled <= @count()
   claim 0 <= result <= 100
 
   area = @floor.length * @floor.width
-  bare = area - @count() * @piece.length * @piece.width
+  bare = area - filled * @piece.length * @piece.width
   (100 * bare + area / 2) / area
 }
 

@@ -3,7 +3,7 @@ must not panic
 
 import ./carton { Resize, Side }
 import ./cases { Case, Cereal, Pack, Packing }
-import ./layout { Footprint, Layout, Length }
+import ./layout { Footprint, Layout, Length, Spot }
 import ./limits { Capacity, HeightLimit, WeightLimit, deck_grams, deck_height }
 import ./own_box { OwnBox }
 import ./patterns { Pattern }
@@ -158,6 +158,15 @@ proof fn one_layer_is_light(count: Int, case: Case, deck: Footprint) {
 
 pub fn Shipment.packing(self) -> Packing {
   cases.packing(@resize.product, @terms.pack, @terms.cereal)
+}
+
+// Where a layer's cases stand, on a pallet that may be turned. Any empty places are the last ones.
+pub fn Shipment.case_spots(self, is_turned: Bool = false) -> List<Spot> {
+  claim result.size == @cases_per_layer.count
+  claim every spot in result { layout.is_on(spot, @layer.floor.turned_if(is_turned)) }
+  claim layout.none_overlap(result)
+
+  @layer.spots_turned_if(is_turned)[..@cases_per_layer.count]
 }
 
 // These describe a full pallet, and a truck of full pallets.

@@ -9,8 +9,8 @@ import ../words
 
 fn tally(plan: Shipment, stake: Stake) -> Text {
   match stake {
-    :row => "{plan.layer.count()} cases to a layer"
-    :layer => "{words.layers(plan.layers.count)} of {plan.layer.count()} cases"
+    :row => "{plan.cases_per_layer.count} cases to a layer"
+    :layer => "{words.layers(plan.layers.count)} of {plan.cases_per_layer.count} cases"
     :truck => words.trucks(plan.trucks())
   }
 }

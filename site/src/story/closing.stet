@@ -32,7 +32,7 @@ pub view TermsChapter() {
       if choices.product == :ours { "The brand and the figures are made up. " }
       "“Today” is today’s box under your settings. "
       "Cases stay upright, pallets aren’t stacked on each other, "
-      "and only the order’s last pallet may end in part of a layer. "
+      "and only the order’s last pallet may end in part of a layer, unless one whole layer is over the weight limit. "
       "A short last pallet counts by its real weight, and rides on the truck before if that has a free place and can bear it."
     </footer>
   </section>

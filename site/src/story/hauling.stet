@@ -32,7 +32,7 @@ pub view TruckChapter() {
       allowed={max_truck_grams}
     />
     <p>
-      "A full truck carries {yours.packing().count()} × {yours.layer.count()} × "
+      "A full truck carries {yours.packing().count()} × {yours.cases_per_layer.count} × "
       "{yours.layers.count} × {capacity.count} = "
       <b>"{yours.cartons_per_truck().with_commas()} cartons"</b>
       ", {against_today(yours.cartons_per_truck() - choices.todays.cartons_per_truck())}."

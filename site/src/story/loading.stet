@@ -17,14 +17,22 @@ table arrangement(pattern: Pattern) -> Str {
 
 pub view LayerChapter() {
   (layer, deck) = (choices.yours.layer, choices.terms.pallet.deck())
+  (cases, arranged) = (choices.yours.cases_per_layer, arrangement(choices.yours.pattern))
 
   <section id="layer">
     <h2>"The pallet won’t stretch"</h2>
     <p>
-      "It’s {deck.length.with_commas()} × {deck.width.with_commas()} mm, and no case may hang over its edge, so a layer is limited by "
-      <b>"floor space"</b> ". The best of five patterns holds " <b>"{layer.count()} cases"</b>
-      ", {arrangement(choices.yours.pattern)}, and leaves "
-      <b>"{layer.bare_percent()}%"</b>
+      "It’s {deck.length.with_commas()} × {deck.width.with_commas()} mm, and no case may hang over its edge"
+      if cases.limits.has(:weight) {
+        ". The best of five patterns has places for {layer.count()} cases, {arranged}. "
+        "The pallet may weigh no more than {words.kg(1000 * choices.terms.weight_limit)}, so a layer is limited by "
+        <b>{words.limit_names(cases)}</b> ". It holds " <b>"{cases.count} cases"</b>
+      } else {
+        ", so a layer is limited by " <b>"floor space"</b> ". The best of five patterns holds "
+        <b>"{cases.count} cases"</b> ", {arranged}"
+      }
+      ", and leaves "
+      <b>"{layer.bare_percent(cases.count)}%"</b>
       " of the pallet bare."
     </p>
     <PatternList shipment={choices.yours}/>
@@ -64,6 +72,6 @@ pub view PalletChapter() {
 
 fn overload(plan: Shipment) -> Text {
   height = "stand {words.mm(plan.pallet_height() + plan.case.height)} tall"
-  weight = "weigh {words.kg(plan.pallet_grams() + plan.layer.count() * plan.case.grams)}"
+  weight = "weigh {words.kg(plan.pallet_grams() + plan.cases_per_layer.count * plan.case.grams)}"
   plan.layers.limits.map(limit => if limit == :height { height } else { weight }).join(" and ")
 }

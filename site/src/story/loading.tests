@@ -1,4 +1,5 @@
 import test_tabs { css, open_tab }
+import ../samples { salt }
 
 with test_tabs
 
@@ -69,4 +70,24 @@ test "the ninth case is lost at 210 mm, which has a flag too" {
   tab.type("Width in millimeters", "210")
   expect tab.texts(css(".patterns [aria-current]")) == ["Turned 8"]
   expect tab.texts(css(".flags.stake-row li")).ends_with(["196", "210"])
+}
+
+test "a pallet that can't bear a whole layer takes part of one, and the page says why" {
+  tab = open_tab(salt)
+  expect tab.texts(css("nav b"))[1..] == ["12", "9", "1", "26", "29"]
+  expect tab.texts(css("#layer > p"))[0].contains(
+    "has places for 21 cases, all turned sideways. The pallet may weigh no more than 250 kg, so"
+  )
+
+  // Nine cases of 310 × 170 mm cover 474,300 square millimeters, and each weighs 24.3 kg.
+  expect tab.texts(css("#layer > p b")) == ["weight", "9 cases", "60%"]
+  expect tab.texts(css("#pallet > p b")) == ["1 layer", "9 cases", "weight"]
+  expect tab.texts(css("#pallet .gauge"))[1] == "Weight the limit 243.7 kg of 250 kg"
+  expect tab.has_text(css("#truck"), "12 × 9 × 1 × 26 = 2,808 cartons")
+  expect tab.texts(css("tbody tr"))[0] == "Cases a layer 9 9 weight"
+
+  // Places come and go with the width, but none of them would get a case.
+  expect tab.count(css(".flags li")) == 0
+  expect tab.texts(css("#layer .advice p"))
+    == ["No width on the chart loses a row.", "No width on the chart gains a row."]
 }

@@ -10,11 +10,13 @@ import ../words
 with test_tabs
 
 fn expect_true_counts(tab: BrowserTab, plan: Shipment) {
-  (cases, layers, pallets) = (plan.layer.count(), plan.layers.count, plan.pallets_per_truck.count)
+  (cases, layers, pallets) =
+    (plan.cases_per_layer.count, plan.layers.count, plan.pallets_per_truck.count)
   counts = [plan.packing().count(), cases, layers, pallets, plan.trucks()]
   expect tab.texts(css("nav b"))[1..] == counts.map(count => "{count}")
-  expect tab.texts(css("#layer > p b"))[..2] == ["floor space", "{cases} cases"]
-  expect tab.texts(css("#pallet > p b"))[..2] == ["{layers} layers", "{cases * layers} cases"]
+  expect tab.texts(css("#layer > p b"))[1] == "{cases} cases"
+  expect tab.texts(css("#pallet > p b"))[..2]
+    == [layers.with_noun("layer", "layers"), "{cases * layers} cases"]
   expect tab.texts(css("#truck > p b"))[0] == "{pallets} full pallets"
   expect tab.texts(css("#order > p b"))[..2]
     == ["{plan.cases().with_commas()} cases", "{plan.pallets()} pallets"]
@@ -29,7 +31,15 @@ fn expect_true_counts(tab: BrowserTab, plan: Shipment) {
 // The limits are worked out afresh here, from the figures that README.md gives.
 fn expect_true_limits(tab: BrowserTab, plan: Shipment) {
   (layers, pallets) = (plan.layers.count, plan.pallets_per_truck.count)
-  layer_grams = plan.layer.count() * plan.case.grams
+  layer_grams = plan.cases_per_layer.count * plan.case.grams
+  case_limits = [
+    ("floor space", plan.cases_per_layer.count == plan.layer.count()),
+    ("weight", 25_000 + layer_grams + plan.case.grams > 1000 * plan.terms.weight_limit),
+  ]
+  named = case_limits.filter(limit => limit.1).map(limit => "{limit.0}").join(" and ")
+  expect tab.texts(css("#layer > p b"))[0] == named
+  expect tab.texts(css("tbody tr"))[0].ends_with(" {plan.cases_per_layer.count} {named}")
+
   expect_limits(tab, "pallet", "Layers a pallet", [
     ("height", 150 + (layers + 1) * plan.case.height > plan.terms.height_limit),
     ("weight", 25_000 + (layers + 1) * layer_grams > 1000 * plan.terms.weight_limit),
