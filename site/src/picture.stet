@@ -22,6 +22,8 @@ live goal = match reading.chapter {
 
 var viewpoint = cartons.carton_camera(choices.stairs)
 
+live zoom = @viewpoint.scale / @goal.scale
+
 // The chapter where the camera last came to rest.
 var settled = reading.Chapter.carton
 
@@ -67,7 +69,12 @@ pub view Picture() {
       :pallet => <PalletScene camera={@viewpoint} shipment={choices.yours}/>
       :truck => <Zoomed><TruckScene camera={@goal} shipment={choices.yours}/></Zoomed>
       :order | :terms => <Zoomed>
-        <FleetScene camera={@goal} shipment={choices.yours} usual={choices.todays.trucks()}/>
+        <FleetScene
+          camera={@goal}
+          zoom={@zoom}
+          shipment={choices.yours}
+          usual={choices.todays.trucks()}
+        />
       </Zoomed>
       :stairs => <PairScene camera={@viewpoint} todays={choices.todays} yours={choices.yours}/>
     }
@@ -79,5 +86,5 @@ pub view Picture() {
 view Zoomed(children: view()) {
   (x, y) = @goal.project(@viewpoint.target)
 
-  <g transform="scale({@viewpoint.scale / @goal.scale}) translate({-x} {-y})">children()</g>
+  <g transform="scale({@zoom}) translate({-x} {-y})">children()</g>
 }

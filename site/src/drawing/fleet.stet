@@ -2,13 +2,15 @@
 import ../rules/shipment { Shipment }
 import ./camera { Camera, Point, Solid, framing }
 import ./shapes { Arriving, Label }
-import ./stamps { Ink, Print, Stamp, is_crowded }
+import ./stamps { Copy, Ink, Original, Print, Stamp, is_crowded }
 import ./trucks { Truck, whole_truck }
 
 const room_for_labels = 1500.0
 
-// A larger fleet than this has all but its last truck stamped.
+// A larger fleet than this has all but its last truck copied, and a larger one still has them
+// stamped.
 const most_trucks_drawn = 5
+const most_trucks_copied = 12
 
 // A truck's shadow reaches a little past it.
 const bounds = Solid {
@@ -46,27 +48,36 @@ pub fn fleet_camera(fleet: Int) -> Camera {
 }
 
 // Trucks beyond the `usual` number are painted red.
-pub view FleetScene(camera: Camera, shipment: Shipment, usual: Int) {
+pub view FleetScene(camera: Camera, zoom: F64, shipment: Shipment, usual: Int) {
   live loads = shipment.loads()
 
-  is_stamped = is_crowded(shipment, @loads.size, most_trucks_drawn)
+  is_repeated = is_crowded(shipment, @loads.size, most_trucks_drawn)
+  is_stamped = is_crowded(shipment, @loads.size, most_trucks_copied)
 
   <g class="fleet">
-    if is_stamped {
+    if is_repeated {
       for is_extra in [false, true] if not is_extra or usual + 1 < @loads.size {
-        <Stamp ink={ink_of(is_extra)} camera={camera} bounds={bounds}>
-          <Truck camera={camera} shipment={shipment} load={@loads[0]} is_extra={is_extra}/>
-        </Stamp>
+        if is_stamped {
+          <Stamp ink={ink_of(is_extra)} camera={camera} bounds={bounds}>
+            <Truck camera={camera} shipment={shipment} load={@loads[0]} is_extra={is_extra}/>
+          </Stamp>
+        } else {
+          <Original ink={ink_of(is_extra)} camera={camera} zoom={zoom}>
+            <Truck camera={camera} shipment={shipment} load={@loads[0]} is_extra={is_extra}/>
+          </Original>
+        }
       }
     }
     for i, load in @loads key i {
       parked = camera.relative_to(parking_place(i, @loads.size))
       <Arriving index={i} count={@loads.size}>
         <g class="truck" class.extra={i >= usual}>
-          if is_stamped and i + 1 < @loads.size {
+          if not is_repeated or i + 1 == @loads.size {
+            <Truck camera={parked} shipment={shipment} load={load} is_extra={i >= usual}/>
+          } else if is_stamped {
             <Print ink={ink_of(i >= usual)} camera={parked} bounds={bounds}/>
           } else {
-            <Truck camera={parked} shipment={shipment} load={load} is_extra={i >= usual}/>
+            <Copy ink={ink_of(i >= usual)} camera={parked}/>
           }
         </g>
         if @loads.size == trucks_abreast(@loads.size) {

@@ -1,7 +1,7 @@
 // A client's box can put thousands of pieces in one picture, which is too many to redraw as she
 // drags. So where a layer, a pallet or a truck repeats that much, it's drawn once and stamped.
 import ../rules/shipment { Shipment }
-import ./camera { Camera, Solid }
+import ./camera { Camera, Point, Solid }
 
 // Our own box never has enough pieces to need it.
 pub fn is_crowded(shipment: Shipment, pieces: Int, most: Int) -> Bool {
@@ -37,6 +37,32 @@ pub view Print(ink: Ink, camera: Camera, bounds: Solid) {
     width={right - left}
     height={bottom - top}
   />
+}
+
+// A print is made of pixels, so it's a little blurred. A copy is painted afresh from the original's
+// shapes, which is sharp but only quick for a few copies. It's a marker, since a `use` would have
+// the browser build and style all those shapes again for each copy.
+pub view Original(ink: Ink, camera: Camera, zoom: F64, children: view()) {
+  (x, y) = camera.project(Point {})
+
+  // Chromium only works out how thick a marker's lines are when the marker itself changes. So its
+  // width, which clips nothing, follows the picture's zoom, and stamps.css follows its size.
+  <marker
+    id="shapes-{Int(ink)}"
+    markerWidth={zoom}
+    markerUnits="userSpaceOnUse"
+    overflow="visible"
+    refX={x}
+    refY={y}
+  >
+    children()
+  </marker>
+}
+
+pub view Copy(ink: Ink, camera: Camera) {
+  (x, y) = camera.project(Point {})
+
+  <path class="copy" marker-start="url(#shapes-{Int(ink)})" d="M{x} {y}h1"/>
 }
 
 // The margin leaves room for the lines around the outermost faces.

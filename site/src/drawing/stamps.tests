@@ -1,6 +1,6 @@
-import test_tabs { BrowserTab, css, open_tab }
+import test_tabs { BrowserTab, css, open_tab, wait }
 import ../rules/shipment { Terms }
-import ../samples { big, salt, tea }
+import ../samples { big, oat_crunch, salt, tea }
 import ./camera { Point }
 import ./fleet
 import ./pallets
@@ -77,4 +77,51 @@ test "a crowded fleet has every truck and pallet, and the extra trucks are marke
   places = picture.middles(".print", _ => 600.0).map(middle => around(middle, 16_250.0, 2450.0))
   expect places.size == 126
   picture.expect_packed(places, Solid { length: 1e6, width: 1e6, height: 0.0 })
+}
+
+test "a client's eight trucks are all painted from shapes, each in its own place" {
+  tab = open_at("{oat_crunch}&size=195", "order")
+  tab.resize(1360, 800)
+  tab.focus("Start over")
+  wait(1s)
+  expect tab.count(css(".stage.on-terms .truck")) == 8 and tab.count(css("pattern, .print")) == 0
+
+  // 186 pallets fill seven trucks, and leave four for the last.
+  expect tab.count(css(".copy[marker-start='url(#shapes-{Int(Ink.truck)})']")) == 7
+  expect tab.count(css("#shapes-{Int(Ink.truck)} .load")) == 26
+  expect tab.count(css(".truck .load")) == 4
+
+  // They park four abreast, and each copy starts at its trailer's far corner.
+  camera = fleet.fleet_camera(8)
+  for i in 0..7 {
+    (x, y) = camera.project(Point { x: F64(i / 4) * 20_000.0, y: F64(i % 4) * 6400.0 })
+    expect tab.count(css(".copy[d='M{x} {y}h1']")) == 1
+  }
+
+  (x, y) = camera.project(Point {})
+  expect tab.count(css("marker[refX='{x}'][refY='{y}']")) == 1
+}
+
+test "up to a dozen trucks are copied, with the extra ones marked, and more are stamped" {
+  // A truck takes 11,232 cartons at today's 195 mm, and 7,488 at 196 mm.
+  link = "/?name=Oats&box=195x72x295&grams=540&pack=2x6&size=196"
+  tab = open_at("{link}&order=89856", "order")
+  expect tab.count(css(".truck")) == 12 and tab.count(css("pattern, .print")) == 0
+  expect tab.count(css(".copy")) == 11
+  expect tab.count(css(".extra .copy[marker-start='url(#shapes-{Int(Ink.extra_truck)})']")) == 3
+  expect tab.count(css("#shapes-{Int(Ink.extra_truck)} .paint-alarm.top")) == 2
+
+  larger = open_at("{link}&order=89857", "order")
+  expect larger.count(css(".print")) == 12 and larger.count(css("marker, .copy")) == 0
+}
+
+// If it didn't, Chromium would leave the copies with the hairlines that they had as the flight
+// began.
+test "the copies' original changes with the zoom, until the camera lands" {
+  tab = open_tab("{oat_crunch}&size=195")
+  tab.click(css("#to-order"))
+  wait(100ms)
+  expect tab.attribute(css("marker"), "markerWidth") != "1"
+  wait(2s)
+  expect tab.attribute(css("marker"), "markerWidth") == "1"
 }

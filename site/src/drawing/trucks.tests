@@ -22,7 +22,10 @@ fn expect_true_close_up(tab: BrowserTab, plan: Shipment) {
   expect columns.size == bases.size * plan.cases_per_layer.count
   for i, base in bases {
     expect picture.has_footprint(base, narrowing * F64(deck.length), narrowing * F64(deck.width))
-    picture.expect_packed(columns[i * plan.cases_per_layer.count..][..plan.cases_per_layer.count], base)
+    picture.expect_packed(
+      columns[i * plan.cases_per_layer.count..][..plan.cases_per_layer.count],
+      base,
+    )
   }
 
   for column in columns {

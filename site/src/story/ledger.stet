@@ -13,7 +13,11 @@ fn entry(level: Str, figure: fn(Shipment) -> Text, limit: Str = "") -> Entry {
 }
 
 live entries: List<Entry> = [
-  entry("Cases a layer", plan => "{plan.cases_per_layer.count}", limit: words.limit_names(choices.yours.cases_per_layer)),
+  entry(
+    "Cases a layer",
+    plan => "{plan.cases_per_layer.count}",
+    limit: words.limit_names(choices.yours.cases_per_layer),
+  ),
   entry(
     "Layers a pallet",
     plan => "{plan.layers.count}",
