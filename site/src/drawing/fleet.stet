@@ -2,15 +2,21 @@
 import ../rules/shipment { Shipment }
 import ./camera { Camera, Point, Solid, framing }
 import ./shapes { Arriving, Label }
-import ./stamps { Copy, Ink, Original, Print, Stamp, is_crowded }
+import ./stamps { Copy, Ink, Original, Print, Stamp }
 import ./trucks { Truck, whole_truck }
 
 const room_for_labels = 1500.0
 
-// A larger fleet than this has all but its last truck copied, and a larger one still has them
-// stamped.
-const most_trucks_drawn = 5
-const most_trucks_copied = 12
+// How the trucks before the last are put in the picture.
+type Method = drawn | copied | stamped
+
+// Our box only needs more than 17 trucks under a low weight limit.
+table method_for(is_ours: Bool, fleet: Int) -> Method {
+  true  | 0..=17 => :drawn
+  false | 0..=5  => :drawn
+  false | 6..=12 => :copied
+  _     | _      => :stamped
+}
 
 // A truck's shadow reaches a little past it.
 const bounds = Solid {
@@ -51,13 +57,12 @@ pub fn fleet_camera(fleet: Int) -> Camera {
 pub view FleetScene(camera: Camera, zoom: F64, shipment: Shipment, usual: Int) {
   live loads = shipment.loads()
 
-  is_repeated = is_crowded(shipment, @loads.size, most_trucks_drawn)
-  is_stamped = is_crowded(shipment, @loads.size, most_trucks_copied)
+  method = method_for(shipment.resize.product == :ours, @loads.size)
 
   <g class="fleet">
-    if is_repeated {
+    if method != :drawn {
       for is_extra in [false, true] if not is_extra or usual + 1 < @loads.size {
-        if is_stamped {
+        if method == :stamped {
           <Stamp ink={ink_of(is_extra)} camera={camera} bounds={bounds}>
             <Truck camera={camera} shipment={shipment} load={@loads[0]} is_extra={is_extra}/>
           </Stamp>
@@ -72,9 +77,9 @@ pub view FleetScene(camera: Camera, zoom: F64, shipment: Shipment, usual: Int) {
       parked = camera.relative_to(parking_place(i, @loads.size))
       <Arriving index={i} count={@loads.size}>
         <g class="truck" class.extra={i >= usual}>
-          if not is_repeated or i + 1 == @loads.size {
+          if method == :drawn or i + 1 == @loads.size {
             <Truck camera={parked} shipment={shipment} load={load} is_extra={i >= usual}/>
-          } else if is_stamped {
+          } else if method == :stamped {
             <Print ink={ink_of(i >= usual)} camera={parked} bounds={bounds}/>
           } else {
             <Copy ink={ink_of(i >= usual)} camera={parked}/>

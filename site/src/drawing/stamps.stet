@@ -3,7 +3,7 @@
 import ../rules/shipment { Shipment }
 import ./camera { Camera, Point, Solid }
 
-// Our own box never has enough pieces to need it.
+// Our own box never has enough pieces on a pallet or a truck to need it.
 pub fn is_crowded(shipment: Shipment, pieces: Int, most: Int) -> Bool {
   shipment.resize.product != :ours and pieces > most
 }

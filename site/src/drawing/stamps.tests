@@ -79,6 +79,13 @@ test "a crowded fleet has every truck and pallet, and the extra trucks are marke
   picture.expect_packed(places, Solid { length: 1e6, width: 1e6, height: 0.0 })
 }
 
+test "our own fleet is stamped too, where a low weight limit makes it a crowd" {
+  // A pallet takes one layer of 10 cases, so 12,500 cases need 1,250 pallets.
+  tab = open_at("/?cereal=muesli&order=150000&maxkg=250", "order")
+  expect tab.count(css("#picture .truck")) == 49 and tab.count(css(".truck .print")) == 48
+  expect tab.count(css("pattern .load")) == 26 and tab.count(css(".truck .load")) == 2
+}
+
 test "a client's eight trucks are all painted from shapes, each in its own place" {
   tab = open_at("{oat_crunch}&size=195", "order")
   tab.resize(1360, 800)
