@@ -75,7 +75,10 @@ fn smallest(steps: [Shipment], usual: Int, is_saving: Bool) -> Shipment? {
   }
 
   // Today's sizes are whole millimeters, so millimeters rank the changes just as tenths do.
-  prove every step in steps { tenths_changed(step.resize) == 10 * step.resize.change().abs() }
+  prove every step in steps {
+    tenths_changed(step.resize) == 10 * step.resize.change().abs()
+  }
+
   steps
     .filter(step => would_do(step, usual, is_saving))
     .min_by(step => (step.resize.change().abs(), Int(step.resize.side), -step.resize.size))

@@ -5,6 +5,9 @@ with test_tabs
 
 const rows = css("tbody tr")
 
+// This box's layer is limited by both floor space and weight, which is the longest limit to name.
+const tied = "/?name=Rice&box=160x55x230&grams=1900&pack=2x6&maxkg=250&order=150000&trip=20000"
+
 test "the ledger sets the reader's box beside today's" {
   tab = open_tab("/")
   tab.click("Add 3 mm")
@@ -65,7 +68,8 @@ test "the ledger's last two headings don't read as one" {
 }
 
 test "in any window, all the ledger's headings stand apart and it needs no scrolling" {
-  tab = open_tab(each("/", "/?cereal=muesli&order=150000", "{samples.big}&trip=20000"))
+  set_time_limit(120s)
+  tab = open_tab(each("/", "/?cereal=muesli&order=150000", "{samples.big}&trip=20000", tied))
   for (width, height) in [(320, 568), (375, 667), (768, 1024), (896, 600), (1360, 800)] {
     tab.resize(width, height)
     headings = tab.bounding_boxes(css("thead th > *"))
