@@ -41,11 +41,12 @@ These are **proved** of the code in site/src/rules. Every count there is an inte
 - Each of the opening's offers is a size on one of the three charts that adds or saves trucks. No smaller change on any of them does, ties go as described above, and there's no offer only if no size would do.
 - The carton never holds less than today's, or more than 0.3% extra.
 - A case fits its cartons, with under a millimeter to spare each way.
-- The places given to cases never overlap or overhang the pallet, whichever way it's turned, and there are exactly as many as the count. The same goes for the places in a trailer.
-- The chosen layer holds at least as many cases as every layout that was tried, its pattern is rightly named, and a tie goes to the simpler pattern. The same search loads the trailer.
+- The places given to cases never overlap or overhang the pallet, whichever way it's turned, and exactly as many are filled as the count. A trailer's places don't overlap or overhang either, and are as many as their count.
+- The chosen pattern has places for at least as many cases as every layout that was tried, it's rightly named, and a tie goes to the simpler pattern. The same search loads the trailer.
 - The search can't shrink. It does at least as well as straight rows, turned rows, two or three blocks that meet at any millimeter, and every pinwheel whose hole is flush with whole cases, counting from the top and left. Two blocks, three blocks or a pinwheel only count if each block holds a case. For two or three blocks, a layout stands for its mirror images too.
-- No pallet is too tall or too heavy, and no truck is overfull or overweight. However the same pallets were shared out, at their real weights, fewer trucks couldn't carry them.
-- The limits named for a stack or a truck are just those that one more layer or full pallet would break, and there's always at least one.
+- A layer fills all its places just when the pallet can bear that, as it always can from 1,000 kg up. Otherwise the pallet has one layer, with as many cases as it can bear.
+- No pallet is over the height limit or the weight limit that's been set, and no truck is overfull or overweight. However the same pallets were shared out, at their real weights, fewer trucks couldn't carry them.
+- The limits named for a layer, a stack or a truck are just those that one more case, layer or full pallet would break, and there's always at least one.
 - The cases and the pallets each have room for the whole order, and one fewer wouldn't. The loads have exactly the trucks, pallets and cases that are counted. None is empty, every truck but the last has its count of full pallets, and only the order's last pallet may be short.
 - Each step of the staircase is the plan for its size. There's one flag wherever a millimeter loses a row or a layer, and none elsewhere. The stretches of trucks cover the chart, each with the right number, and the reader's step runs just as far as a pallet holds the same number of cases.
 - The size found to win or lose a row, a layer or a truck is the nearest on the chart with more or fewer of them, and none is found only if there's none. The size found to win it all back is the nearest that's at least as good as today's in that one thing. The top step that's found is the nearest with the most cases. Ties go as described below.
@@ -56,9 +57,10 @@ The proofs stop at those answers. None says what the page draws or writes, or th
 
 These are **only tested**:
 
-- The pictures. For 48 shipments of our box, at the chart's ends and just before each cliff under six sets of settings, and likewise for a client's box (three, for the case and the layer), tests work out from the screen where the pieces stand. They count the cartons, cases, layers, pallets and trucks, and check their sizes and that none overlaps or overhangs. The small pictures of the patterns are counted and checked for overlap and overhang.
-- The crowded pictures, whose pieces are stamped. For the two most crowded examples, the prints are counted and placed, and the pieces in each stamp are counted. That a print shows its stamp was only checked by eye. For six extreme boxes, every picture fits its frame in windows 1,360 and 375 pixels wide.
-- The form, the typed terms, the ranges of a client's charts and the opening's sentences have examples. So does the rule that a copied link shows what its sender saw.
+- The pictures. For 48 shipments of our box, at the chart's ends and just before each cliff under six sets of settings, and likewise for a client's box (two for the stacks, of which one is too heavy for a whole layer, and four for the case and the layer), tests work out from the screen where the pieces stand. They count the cartons, cases, layers, pallets and trucks, and check their sizes and that none overlaps or overhangs. The small pictures of the patterns are counted and checked for overlap and overhang.
+- The crowded pictures, whose pieces are stamped. For the two most crowded examples, the prints are counted and placed, and the pieces in each stamp are counted. That a print shows its stamp was only checked by eye. A client's fleet of 6 to 12 trucks is counted and placed in the same way. That it has the same pixels as one drawn truck by truck was only checked by hand. For six extreme boxes, every picture fits its frame in windows 1,360 and 375 pixels wide.
+- The form, the typed terms, the ranges of a client's charts and the opening's sentences have examples. So do the rules that a copied link shows what its sender saw, and that at 1,000 kg every figure is as it was before the limit could be set.
+- That our own box always has whole layers, even as muesli at 250 kg.
 - The words and the chart. The counts, the limits, the short pallet that rides along, the nearest sizes and the reader's step are read back for the same shipments, and the flags for the same settings. The size under the picture is pressed, to see that it wins back what it promised. Every size that's offered as a win for those shipments is pressed too, to see that it costs just what it named. The rest has examples.
 - That the reader's box and today's are steps of the staircase that's shown. Page tests check that after each event.
 - That a pinwheel around any other hole never beats the chosen layer. That's tried for every case of our box, on every pallet, but not for a client's. Patterns of more blocks aren't tried, and may hold more.
@@ -77,7 +79,7 @@ Two rules are **checked as the page runs**, and would blank a view if they faile
 - For three blocks, one cut runs right across the pallet, either way, with a plain block on one side. A second cut, at right angles, divides the other side into a straight block and a turned one.
 - The pinwheel in the list is the best with a flush hole. Four blocks around another hole sometimes hold more than it does, though for our box never more than the chosen layer.
 - A tie between patterns goes to the simpler one, in the order straight, turned, two blocks, three blocks, pinwheel. Outside the opening, a tie between sizes goes to the one closer to today's, and then to the larger. If two limits tie, both are named.
-- On a truck, pallets are drawn a little narrow so that they can be counted. In the picture of the whole order, each pallet's load is one block. Where a client's box makes more than 150 cases on a pallet, 160 columns on a truck or 12 trucks, the repeated layer, pallet or truck is drawn once and stamped, which is a little less sharp. So is our box's truck where there are more than 17, which takes a low weight limit. The chart's scale doesn't start at zero.
+- On a truck, pallets are drawn a little narrow so that they can be counted. In the picture of the whole order, each pallet's load is one block. Where a client's box makes more than 150 cases on a pallet, 160 columns on a truck or 12 trucks, the repeated layer, pallet or truck is drawn once and stamped, which is a little less sharp. So is our box's truck where there are more than 17, which takes a low weight limit. A client's fleet of 6 to 12 repeats one truck too, but as shapes, so it stays sharp. The chart's scale doesn't start at zero.
 
 ## The code
 
