@@ -34,26 +34,37 @@ It's written in Stet, needs Node 22.15 or later to build, and has no server. Ste
 
 ## The rules that it keeps
 
-These are **proved** of the code in site/src/rules. Every count there is an integer.
+These are **proved** of the arithmetic in site/src/rules, where every count is a whole number.
 
-- Our box and every box that the form accepts can be shipped at every size on their charts, under any settings: each level holds at least one piece, and planning always ends. Nothing in a plan or its staircase overflows, divides by zero or otherwise panics.
-- A client's box is refused just when it breaks one of the form's rules, and then every fault is found, a case's with its figure. An accepted one has just the name and the numbers that were read, and its case is made of those alone, whichever cereal and case were chosen. Reading a number or a link from text, and wording the faults, are only tested.
-- Each of the opening's offers is a size on one of the three charts that adds or saves trucks. No smaller change on any of them does, ties go as described above, and there's no offer only if no size would do.
+The box:
+
+- Our box and every box that the form accepts can be shipped at every size on their charts, under any settings. Each level holds at least one piece, and the planning never overflows, crashes or hangs.
+- A client's box is refused just when it breaks one of the form's rules. Then every fault is found, a case's with its figure.
+- An accepted box has just the name and the numbers that were read. Our cereal and case choices have no effect on its case.
 - The carton never holds less than today's, or more than 0.3% extra.
 - A case fits its cartons, with under a millimeter to spare each way.
-- The places given to cases never overlap or overhang the pallet, whichever way it's turned, and exactly as many are filled as the count. A trailer's places don't overlap or overhang either, and are as many as their count.
-- The chosen pattern has places for at least as many cases as every layout that was tried, it's rightly named, and a tie goes to the simpler pattern. The same search loads the trailer.
-- The search can't shrink. It does at least as well as straight rows, turned rows, two or three blocks that meet at any millimeter, and every pinwheel whose hole is flush with whole cases, counting from the top and left. Two blocks, three blocks or a pinwheel only count if each block holds a case. For two or three blocks, a layout stands for its mirror images too.
-- A layer fills all its places just when the pallet can bear that, as it always can from 1,000 kg up. Otherwise the pallet has one layer, with as many cases as it can bear.
-- No pallet is over the height limit or the weight limit that's been set, and no truck is overfull or overweight. However the same pallets were shared out, at their real weights, fewer trucks couldn't carry them.
-- The limits named for a layer, a stack or a truck are just those that one more case, layer or full pallet would break, and there's always at least one.
-- The cases and the pallets each have room for the whole order, and one fewer wouldn't. The loads have exactly the trucks, pallets and cases that are counted. None is empty, every truck but the last has its count of full pallets, and only the order's last pallet may be short.
-- Each step of the staircase is the plan for its size. There's one flag wherever a millimeter loses a row or a layer, and none elsewhere. The stretches of trucks cover the chart, each with the right number, and the reader's step runs just as far as a pallet holds the same number of cases.
-- The size found to win or lose a row, a layer or a truck is the nearest on the chart with more or fewer of them, and none is found only if there's none. The size found to win it all back is the nearest that's at least as good as today's in that one thing. The top step that's found is the nearest with the most cases. Ties go as described below.
-- A size is found to cost a row, a layer or a truck just where it's worse in that than the reader's. How many it costs, and the wording, are only tested.
-- In each line of flags, the one whose number is nearest the reader's size is given room for it, and no two numbers overlap in the room that they're given. That the style sheet draws them so, and that the other flags get what room there is, is only tested.
 
-The proofs stop at those answers. None says what the page draws or writes, or that the figures below are the right ones. Those about the staircase, its flags and the loads are for calls that end.
+The pallet and the trucks:
+
+- Cases never overlap or overhang the pallet, whichever way it's turned, and as many are placed as are counted. The same goes for the pallets' places in a trailer.
+- The chosen pattern has the most places of those that are tried, on a pallet and in a trailer. It's rightly named, and a tie goes to the simpler one.
+- It does at least as well as straight rows, turned rows, two or three blocks that meet at any millimeter, and every pinwheel whose hole is a whole number of cases from the top and left. Each block has to hold a case. Some other pattern may hold more.
+- A layer fills all its places if the pallet can bear that, as it always can from 1,000 kg up. Otherwise the pallet has one layer, with as many cases as it can bear.
+- No pallet is over the height limit or the weight limit, and no truck is overfull or overweight.
+- A layer, a stack and a truck each name at least one limit, and just those that one more case, layer or full pallet would break. "Floor space" means that the chosen pattern has no place left.
+- The order takes just enough cases and pallets, and the trucks carry exactly those. No truck or pallet is empty. Only the last truck may differ from a full load, and only the last pallet may be short.
+- Fewer trucks couldn't carry the same pallets, however they were shared out. But pallets are always stacked as high as the limits allow, and lower stacks sometimes need fewer trucks. So raising a limit can add a truck.
+
+The chart and the advice:
+
+- Each size on the chart has its own right counts of cases and trucks. The reader's step runs just as far as a pallet holds the same number of cases.
+- There's one flag wherever a millimeter loses a row or a layer, and none elsewhere.
+- In each line of flags, the number nearest the reader's size is given room to show, and the places given to numbers never overlap. That the other numbers get what room is left is only tested.
+- The size found to win or lose a row, a layer or a truck is the nearest on the chart that does so, and one is found if any would do. The same goes for the size that wins it all back, which is at least as good as today's in that one thing, and for the step with the most cases. Ties go as described below.
+- Each of the opening's offers is the smallest change on the three charts that adds trucks, or that saves them, and there's an offer if any size would do. Ties go as described above.
+- A size is found to cost a row, a layer or a truck just when it's worse in that than the reader's. How many it costs is only tested.
+
+The proofs stop at those answers. They don't cover reading what's typed or linked, any figure in dollars, or what the page draws and writes. Nor do they say that the sizes and weights under "What it assumes" are the right ones. For the chart, the advice and the trucks' loads, they show that an answer is right, but not that the search for it ends.
 
 These are **only tested**:
 
