@@ -1,0 +1,22 @@
+// What a reader does, for the page tests that depend on where things are in her window.
+import test_tabs { BrowserTab, css, open_blank_tab, wait }
+
+pub type Device = mouse | touch
+
+pub fn open_with(device: Device, link: Str, window: (Int, Int)) -> BrowserTab {
+  tab = open_blank_tab()
+  if device == :touch { tab.add_touch_screen() }
+  tab.set_reduced_motion(true)
+  tab.resize(window.0, window.1)
+  tab.visit(link)
+  tab
+}
+
+// How far down the story she is, in pixels.
+pub fn scrolled(tab: BrowserTab) -> F64 { -tab.bounding_box(css("main")).y }
+
+// Scrolls until the target is `top` pixels down the window, or the story ends.
+pub fn scroll_to(tab: BrowserTab, target: Str, top: F64) {
+  tab.scroll_by(css("nav"), 0.0, tab.bounding_box(target).y - top)
+  wait(1s)
+}
