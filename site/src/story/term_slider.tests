@@ -46,3 +46,70 @@ test "a tap sets a slider" {
   tab.tap("Height limit")
   expect tab.texts(terms)[0] == "2,100 mm" and tab.value("Height limit") == "2100"
 }
+
+// The ways in which a touch can turn out to be neither a tap nor a drag.
+type Stray =
+  | scroll_on
+  | scroll_back_at_a_slant
+  | interruption
+  | interrupted_drag
+  | pinch_on_the_slider
+  | pinch_across_both_sliders
+  | pinch_after_a_drag
+  | pinch_begun_elsewhere
+
+fn touch_astray(tab: BrowserTab, stray: Stray, slider: Str, other: Str, x: F64) {
+  elsewhere = css(".term span", showing: "Pallet weight limit")
+  if stray == :pinch_begun_elsewhere { tab.finger_down(elsewhere, 20.0, 10.0, finger: 2) }
+
+  // Nobody can tell yet what a resting finger means, however long it rests.
+  before = tab.texts(terms)
+  tab.finger_down(slider, x, 10.0)
+  wait(1s)
+  expect tab.texts(terms) == before
+
+  if stray is :interrupted_drag | :pinch_after_a_drag {
+    tab.finger_move(slider, 120.0, 10.0)
+    expect tab.texts(terms) != before
+    wait(1s)
+  }
+
+  match stray {
+    :scroll_on => tab.finger_move(slider, x, -90.0)
+    :scroll_back_at_a_slant => tab.finger_move(slider, x + 30.0, 100.0)
+    :interruption | :interrupted_drag => return tab.cancel_touch()
+    :pinch_on_the_slider => tab.finger_down(slider, 120.0, 10.0, finger: 2)
+    :pinch_across_both_sliders => tab.finger_down(other, 60.0, 10.0, finger: 2)
+    :pinch_after_a_drag => tab.finger_down(elsewhere, 20.0, 10.0, finger: 2)
+    :pinch_begun_elsewhere => {}
+  }
+
+  // The fingers of a pinch seldom lift together.
+  if stray is not :scroll_on | :scroll_back_at_a_slant {
+    tab.finger_move(slider, x - 18.0, 10.0)
+    tab.finger_up(finger: 2)
+    tab.finger_move(slider, x + 30.0, 10.0)
+  }
+
+  tab.finger_up()
+}
+
+test "no touch but a tap or a drag changes a term, its slider or the address" {
+  set_time_limit(120s)
+  (slider, other, middle) =
+    each(("Height limit", "Weekly cartons", "2100"), ("Weekly cartons", "Height limit", "80000"))
+  stray = Stray.all[each(0..Stray.all.size)]
+  tab = open_at(slider, ceiling: 2175)
+  for x in [20.0, 200.0] {
+    touch_astray(tab, stray, slider, other, x)
+    wait(1s)
+    expect tab.texts(terms) == ["2,175 mm", "1,000 kg", "83,400", "$1,400"]
+    expect [tab.value("Height limit"), tab.value("Weekly cartons")] == ["2175", "83400"]
+    expect tab.address().contains("ceiling=2175") and tab.address().contains("order=83400")
+    scroll_to(tab, slider, 537.0)
+  }
+
+  // Nothing is left holding the slider.
+  tab.tap(slider)
+  expect tab.value("{slider}, typed") == middle
+}
