@@ -4,7 +4,7 @@
 label { display: contents; font-size: 0.82rem; }
 span { align-self: center; }
 b { color: var(--primary-text); }
-input { width: 100%; min-width: 0; }
+.term :global(input) { width: 100%; min-width: 0; }
 .typed { grid-area: 1 / 2 / span 2; align-self: center; text-align: end; }
-.term:not(:has([type="range"])) span { grid-row: span 2; }
+.term:not(:has(:global([type="range"]))) span { grid-row: span 2; }
 small { grid-column: 1 / -1; overflow-wrap: anywhere; }

@@ -1,6 +1,7 @@
 // One of the reader's terms, which she can type as any whole number in its range.
 import ../rules/typing
 import ../words
+import ./term_slider { TermSlider }
 
 pub type Unit = millimeters | kilograms | cartons | dollars
 
@@ -52,16 +53,7 @@ pub view Term(
       />
     </label>
     if notch is some(step) {
-      // A slider would show a typed number at the nearest notch, so between them it has none.
-      <input
-        type="range"
-        aria-label={name}
-        min={least}
-        max={most}
-        step={if number % step == 0 { step } else { 1 }}
-        value={number}
-        on.input={choose(step * (if value > number { value.ceil_div(step) } else { value / step }))}
-      />
+      <TermSlider name={name} number={number} least={least} most={most} notch={step} on.choose={choose(value)}/>
     }
     if @refused is some(typed) {
       <small class="danger" role="alert">
