@@ -20,3 +20,20 @@ pub fn scroll_to(tab: BrowserTab, target: Str, top: F64) {
   tab.scroll_by(css("nav"), 0.0, tab.bounding_box(target).y - top)
   wait(1s)
 }
+
+// Presses and lets go at one place on the screen, whatever has moved there in between.
+pub fn press(tab: BrowserTab, device: Device, target: Str) {
+  tab.hover(target)
+  box = tab.bounding_box(target)
+  match device {
+    :mouse => {
+      tab.pointer_down()
+      wait(100ms)
+      tab.pointer_up()
+    }
+    :touch => {
+      tab.finger_down(target, box.width / 2.0, box.height / 2.0)
+      tab.finger_up()
+    }
+  }
+}
