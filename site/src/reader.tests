@@ -21,14 +21,14 @@ pub fn scroll_to(tab: BrowserTab, target: Str, top: F64) {
   wait(1s)
 }
 
-// Presses and lets go at one place on the screen, whatever has moved there in between.
+// Presses slowly, and lets go at the same place on the screen, whatever has moved there in between.
 pub fn press(tab: BrowserTab, device: Device, target: Str) {
   tab.hover(target)
   box = tab.bounding_box(target)
   match device {
     :mouse => {
       tab.pointer_down()
-      wait(100ms)
+      wait(500ms)
       tab.pointer_up()
     }
     :touch => {

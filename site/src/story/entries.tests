@@ -1,4 +1,4 @@
-import test_tabs { BrowserTab, css, role }
+import test_tabs { BrowserTab, css, wait }
 import ../reader { Device, open_with, press }
 import ./term { enter }
 
@@ -39,4 +39,59 @@ test "the first press after a bad entry works, with the number in force" {
 
   if button == own_box { tab.click("Cancel") } else { expect has_copied(tab, "maxkg=750") }
   expect tab.has_text(complaints, "“2000” wasn’t used.")
+}
+
+type Entry = good | bad | corrected
+
+// The good weight limit makes a row of the ledger wrap, which moves the buttons too.
+const terms: List<(Text, Text)> = [
+  ("Height limit", "2175"),
+  (weight_limit, "382"),
+  ("Weekly cartons", "91500"),
+  ("Cost of a trip", "950"),
+]
+
+const controls: List<Text> = [
+  copy_link,
+  own_box,
+  "Start over",
+  "Height limit",
+  "Weekly cartons",
+  "Cost of a trip, typed",
+]
+
+test "a press that leaves an entry does just what Enter and then that press would" {
+  set_time_limit(120s)
+  (device, window) =
+    each((Device.mouse, (1360, 800)), (Device.mouse, (375, 667)), (Device.touch, (375, 667)))
+  term = each(0..terms.size)
+  (name, good) = terms[term]
+  tab = open_with(device, "/", window)
+  for i, control in controls {
+    // Each control meets every kind of entry, and so does each term.
+    entry = Entry.all[(term + i) % Entry.all.size]
+    outcomes = [true, false].map(has_entered => {
+      tab.visit("/?maxkg=750")
+      tab.set_clipboard("an older link")
+      if entry == :corrected { enter(tab, name, "7") }
+      tab.type("{name}, typed", if entry == :bad { "7" } else { good })
+      if has_entered { tab.press("enter") }
+      press(tab, device, control)
+
+      // An entry that's still waiting mustn't undo the press later.
+      if tab.is_focused("{name}, typed") { tab.press("enter") }
+      (tab.texts(css("#terms, dialog h2")), tab.value("{name}, typed"), tab.copied())
+    })
+
+    expect outcomes[1] == outcomes[0]
+  }
+}
+
+test "an offered size is taken, even if the entry that she leaves for it ends the offer" {
+  device = each(Device.mouse, Device.touch)
+  tab = open_with(device, "/?size=191", (1360, 800))
+  ceiling = each("2300", "2180")
+  tab.type("Height limit, typed", ceiling)
+  press(tab, device, css("#verdict button", text: "192 mm"))
+  expect tab.texts(css("#size b")) == ["192 mm"] and tab.value("Height limit") == ceiling
 }
