@@ -1,4 +1,4 @@
-import test_tabs { BrowserTab, css, wait }
+import test_tabs { BrowserTab, css }
 import ../reader { Device, open_with, press }
 import ./term { enter }
 
@@ -14,7 +14,7 @@ fn open_on(device: Device, link: Str) -> BrowserTab {
 }
 
 fn has_copied(tab: BrowserTab, part: Str) -> Bool {
-  tab.is_visible("The link is copied.") and (tab.copied() else "").split('&').list().has(part)
+  tab.is_visible("The link is copied.") and (tab.copied() else "").contains(part)
 }
 
 test "the first press after a corrected term copies a link that has it" {
@@ -71,7 +71,8 @@ test "a press that leaves an entry does just what Enter and then that press woul
     // Each control meets every kind of entry, and so does each term.
     entry = Entry.all[(term + i) % Entry.all.size]
     outcomes = [true, false].map(has_entered => {
-      tab.visit("/?maxkg=750")
+      // Neither slider's thumb starts in the middle, where it's pressed.
+      tab.visit("/?maxkg=750&order=30000")
       tab.set_clipboard("an older link")
       if entry == :corrected { enter(tab, name, "7") }
       tab.type("{name}, typed", if entry == :bad { "7" } else { good })

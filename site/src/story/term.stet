@@ -53,7 +53,14 @@ pub view Term(
       />
     </label>
     if notch is some(step) {
-      <TermSlider name={name} number={number} least={least} most={most} notch={step} on.choose={choose(value)}/>
+      <TermSlider
+        name={name}
+        number={number}
+        least={least}
+        most={most}
+        notch={step}
+        on.choose={choose(value)}
+      />
     }
     if @refused is some(typed) {
       <small class="danger" role="alert">

@@ -1,6 +1,7 @@
 // A term's slider. The browser moves a slider as soon as a finger lands on it, though the finger
 // may only be there to scroll or to pinch. So this one waits to see a tap or a sideways drag.
 import browser
+import ./entries
 
 // A tap may slip by this many pixels.
 const slip = 10.0
@@ -41,7 +42,11 @@ pub view TermSlider(name: Str, number: Int, least: Int, most: Int, notch: Int, o
   fn lift(event: TouchEvent) {
     if not event.target_touches.is_empty() { return }
     held = @finger.take() else return
-    if held.gesture != :abandoned and held.aim is some(aim) { on.choose(aim) }
+    if held.gesture != :abandoned and held.aim is some(aim) {
+      // An entry that's still being typed goes first, or it would undo this later.
+      entries.finish()
+      on.choose(aim)
+    }
   }
 
   // The browser's slider goes by touch events, which carry on after their pointer is canceled. A
@@ -67,6 +72,7 @@ pub view TermSlider(name: Str, number: Int, least: Int, most: Int, notch: Int, o
     step={if number % notch == 0 { notch } else { 1 }}
     value={number}
     on.mount={listen(element)}
+    on.mousedown={entries.finish()}
     on.input={slide(value)}
     on.pointercancel={abandon()}
   />
