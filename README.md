@@ -21,7 +21,7 @@ It's written in Stet, needs Node 22.15 or later to build, and has no server. Ste
 - The story names the nearest size that wins back what you've lost, and pressing that size takes you there. If it only wins part back, the story also names the nearest that wins it all back, while the line under the picture keeps to one size.
 - A size that's offered as a win also names each row, layer or truck that it would cost, compared with your present size. That goes for the way onto the top step too.
 - The last chapter changes the cereal, the case, the pallet, the height limit, the pallet's weight limit, the order and a trip's cost. The last four can be typed, as any whole number from 1,600 to 2,600 mm, from 250 to 1,500 kg, from 10,000 to 150,000 cartons and from $100 to $20,000. A bad entry is named, and its field goes back to the number in force.
-- An entry needs no Enter, and the press that leaves it works the first time. A good entry is used first. A bad one is named, and the number in force is used. An offered size is taken as it read when it was pressed.
+- An entry needs no Enter, and the press that leaves it works the first time. A good entry is used first. A bad one is named, and the number in force is used. An offered size is taken as it read when it was pressed. If a complaint has scrolled out of sight when a link is copied, a notice repeats it.
 - A tap or a sideways drag sets the slider of the height limit or the order. A touch that turns into a scroll or a pinch, or is interrupted, leaves the term exactly as it was, even between notches. Any second finger counts as a pinch.
 - Your choices are kept in the address, so you can send them to a client as a link. The weight limit is `maxkg` there, and a link with none or a bad one gets 1,000 kg. **Start over** brings back our box and the usual settings.
 - On a short upright phone the chart folds away behind a button, except in its own chapter. When it's out, it takes the place of the line under the picture, so at 375 × 553 the picture is at least 130 pixels tall either way. On any upright phone, the stage leaves while a term is being typed.

@@ -22,8 +22,15 @@ fn has_reached(candidate: Chapter, line: F64) -> Bool {
   page.rect("#{candidate.name}") is some(section) and section.y <= line
 }
 
-// Halfway down the part of the window that shows the story. On a phone the stage covers the rest.
-fn reading_line() -> F64 {
-  covered = if page.rect(".stage") is some(stage) and stage.x < 1.0 { stage.height } else { 0.0 }
-  (covered + F64(Window.size().1)) / 2.0
+// Whether the first match has gone off the top of the window, or under the stage.
+pub fn has_passed(selector: Str) -> Bool {
+  page.rect(selector) is some(found) and found.y < story_top()
+}
+
+// Halfway down the part of the window that shows the story.
+fn reading_line() -> F64 { (story_top() + F64(Window.size().1)) / 2.0 }
+
+// On a phone the stage covers the top of the window.
+fn story_top() -> F64 {
+  if page.rect(".stage") is some(stage) and stage.x < 1.0 { stage.height } else { 0.0 }
 }

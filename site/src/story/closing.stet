@@ -1,9 +1,21 @@
 // The last chapter, where the reader sets her own terms.
+import widgets/toasts
 import ../address
 import ../box_form { OwnBoxButton }
 import ../choices
+import ../reading
 import ./ledger { Ledger }
 import ./settings { Settings }
+
+const complaints = ".term [role=alert]"
+
+// A refused entry isn't in the link, so she's told of it here if its complaint is out of sight.
+fn copy_link() {
+  await address.copy_link(choices.resize, choices.terms)
+  if reading.has_passed(complaints) {
+    for (complaint, _) in Window.find(complaints, "") { toasts.show(complaint, kind: :warning) }
+  }
+}
 
 pub view TermsChapter() {
   // Each fresh start gets new settings, with no complaints left over from the old ones.
@@ -22,7 +34,7 @@ pub view TermsChapter() {
     <Settings key={@fresh_starts}/>
     <Ledger/>
     <div class="row">
-      <button class="primary" on.click={await address.copy_link(choices.resize, choices.terms)}>
+      <button class="primary" on.click={await copy_link()}>
         "Copy a link to this box"
       </button>
       <OwnBoxButton/>

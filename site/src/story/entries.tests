@@ -41,6 +41,14 @@ test "the first press after a bad entry works, with the number in force" {
   expect tab.has_text(complaints, "“2000” wasn’t used.")
 }
 
+test "copying a link repeats a complaint that the stage hides, and no other" {
+  (device, is_hidden) = each((Device.mouse, false), (Device.touch, true))
+  tab = open_on(device, "/?maxkg=750")
+  tab.type("{weight_limit}, typed", "2000")
+  press(tab, device, copy_link)
+  expect tab.has_text(css(".toasts"), "“2000” wasn’t used.") == is_hidden
+}
+
 type Entry = good | bad | corrected
 
 // The good weight limit makes a row of the ledger wrap, which moves the buttons too.
