@@ -1,4 +1,5 @@
 import test_tabs { BrowserTab, css, open_tab, role, wait }
+import ./reader { open_with }
 import ./samples { oat_crunch }
 import ./story/term
 
@@ -126,4 +127,14 @@ test "a copied link shows what its sender saw, and starting over brings back our
     expect tab.texts(css("tbody tr"))[4] == "Freight a year $291,200 $291,200"
     tab.reload()
   }
+}
+
+test "a double click on Apply or Cancel doesn't reach the chart under the form" {
+  (button, names) = each(("Apply", 1), ("Cancel", 0))
+  tab = open_with(:mouse, "/", each((1366, 625), (1280, 600)))
+  open_form(tab)
+  tab.double_click(button)
+  expect tab.texts(css("#size")) == ["193 mm today"] and tab.texts(css("#to-order b")) == ["4"]
+  expect tab.count(css("bdi", text: "My box")) == names and tab.count(css(".offers")) == names
+  expect tab.count(role(:dialog)) == 0
 }
