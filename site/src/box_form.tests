@@ -1,5 +1,5 @@
 import test_tabs { BrowserTab, css, open_tab, role, wait }
-import ./reader { open_with }
+import ./reader { Device, open_with, scrolled }
 import ./samples { oat_crunch }
 import ./story/term
 
@@ -137,4 +137,47 @@ test "a double click on Apply or Cancel doesn't reach the chart under the form" 
   expect tab.texts(css("#size")) == ["193 mm today"] and tab.texts(css("#to-order b")) == ["4"]
   expect tab.count(css("bdi", text: "My box")) == names and tab.count(css(".offers")) == names
   expect tab.count(role(:dialog)) == 0
+}
+
+test "whatever is under the form, two quick presses on Apply or Cancel do just what one does" {
+  set_time_limit(120s)
+  (device, window) = each(
+    (Device.mouse, (1366, 625)),
+    (Device.mouse, (1280, 720)),
+    (Device.mouse, (600, 880)),
+    (Device.touch, (1024, 600)),
+    (Device.touch, (375, 667)),
+  )
+  chapter = each("carton", "terms")
+  tab = open_with(device, "/", window)
+  for button in ["Apply", "Cancel"] {
+    outcomes = [1, 2].map(presses => {
+      tab.visit("/?size=196&order=83400")
+      open_form(tab, chapter: chapter)
+      tab.hover(button)
+      wait(1s)
+      box = tab.bounding_box(button)
+      reader.press(tab, device, button)
+      wait(150ms)
+
+      // The second press lands a little way from the first.
+      (x, y) = (box.x + box.width / 2.0 + 3.0, box.y + box.height / 2.0)
+      if presses == 2 { reader.press_at(tab, device, x, y) }
+      wait(1s)
+      (tab.screen(), tab.count(css("[aria-haspopup]:focus")), scrolled(tab))
+    })
+
+    expect outcomes[1] == outcomes[0]
+  }
+}
+
+test "once the form has closed, the chart takes a press elsewhere at once, and anywhere soon after" {
+  (aside, pause) = each((200.0, 0s), (0.0, 600ms))
+  tab = open_with(:mouse, "/", (1366, 625))
+  open_form(tab)
+  box = tab.bounding_box("Cancel")
+  tab.click("Cancel")
+  wait(pause)
+  reader.press_at(tab, :mouse, box.x + box.width / 2.0 + aside, box.y + box.height / 2.0)
+  expect tab.texts(css("#size b")) != ["193 mm"]
 }

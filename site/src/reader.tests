@@ -37,3 +37,18 @@ pub fn press(tab: BrowserTab, device: Device, target: Str) {
     }
   }
 }
+
+// Presses whatever is at a point of the window.
+pub fn press_at(tab: BrowserTab, device: Device, x: F64, y: F64) {
+  match device {
+    :mouse => {
+      tab.point_at(css("html"), x, y + scrolled(tab))
+      tab.pointer_down()
+      tab.pointer_up()
+    }
+    :touch => {
+      tab.finger_down(css("html"), x, y + scrolled(tab))
+      tab.finger_up()
+    }
+  }
+}
