@@ -30,6 +30,7 @@ It's written in Stet, needs Node 22.15 or later to build, and has no server. Ste
 
 - **Use your own box**, in the opening and the last chapter, opens a form with today's figures, named "My box" at first. It takes a name of 1 to 20 characters, once trimmed, and these whole numbers: width 100–300, depth 40–120 and height 150–400 mm, weight 100–2,000 g, and 1–4 cartons across and 1–12 deep in a case. At today's size, her case must be 150–600 mm long and wide, and weigh 25 kg at most.
 - Nothing changes until the form is applied. If anything's wrong, all of it is refused and the typing stays. Every fault is named with its limit, and a case's with its figure too. Nothing is rounded or clamped. A case is judged whenever its figures are whole numbers, even ones that are out of range. Numbers may have commas between their thousands, and an accented letter or an emoji is one character.
+- A double click or tap on Apply or Cancel does just what one does. For half a second after the first, the page takes no press at that spot.
 - Her box becomes today's box, and the reader starts at its size, with the same side and settings. Each side's chart runs a fifth of today's size, rounded down, either way. The carton bears her name, and our cereal and case choices are gone.
 - At today's size, the opening offers the smallest change on any of the three charts that adds trucks, and the smallest that saves trucks, with what that one costs. Ties go to width, then depth, then height, and then to the larger size.
 - A link carries her box as in `?name=Oats&box=196x72x295&grams=540&pack=2x6`, which outranks `cereal` and `case`. If any of those four is there, all must be, and must pass the form's rules. Otherwise the page shows our box at today's size under the link's other terms, and a notice says why until it's dismissed. The refused box stays in the address until something changes, but not in a copied link. A bad `trip` gets the usual $1,400.

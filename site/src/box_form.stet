@@ -7,6 +7,18 @@ import ./words
 
 var is_open = false
 
+// Where Apply or Cancel has just been clicked. The form goes at once, so a shield stays at that
+// spot to take the rest of a double click.
+var shield: (F64, F64)? = none
+
+action raise_shield(click: PointerEvent) {
+  restart if running
+
+  @shield = if click.click_count > 0 { (click.client_x, click.client_y) } else { none }
+  await sleep(500ms)
+  @shield = none
+}
+
 pub view OwnBoxButton() {
   <button aria-haspopup="dialog" on.click={@is_open = true}>"Use your own box"</button>
 }
@@ -18,6 +30,8 @@ pub view BoxDialog() {
     <dialog.AlertDialog role="dialog" aria-labelledby="box-title" on.close={@is_open = false}>
       <BoxForm/>
     </dialog.AlertDialog>
+  } else if @shield is some((x, y)) {
+    <div class="shield" style.left="{x}px" style.top="{y}px" on.mousedown.prevent={}></div>
   }
 }
 
@@ -85,8 +99,16 @@ view BoxForm() {
       </div>
     }
     <footer>
-      <button type="button" on.click={@is_open = false}>"Cancel"</button>
-      <button class="primary">"Apply"</button>
+      <button
+        type="button"
+        on.click={
+          raise_shield(event)
+          @is_open = false
+        }
+      >
+        "Cancel"
+      </button>
+      <button class="primary" on.click={raise_shield(event)}>"Apply"</button>
     </footer>
   </form>
 }
