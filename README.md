@@ -15,7 +15,8 @@ It's written in Stet, needs Node 22.15 or later to build, and has no server. Ste
 
 ## Using it
 
-- Press **Add 3 mm**, or drag the picture or the staircase chart. After a drag, the arrow keys move a millimeter at a time. A touch that turns into a scroll or a pinch leaves the size as it was.
+- Press **Add 3 mm**, or drag the picture or the staircase chart. After a click or a drag, the arrow keys move a millimeter at a time. A touch that turns into a scroll or a pinch leaves the size as it was.
+- Page Up, Page Down, Home and End scroll the story and change nothing, even after a press on the picture, the chart, a term's slider or a list of choices. A slider or a list that's reached by Tab keeps all its keys, and a typed field always does.
 - Choose width, depth or height. Each starts over from today's box. Height makes up for a change of width or depth, and depth for a change of height.
 - The chart flags each size that loses a row or a layer. Where flags are crowded, those nearer your size keep their numbers, and the nearest in each line always does.
 - The story names the nearest size that wins back what you've lost, and pressing that size takes you there. If it only wins part back, the story also names the nearest that wins it all back, while the line under the picture keeps to one size.

@@ -58,7 +58,7 @@ path { vector-effect: non-scaling-stroke; fill: none; }
   background: var(--background);
   box-shadow: 0 1px 4px #0005;
 }
-input:focus-visible ~ .thumb { outline: 2px solid var(--primary-text); outline-offset: 2px; }
+input:focus-visible ~ .thumb, :global(.stage:has(.scrubber:focus-visible)) .thumb { outline: 2px solid var(--primary-text); outline-offset: 2px; }
 
 /* Each item is a pole. Its box is as wide as a number, or as its room if that's less. */
 .flags { --number-width: calc(3ch + 8px); container-type: inline-size; font-weight: 700; }

@@ -81,7 +81,6 @@ view Plot() {
 view Slider(side: Side) {
   <div class="slider">
     <input
-      id="size-slider"
       key={(side, choices.stairs.smallest(), choices.stairs.largest())}
       type="range"
       aria-label="{words.capitalized(side.name)} in millimeters"

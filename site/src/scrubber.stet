@@ -36,6 +36,17 @@ fn size_at(event: PointerEvent, surface: Surface, held: Grip) -> Int {
   size.to_int_clamped(stairs.smallest(), stairs.largest())
 }
 
+fn nudge(event: KeyEvent) {
+  change = match event.key {
+    "ArrowRight" | "ArrowUp" => 1
+    "ArrowLeft" | "ArrowDown" => -1
+    else => return
+  }
+
+  event.prevent_default()
+  choices.set_size(choices.resize.size + change)
+}
+
 pub view Scrubber(surface: Surface, children: view()) {
   fn take_hold(event: PointerEvent) {
     if event.button != 0 { return }
@@ -56,11 +67,12 @@ pub view Scrubber(surface: Surface, children: view()) {
     }
   }
 
-  // The slider takes the focus, so that the arrow keys can finish the job.
+  // The surface takes the focus, so that the arrow keys can finish the job. The size's slider would
+  // also take the keys that scroll the story.
   fn finish(event: PointerEvent) {
     if @grip?.pointer != event.id { return }
     @grip = none
-    Window.focus("size-slider")
+    Window.focus("scrubber-{surface.name}")
   }
 
   // The browser cancels a touch that turns out to be a scroll or a pinch, which shouldn't resize
@@ -73,12 +85,15 @@ pub view Scrubber(surface: Surface, children: view()) {
   }
 
   <div
+    id="scrubber-{surface.name}"
+    tabindex="-1"
     class="scrubber on-{surface.name}"
     class.upright={surface == :picture and choices.side == :height}
     on.pointerdown={take_hold(event)}
     on.pointermove={follow(event)}
     on.pointerup={finish(event)}
     on.pointercancel={cancel(event)}
+    on.keydown={nudge(event)}
   >
     children()
   </div>

@@ -1,5 +1,7 @@
 // The controls for everything but the carton's size.
+import page
 import ../choices
+import ../reading
 import ../rules/cases { Cereal, Pack }
 import ../rules/shipment { Pallet, Terms }
 import ./term { Term }
@@ -19,9 +21,18 @@ pub view CerealChoice() {
 }
 
 pub view Settings() {
+  // A slider or a select keeps the focus after a press, and would take the keys with which she
+  // scrolls on. So it only has those if she reached it by Tab.
+  var was_pressed = false
+
   terms = choices.terms
 
-  <div class="settings">
+  <div
+    class="settings"
+    on.pointerdown={@was_pressed = true}
+    on.keyup={if event.key == "Tab" { @was_pressed = false }}
+    on.keydown={if @was_pressed and not page.exists(".typed:focus") { reading.turn_page(event) }}
+  >
     if choices.product == :ours {
       <label>
         "Cereal"
