@@ -1,4 +1,5 @@
 import test_tabs { BrowserTab, css, open_tab, wait }
+import ./reader { open_with, scroll_to }
 import ./samples { oat_crunch }
 
 with test_tabs
@@ -75,4 +76,58 @@ test "on a short phone, the form can be filled in and its faults are brought int
   faults = tab.bounding_box(css("#box-faults"))
   expect 0.0 <= faults.y and faults.y + faults.height <= 553.0
   expect not tab.overflows_horizontally(css("dialog"))
+}
+
+const drawing = css("#picture")
+
+fn go_to(tab: BrowserTab, chapter: Str) {
+  cover = tab.bounding_box(stage)
+  scroll_to(tab, css("#{chapter}"), if cover.x < 1.0 { cover.height } else { 0.0 })
+}
+
+// These parts all show, and lie within the stage, apart from each other.
+fn expect_whole(tab: BrowserTab, parts: [Str]) {
+  room = tab.bounding_box(stage)
+  boxes = parts.map(part => tab.bounding_box(css(part)))
+  for i, box in boxes {
+    expect 0.0 <= box.y and box.y + box.height <= room.height
+    expect room.x <= box.x and box.x + box.width <= room.x + room.width
+    expect not boxes[..i].any(other => other.overlaps(box))
+  }
+}
+
+test "a sideways phone has room to count the layer, and its chart is one press away" {
+  set_time_limit(120s)
+  tab = open_with(:touch, "/?size=196", each((844, 340), (667, 331), (844, 290), (568, 320)))
+  go_to(tab, "layer")
+  expect tab.bounding_box(drawing).height >= 130.0
+  expect tab.name_of(drawing) == "A layer of 9 cases, from above"
+  expect tab.texts(css("nav b")) == ["2.49", "12", "9", "7", "26", "5"]
+  expect_whole(tab, ["nav", "#picture", ".fold", "#verdict", ".size-controls"])
+
+  tab.tap("Chart")
+  expect_whole(tab, ["nav", ".chart", ".fold", "#verdict", ".size-controls"])
+  expect not tab.is_visible(drawing)
+  tab.finger_down(css(".lanes"), 100.0, 30.0)
+  tab.finger_move(css(".lanes"), 0.0, 30.0)
+  tab.finger_up()
+  expect tab.texts(css("#size b")) == ["160 mm"]
+
+  // Its own chapter has it, even after she has folded it away.
+  tab.tap("Chart")
+  expect tab.is_visible(drawing) and not tab.is_visible(css(".chart"))
+  go_to(tab, "stairs")
+  expect_whole(tab, ["nav", ".chart", "#verdict", ".size-controls"])
+}
+
+test "an upright tablet has room for the two pallets, the chart and its chapter" {
+  (width, height) = each((768, 1024), (768, 954), (600, 880))
+  tab = open_with(:touch, "/?size=196", (width, height))
+  go_to(tab, "stairs")
+  expect tab.name_of(drawing) == "Today’s pallet beside yours"
+  expect tab.bounding_box(drawing).height >= 130.0
+  expect_whole(tab, ["#picture", ".chart"])
+  for line in tab.bounding_boxes(css("#stairs > *")) {
+    expect tab.bounding_box(stage).height <= line.y and line.y + line.height <= F64(height)
+  }
 }
