@@ -131,3 +131,30 @@ test "an upright tablet has room for the two pallets, the chart and its chapter"
     expect tab.bounding_box(stage).height <= line.y and line.y + line.height <= F64(height)
   }
 }
+
+test "in every chapter and window, the picture has 130 pixels, unless a sideways phone's chart is out" {
+  set_time_limit(120s)
+
+  // These are the smallest windows, and those on either side of each change of layout.
+  sideways = [568, 599, 600, 667, 932].flat_map(
+    width => [290, 320, 407, 408, 447, 448].map(height => (width, height))
+  )
+  upright = [(375, 553), (600, 880), (768, 954), (879, 880), (895, 1280), (896, 897), (1024, 1366)]
+  chapter = reading.Chapter.all[each(0..reading.Chapter.all.size)]
+  tab = open_with(:touch, "/?size=196", (1360, 800))
+  for (width, height) in sideways + upright {
+    if width < 667 and height < 320 { continue }
+    tab.resize(width, height)
+    go_to(tab, chapter.name)
+    if chapter == :stairs or 600 <= width < height or not tab.is_visible(css(".fold")) {
+      expect_whole(tab, ["nav", ".chart", ".size-controls"])
+    }
+
+    if tab.is_visible(drawing) {
+      expect tab.bounding_box(drawing).height >= 130.0
+      expect_whole(tab, ["nav", "#picture", ".size-controls"])
+    } else {
+      expect width > height and chapter == :stairs
+    }
+  }
+}
