@@ -26,6 +26,8 @@ It's written in Stet, needs Node 22.15 or later to build, and has no server. Ste
 - A tap or a sideways drag sets the slider of the height limit or the order. A touch that turns into a scroll or a pinch, or is interrupted, leaves the term exactly as it was, even between notches. Any second finger counts as a pinch.
 - Your choices are kept in the address, so you can send them to a client as a link. The weight limit is `maxkg` there, and a link with none or a bad one gets 1,000 kg. **Start over** brings back our box and the usual settings.
 - On a short upright phone the chart folds away behind a button, except in its own chapter. When it's out, it takes the place of the line under the picture, so at 375 × 553 the picture is at least 130 pixels tall either way. On any upright phone, the stage leaves while a term is being typed.
+- On a sideways phone the picture is at least 130 pixels tall, from 568 × 320, and down to 290 tall from 667 wide. In a window under 408 pixels tall, or 448 if it's under 600 wide, the chart folds away behind a button. When it's out, as it always is in its own chapter, it takes the picture's place altogether.
+- On an upright tablet from 600 × 880, every chapter has the chart and a picture at least 130 pixels tall.
 
 ## A client's own box
 

@@ -26,14 +26,32 @@
   .stage.on-stairs { --plot-height: 9svh; --label-size: 36px; }
 }
 
+/* An upright tablet's stage has no height to spare, so the chart can't grow for its own chapter. */
+@media (35rem <= width < 56rem) and (orientation: portrait) {
+  .stage, .stage.on-stairs { --plot-height: 11svh; }
+  .stage.on-stairs { --label-size: 36px; }
+}
+
 .scene { flex: 1 1 0; min-height: 0; display: flex; }
-.fold { display: none; }
+.fold { display: none; flex-direction: column; align-self: start; gap: 0; width: 2.4rem; height: 2.75rem; padding: 0; font-size: 0.65rem; }
 
 /* A short phone has room for the chart or the verdict, but not for both and the picture. */
 @media (width < 35rem) and (height < 41rem) and (orientation: portrait) {
-  .fold { display: flex; flex-direction: column; align-self: start; gap: 0; width: 2.4rem; height: 2.75rem; padding: 0; font-size: 0.65rem; }
+  .fold { display: flex; }
   .stage:not(.unfolded) :global(.chart), .unfolded :global(#verdict) { display: none; }
   .stage, .stage.on-stairs { --plot-height: 2.1rem; }
+}
+
+/* A sideways phone has room for the chart or the picture, so they take turns in one place. On the
+   narrowest, the size's controls need a second line. */
+@media (orientation: landscape) and ((height < 25.5rem) or ((width < 37.5rem) and (height < 28rem))) {
+  .stage, .stage.on-stairs { --plot-height: 1fr; display: grid; grid-template: auto minmax(0, 1fr) / minmax(0, 1fr) auto; column-gap: 0; }
+  .stage > :global(*) { grid-column: 1 / -1; }
+  .scene { display: contents; }
+  .stage :global(:is(.on-picture, .chart)) { grid-area: 2 / 1; }
+  .stage :global(.lanes) { height: 100%; }
+  .stage:not(.on-stairs) .fold { display: flex; grid-area: 2 / 2; }
+  .stage:not(.unfolded, .on-stairs) :global(.chart), .stage:is(.unfolded, .on-stairs) :global(.on-picture) { display: none; }
 }
 
 /* A phone's keyboard can leave no room but the stage's own, so the stage leaves while a field is

@@ -9,8 +9,8 @@ import ./size_controls { SizeControls }
 import ./verdict { Verdict }
 
 pub view Stage() {
-  // Only a short phone folds the chart away. Until the reader chooses, it's out for its own
-  // chapter.
+  // Only a short or sideways phone folds the chart away. It's out for its own chapter until the
+  // reader chooses, and on a sideways phone even then.
   var wants_chart: Bool? = none
   live is_unfolded = @wants_chart else (reading.chapter == :stairs)
 
