@@ -9,10 +9,6 @@ A scrolling story that shows why a tiny change to a cereal box can cost a whole 
 
 It's written in Stet, needs Node 22.15 or later to build, and has no server. Stet's pages are experimental, and this one has only been tried in Chromium.
 
-## A question for the owner
-
-**What should happen when one whole layer is over the pallet's weight limit?** The ticket doesn't say, and under 1,000 kg a client's heavy box can do that. Every accepted box has to ship under any settings, and no pallet may be too heavy. So for now the pallet takes one layer, with as many cases as it can bear, and the page says that weight limits the layer. The other way would be to refuse that limit, or that box.
-
 ## Using it
 
 - Press **Add 3 mm**, or drag the picture or the staircase chart. After a click or a drag, the arrow keys move a millimeter at a time. A touch that turns into a scroll or a pinch leaves the size as it was.
@@ -82,9 +78,19 @@ These are **only tested**:
 - That the reader's box and today's are steps of the staircase that's shown. Page tests check that after each event.
 - That a pinwheel around any other hole never beats the chosen layer. That's tried for every case of our box, on every pallet, but not for a client's. Patterns of more blocks aren't tried, and may hold more.
 - The line of cases that's blamed for a lost row, which is compared with a scan of every millimeter. The freight bill and the bare share of a pallet have examples.
-- Dragging, pinching, interrupted touches, scrolling, links, and the layout in windows from 320 pixels wide.
+- That scrolling changes no size or term. Eight kinds of scroll, pinch and interruption are tried on both terms' sliders, with emulated touch. The four paging keys are tried after a press on the picture, the chart, a button, and each term's slider or list.
+- That a press does just what it was aimed at. One that leaves an entry is compared with Enter and then the same press, for all four terms and six controls of the last chapter. Two presses on Apply or Cancel are compared with one, in five windows.
+- The picture's 130 pixels, which are measured in every chapter in 34 windows, with a touch screen.
+- Dragging, pinching and interrupted touches on the picture and the chart, links, and the layout in windows from 320 pixels wide.
 
 Two rules are **checked as the page runs**, and would blank a view if they failed: that the size whose step is described is on the chart, and that pieces can be painted from back to front. The second is also tested for every layer of our box, and for generated cases of any size that a client's can have.
+
+## Its limits
+
+- A pallet that can't bear a whole layer takes one part layer, with as many cases as it can bear, and nothing is refused. Every other full pallet has whole layers. So a size can show a saving that comes only from the rule of whole layers.
+- Pallets are stacked as high as the limits allow, even where lower stacks would need fewer trucks.
+- Five patterns are tried for a layer. For some boxes, another pattern would hold more.
+- A link's terms are plain digits. One with commas, as in `maxkg=1,500`, gets its usual value, with no notice.
 
 ## What it assumes
 
@@ -100,6 +106,6 @@ Two rules are **checked as the page runs**, and would blank a view if they faile
 
 ## The code
 
-In site/src, rules/ has the arithmetic and its claims, drawing/ has the camera and the scenes, and story/ has the chapters. choices.stet and reading.stet hold the state, and stage.stet gathers the picture, the chart and their controls. box_form.stet and address.stet both put a client's box through rules/drafts.stet. rules/pattern_spec.stet says what each pattern should hold, and has to stay apart from the search that it judges. For the page tests, samples.tests has the shipments, and drawing/survey.tests measures the picture.
+In site/src, rules/ has the arithmetic and its claims, drawing/ has the camera and the scenes, and story/ has the chapters. choices.stet and reading.stet hold the state, and stage.stet gathers the picture, the chart and their controls. box_form.stet and address.stet both put a client's box through rules/drafts.stet. rules/pattern_spec.stet says what each pattern should hold, and has to stay apart from the search that it judges. story/entries.stet decides when a typed term is used, and story/term_slider.stet what a finger on a slider means. For the page tests, samples.tests has the shipments, reader.tests presses and scrolls as a reader does, and drawing/survey.tests measures the picture.
 
 Of Stet's own parts it uses the look, extra/data_table, dialog, icons and toasts. It leaves out tabs, since choosing a side changes the whole page and not one panel; tooltips, since the chart's flags carry their own numbers and the whole chart is a surface to drag; and extra/zoomable, since dragging the picture resizes the box. A term's slider is the browser's own, since widgets/range_slider is for two thumbs. Stet has no part for charts here.

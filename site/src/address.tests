@@ -40,6 +40,11 @@ test "a damaged link keeps the parts that make sense" {
   expect tab.texts(css("#truck [aria-pressed=true]")) == ["Muesli"]
 }
 
+test "a link's term that has commas gets its usual value" {
+  tab = open_tab("/?ceiling=2,180&maxkg=1,500&order=83,400&trip=2,000")
+  expect tab.texts(css(".settings b")) == ["2,200 mm", "1,000 kg", "80,000", "$1,400"]
+}
+
 test "a link's trip sets the bill, and a bad or missing one gets the usual cost" {
   (trip, extra) = each(("&trip=2000", "$104,000"), ("&trip=99", "$72,800"), ("", "$72,800"))
   expect open_tab("/?size=196{trip}").has_text(css("#order"), "costs an extra {extra} a year")

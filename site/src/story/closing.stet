@@ -34,9 +34,7 @@ pub view TermsChapter() {
     <Settings key={@fresh_starts}/>
     <Ledger/>
     <div class="row">
-      <button class="primary" on.click={await copy_link()}>
-        "Copy a link to this box"
-      </button>
+      <button class="primary" on.click={await copy_link()}>"Copy a link to this box"</button>
       <OwnBoxButton/>
       <button on.click={start_over()}>"Start over"</button>
     </div>
