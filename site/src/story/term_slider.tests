@@ -113,3 +113,21 @@ test "no touch but a tap or a drag changes a term, its slider or the address" {
   tab.tap(slider)
   expect tab.value("{slider}, typed") == middle
 }
+
+test "an interrupted drag goes back to the number in force, and a finished one outlasts an entry" {
+  (slider, field) = ("Weekly cartons", "Weekly cartons, typed")
+  tab = open_at(slider)
+  width = tab.bounding_box(slider).width
+  tab.type(field, "91500")
+  tab.press("enter")
+  tab.finger_down(slider, 20.0, 10.0)
+  tab.finger_move(slider, width, 10.0)
+  tab.cancel_touch()
+  expect tab.texts(terms)[2] == "91,500" and tab.value(field) == "91500"
+
+  tab.type(field, "20000")
+  tab.finger_down(slider, 20.0, 10.0)
+  tab.finger_move(slider, width, 10.0)
+  tab.finger_up()
+  expect tab.texts(terms)[2] == "150,000" and tab.value(field) == "150000"
+}
