@@ -17,7 +17,7 @@ task guard_presses {
   await until false
 }
 
-// Uses the entry that's being typed, if there is one.
+// Uses the entry that's being typed, if there is one, as soon as the calling handler has ended.
 pub fn finish() {
   if typed_field() is some(field) { field.blur() }
 }

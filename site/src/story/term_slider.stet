@@ -42,11 +42,13 @@ pub view TermSlider(name: Str, number: Int, least: Int, most: Int, notch: Int, o
   fn lift(event: TouchEvent) {
     if not event.target_touches.is_empty() { return }
     held = @finger.take() else return
-    if held.gesture != :abandoned and held.aim is some(aim) {
-      // An entry that's still being typed goes first, or it would undo this later.
-      entries.finish()
-      on.choose(aim)
-    }
+    if held.gesture != :abandoned and held.aim is some(aim) { on.choose(aim) }
+  }
+
+  // An entry that's still being typed would undo the slider later. So it's used just before a mouse
+  // sets the slider, or a finger lifts.
+  fn finish_entry() {
+    if @finger?.gesture != :abandoned { entries.finish() }
   }
 
   // The browser's slider goes by touch events, which carry on after their pointer is canceled. A
@@ -72,7 +74,8 @@ pub view TermSlider(name: Str, number: Int, least: Int, most: Int, notch: Int, o
     step={if number % notch == 0 { notch } else { 1 }}
     value={number}
     on.mount={listen(element)}
-    on.mousedown={entries.finish()}
+    on.mousedown={finish_entry()}
+    on.pointerup={finish_entry()}
     on.input={slide(value)}
     on.pointercancel={abandon()}
   />
