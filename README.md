@@ -92,6 +92,12 @@ Two rules are **checked as the page runs**, and would blank a view if they faile
 - Five patterns are tried for a layer. For some boxes, another pattern would hold more.
 - A link's terms are plain digits. One with commas, as in `maxkg=1,500`, gets its usual value, with no notice.
 
+Reviews also found these faults, which haven't been mended:
+
+- Trucks that a change of size adds were seen to stay blurred.
+- On a phone, a refused link's notice covers the form's buttons, and the story's text moves during a drag.
+- Forced colors hide the present level's count and the gauges' bars.
+
 ## What it assumes
 
 - Our brand and its figures are made up. Our box is 193 × 46 × 280 mm, and was chosen so that three millimeters more on any side costs a truck. With other settings it may not.
