@@ -131,3 +131,39 @@ test "a name comes back from a link as it went in, whatever is in it" {
   expect tab.texts(css(".carton text, bdi")) == seen and seen.size == 2
   expect tab.texts(css("#size")) == ["195 mm −1"]
 }
+
+test "a link takes all four terms at either end of their ranges" {
+  tab = open_tab("/?ceiling=1600&maxkg=250&order=10000&trip=100")
+  expect tab.texts(css(".settings b")) == ["1,600 mm", "250 kg", "10,000", "$100"]
+  expect tab.texts(css("#pallet > p b")) == ["4 layers", "40 cases", "weight"]
+  expect tab.texts(css("#order > p b"))[1] == "21 pallets"
+  expect tab.texts(css(".convoy figcaption")) == ["1 truck a week"]
+  expect tab.texts(css("tbody tr"))[4] == "Freight a year $5,200 $5,200"
+
+  tab.visit("/?ceiling=2600&maxkg=1500&order=150000&trip=20000")
+  expect tab.texts(css(".settings b")) == ["2,600 mm", "1,500 kg", "150,000", "$20,000"]
+  expect tab.texts(css("#pallet > p b")) == ["8 layers", "80 cases", "height"]
+  expect tab.texts(css(".convoy figcaption")) == ["7 trucks a week"]
+  expect tab.texts(css("tbody tr"))[4] == "Freight a year $7,280,000 $7,280,000"
+}
+
+test "a link's terms that are one past either end get their usual values, with no notice" {
+  tab = open_tab(
+    each(
+      "/?ceiling=1599&maxkg=249&order=9999&trip=99",
+      "/?ceiling=2601&maxkg=1501&order=150001&trip=20001",
+    )
+  )
+  expect tab.texts(css(".settings b")) == ["2,200 mm", "1,000 kg", "80,000", "$1,400"]
+  expect tab.count(notice) == 0
+}
+
+test "a copied link has a client's box and every term, but not our cereal or case" {
+  box = "?name=Oats&box=196x72x295&grams=540&pack=2x6"
+  tab = open_tab("/{box}&cereal=muesli&case=eight")
+  tab.click("1 mm less")
+  tab.click("Copy a link to this box")
+  expect (tab.copied() else "").ends_with(
+    "{box}&side=width&size=195&pallet=industrial&ceiling=2200&maxkg=1000&order=80000&trip=1400"
+  )
+}

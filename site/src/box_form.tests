@@ -57,6 +57,21 @@ test "a canceled form changes nothing" {
   expect tab.texts(css("#size")) == ["196 mm +3"] and tab.count(role(:dialog)) == 0
 }
 
+test "a click outside leaves the form open, and Escape closes it and drops her typing" {
+  tab = open_with(:mouse, "/?size=196", (1360, 800))
+  open_form(tab)
+  tab.type(field("Width"), "200")
+  tab.point_at(role(:dialog), -100.0, 20.0)
+  tab.pointer_down()
+  tab.pointer_up()
+  expect tab.count(role(:dialog)) == 1 and tab.value(field("Width")) == "200"
+  tab.press("escape")
+  expect tab.count(role(:dialog)) == 0 and tab.count(css("bdi")) == 0
+  expect tab.texts(css("#size")) == ["196 mm +3"]
+  open_form(tab)
+  expect tab.value(field("Width")) == "193"
+}
+
 test "the reader starts at her box's size, with the same side and terms" {
   tab = open_tab("/?side=depth&size=60&pallet=euro&ceiling=1800&maxkg=750&order=20000&trip=950")
   apply_box(tab, ["Oat Crunch", "196", "72", "295", "540", "2", "6"])

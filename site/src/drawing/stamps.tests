@@ -132,3 +132,40 @@ test "the copies' original changes with the zoom, until the camera lands" {
   wait(2s)
   expect tab.attribute(css("marker"), "markerWidth") == "1"
 }
+
+const repeats = css("pattern, .print, marker, .copy")
+
+test "our own fleet is drawn up to 17 trucks, and stamped from 18" {
+  tab = open_at("/?cereal=muesli&maxkg=250&order=53040", "order")
+  expect tab.count(css(".truck")) == 17 and tab.count(css(".truck .load")) == 442
+  expect tab.count(repeats) == 0
+
+  larger = open_at("/?cereal=muesli&maxkg=250&order=53041", "order")
+  expect larger.count(css(".truck")) == 18 and larger.count(css(".truck .print")) == 17
+  expect larger.count(css(".truck .load")) == 1 and larger.count(css("marker, .copy")) == 0
+  expect larger.count(css(".fleet > :last-child .load")) == 1
+}
+
+test "a client's fleet is drawn up to five trucks, and copied from six" {
+  link = "/?name=Oats&box=196x72x295&grams=540&pack=2x6"
+  tab = open_at("{link}&order=37440", "order")
+  expect tab.count(css(".truck")) == 5 and tab.count(css(".truck .load")) == 130
+  expect tab.count(repeats) == 0
+
+  larger = open_at("{link}&order=37441", "order")
+  expect larger.count(css(".truck")) == 6 and larger.count(css(".truck .copy")) == 5
+  expect larger.count(css(".truck .load")) == 1 and larger.count(css("pattern, .print")) == 0
+  expect larger.count(css(".fleet > :last-child .load")) == 1
+  expect larger.texts(css("#picture .label"))[5] == "1 pallet"
+}
+
+test "a client's stack is drawn up to 150 cases, and stamped past that" {
+  link = "/?name=Low&box=193x46x150&grams=400&pack=1x8"
+  tab = open_at("{link}&ceiling=1909", "pallet")
+  expect tab.count(css(".tier")) == 10 and tab.count(css(".tier .case")) == 150
+  expect tab.count(css(".tier .case:nth-child(15):last-child")) == 10 and tab.count(repeats) == 0
+
+  taller = open_at("{link}&ceiling=1910", "pallet")
+  expect taller.count(css(".tier .print")) == 11 and taller.count(css(".tier .case")) == 0
+  expect taller.count(css("pattern .case")) == 15
+}

@@ -104,3 +104,26 @@ test "an offered size is taken, even if the entry that she leaves for it ends th
   press(tab, device, css("#verdict button", text: "192 mm"))
   expect tab.texts(css("#size b")) == ["192 mm"] and tab.value("Height limit") == ceiling
 }
+
+test "an entry waits while it's being typed, and Tab uses it or names it" {
+  (field, layers_and_trucks) = ("{weight_limit}, typed", css("#to-pallet b, #to-order b"))
+  tab = open_on(:mouse, "/?maxkg=750")
+  tab.type(field, "381")
+  expect tab.texts(layers_and_trucks) == ["7", "4"]
+  tab.press("tab")
+  expect tab.texts(layers_and_trucks) == ["6", "5"] and tab.count(complaints) == 0
+  tab.type(field, "2000")
+  tab.press("tab")
+  expect tab.has_text(complaints, "“2000” wasn’t used.") and tab.value(field) == "381"
+}
+
+test "a slider clears its own term's complaint, and no other" {
+  trip = "“7” wasn’t used. Cost of a trip must be a whole number from $100 to $20,000."
+  ceiling = "“9” wasn’t used. Height limit must be a whole number from 1,600 mm to 2,600 mm."
+  tab = open_on(:mouse, "/")
+  enter(tab, "Cost of a trip", "7")
+  enter(tab, "Height limit", "9")
+  expect tab.texts(complaints) == [ceiling, trip]
+  press(tab, :mouse, "Height limit")
+  expect tab.texts(css(".settings b"))[0] == "2,100 mm" and tab.texts(complaints) == [trip]
+}
