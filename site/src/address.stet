@@ -5,9 +5,9 @@ import widgets/toasts
 import ./faults
 import ./rules/carton { Product, Resize, Side }
 import ./rules/cases { Cereal, Pack }
-import ./rules/limits { HeightLimit, WeightLimit }
+import ./rules/limits { HeightLimit }
 import ./rules/drafts { Draft }
-import ./rules/shipment { Order, Pallet, Terms, TripCost }
+import ./rules/shipment { Order, Pallet, Terms, TripCost, WeightLimit }
 
 // A link's box is used whole or not at all. Its size was meant for that box, so it goes too.
 pub fn read_resize() -> Resize {

@@ -1,5 +1,5 @@
 // How many cases go in a layer, layers on a pallet and pallets on a truck, and what stops there
-// being more.
+// being more. Every weight here is in grams.
 
 pub table Limit | label: Str {
   floor_space   | "floor space"
@@ -19,64 +19,53 @@ pub const max_truck_grams = 20_000_000
 // The tallest that a loaded pallet may be, in millimeters.
 pub type HeightLimit = Int where 1600 <= it <= 2600
 
-// The most that a loaded pallet may weigh, in kilograms, with the pallet itself.
-pub type WeightLimit = Int where 250 <= it <= 1500
-
-// Where a pallet can't bear even one whole layer, some of that layer's places stay empty.
-pub fn cases_per_layer(floor_spots: Size, case_grams: Int, weight_limit: WeightLimit) -> Capacity {
-  require case_grams > 0
+// How many cases go on a pallet's floor, or pallets on a trailer's. Where it can't bear a piece in
+// every place, some stay empty. `floor_grams` is the floor's own weight, if the limit counts that.
+pub fn pieces_on_floor(
+  floor_spots: Size,
+  piece_grams: Int,
+  max_grams: Size,
+  floor_grams: Size = 0,
+) -> Capacity {
+  require piece_grams > 0 and floor_grams <= max_grams
   claim 0 <= result.count <= floor_spots
-  claim if floor_spots >= 1 and deck_grams + case_grams <= 1000 * weight_limit { result.count >= 1 }
+  claim if floor_spots >= 1 and floor_grams + piece_grams <= max_grams { result.count >= 1 }
+  claim floor_grams + result.count * piece_grams <= max_grams
 
-  claim deck_grams + result.count * case_grams <= 1000 * weight_limit
+  // The limits named are just those that one more piece would break, and there's always one.
   claim result.limits.has(:floor_space) == (result.count == floor_spots)
-  claim result.limits.has(:weight)
-    == (deck_grams + (result.count + 1) * case_grams > 1000 * weight_limit)
-  claim not result.limits.is_empty() and not result.limits.has(:height)
+  claim result.limits.has(:weight) == (floor_grams + (result.count + 1) * piece_grams > max_grams)
+  claim not result.limits.has(:height)
   claim result.limits.has(:floor_space) or result.limits.has(:weight)
 
-  tighter(:floor_space, floor_spots, (1000 * weight_limit - deck_grams) / case_grams)
+  tighter(:floor_space, floor_spots, (max_grams - floor_grams) / piece_grams)
 }
 
+// Both limits count the pallet itself.
 pub fn layers_per_pallet(
   layer_height: Int,
   layer_grams: Int,
   height_limit: HeightLimit,
-  weight_limit: WeightLimit,
+  max_grams: Size,
 ) -> Capacity {
-  require layer_height > 0 and layer_grams > 0
+  require layer_height > 0 and layer_grams > 0 and deck_grams <= max_grams
   claim result.count >= 0
-  claim if deck_height + layer_height <= height_limit
-      and deck_grams + layer_grams <= 1000 * weight_limit {
+  claim if deck_height + layer_height <= height_limit and deck_grams + layer_grams <= max_grams {
     result.count >= 1
   }
 
   claim deck_height + result.count * layer_height <= height_limit
-  claim deck_grams + result.count * layer_grams <= 1000 * weight_limit
+  claim deck_grams + result.count * layer_grams <= max_grams
 
   // The limits named are just those that one more layer would break, and there's always one.
   claim result.limits.has(:height)
     == (deck_height + (result.count + 1) * layer_height > height_limit)
-  claim result.limits.has(:weight)
-    == (deck_grams + (result.count + 1) * layer_grams > 1000 * weight_limit)
-  claim not result.limits.is_empty() and not result.limits.has(:floor_space)
+  claim result.limits.has(:weight) == (deck_grams + (result.count + 1) * layer_grams > max_grams)
+  claim not result.limits.has(:floor_space)
   claim result.limits.has(:height) or result.limits.has(:weight)
 
   by_height = (height_limit - deck_height) / layer_height
-  tighter(:height, by_height, (1000 * weight_limit - deck_grams) / layer_grams)
-}
-
-pub fn pallets_per_truck(floor_spots: Size, pallet_grams: Int) -> Capacity {
-  require pallet_grams > 0
-  claim 0 <= result.count <= floor_spots
-  claim if floor_spots >= 1 and pallet_grams <= max_truck_grams { result.count >= 1 }
-  claim result.count * pallet_grams <= max_truck_grams
-  claim result.limits.has(:floor_space) == (result.count == floor_spots)
-  claim result.limits.has(:weight) == ((result.count + 1) * pallet_grams > max_truck_grams)
-  claim not result.limits.is_empty() and not result.limits.has(:height)
-  claim result.limits.has(:floor_space) or result.limits.has(:weight)
-
-  tighter(:floor_space, floor_spots, max_truck_grams / pallet_grams)
+  tighter(:height, by_height, (max_grams - deck_grams) / layer_grams)
 }
 
 fn tighter(room: Limit, by_room: Int, by_weight: Int) -> Capacity {

@@ -4,7 +4,7 @@ must not panic
 import ./carton { Resize, Side }
 import ./cases { Case, Cereal, Pack, Packing }
 import ./layout { Footprint, Layout, Length, Spot }
-import ./limits { Capacity, HeightLimit, WeightLimit, deck_grams, deck_height }
+import ./limits { Capacity, HeightLimit, deck_grams, deck_height }
 import ./own_box { OwnBox }
 import ./patterns { Pattern }
 
@@ -20,6 +20,9 @@ pub fn Pallet.deck(self) -> Footprint { Footprint { length: @length, width: @wid
 pub const trailer_floor = Footprint { length: 13_500, width: 2450 }
 
 const orders_per_year = 52
+
+// The most that a loaded pallet may weigh, in kilograms, with the pallet itself.
+pub type WeightLimit = Int where 250 <= it <= 1500
 
 // A week's order, in cartons.
 pub type Order = Int where 10_000 <= it <= 150_000
@@ -37,6 +40,14 @@ pub data Terms {
   weight_limit: WeightLimit = 1000,
   order: Order = 80_000,
   trip: TripCost = 1400,
+}
+
+// The reader gives this limit in whole kilograms, but everything is weighed in grams.
+pub fn Terms.max_pallet_grams(self) -> Int {
+  // The claims on a shipment's weight call this too, so they wouldn't notice a slip in it.
+  claim result % 1000 == 0 and result / 1000 == @weight_limit
+
+  1000 * @weight_limit
 }
 
 // Only `plan` makes one. `layer` and `trailer` have the places, and weight may leave some empty.
@@ -60,7 +71,7 @@ pub type Shipment {
 
   // No pallet is too heavy.
   claim deck_grams + @layers.count * @cases_per_layer.count * @case.grams
-    <= 1000 * @terms.weight_limit
+    <= @terms.max_pallet_grams()
 
   // A truck takes as many full pallets as it can, without being overfull or overweight.
   claim @pallets_per_truck.count <= @trailer.count()
@@ -94,7 +105,7 @@ pub fn plan(resize: Resize, terms: Terms) -> Shipment {
   // A layer is whole if the pallet can bear it, as it always can from 1,000 kg up.
   spec layer = result.cases_per_layer
   claim (layer.count == result.layer.count())
-    == (deck_grams + result.layer.count() * result.case.grams <= 1000 * terms.weight_limit)
+    == (deck_grams + result.layer.count() * result.case.grams <= terms.max_pallet_grams())
   claim if terms.weight_limit >= 1000 {
     layer.count == result.layer.count() and not layer.limits.has(:weight)
   }
@@ -105,9 +116,9 @@ pub fn plan(resize: Resize, terms: Terms) -> Shipment {
   spec truck = result.pallets_per_truck
   claim layer.limits.has(:floor_space) == (layer.count == result.layer.count())
   claim layer.limits.has(:weight)
-    == (deck_grams + (layer.count + 1) * result.case.grams > 1000 * terms.weight_limit)
+    == (deck_grams + (layer.count + 1) * result.case.grams > terms.max_pallet_grams())
   claim result.layers.limits.has(:height) == (taller > terms.height_limit)
-  claim result.layers.limits.has(:weight) == (heavier > 1000 * terms.weight_limit)
+  claim result.layers.limits.has(:weight) == (heavier > terms.max_pallet_grams())
   claim truck.limits.has(:floor_space) == (truck.count == result.trailer.count())
   claim truck.limits.has(:weight)
     == (result.truck_grams() + result.pallet_grams() > limits.max_truck_grams)
@@ -118,18 +129,19 @@ pub fn plan(resize: Resize, terms: Terms) -> Shipment {
   case = cases.case_for(resize, terms.pack, terms.cereal)
   deck = terms.pallet.deck()
   best = patterns.choose(deck, Footprint { length: case.length, width: case.width })
-  cases_per_layer = limits.cases_per_layer(best.layout.count(), case.grams, terms.weight_limit)
+  max_grams = terms.max_pallet_grams()
+  cases_per_layer =
+    limits.pieces_on_floor(best.layout.count(), case.grams, max_grams, floor_grams: deck_grams)
   layer_grams = cases_per_layer.count * case.grams
 
   // A whole layer and one more case are within 1,000 kg, since the cases can't cover more than the
   // deck.
   proof one_layer_is_light(best.layout.count(), case, deck)
   prove deck_grams + (best.layout.count() + 1) * case.grams <= 1_000_000
-  layers =
-    limits.layers_per_pallet(case.height, layer_grams, terms.height_limit, terms.weight_limit)
+  layers = limits.layers_per_pallet(case.height, layer_grams, terms.height_limit, max_grams)
   trailer = patterns.choose(trailer_floor, deck).layout
-  pallets_per_truck =
-    limits.pallets_per_truck(trailer.count(), deck_grams + layers.count * layer_grams)
+  pallet_grams = deck_grams + layers.count * layer_grams
+  pallets_per_truck = limits.pieces_on_floor(trailer.count(), pallet_grams, limits.max_truck_grams)
   Shipment {
     resize,
     terms,

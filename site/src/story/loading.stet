@@ -25,7 +25,7 @@ pub view LayerChapter() {
       "It’s {deck.length.with_commas()} × {deck.width.with_commas()} mm, and no case may hang over its edge"
       if cases.limits.has(:weight) {
         ". The best of five patterns has places for {layer.count()} cases, {arranged}. "
-        "The pallet may weigh no more than {words.kg(1000 * choices.terms.weight_limit)}, so a layer is limited by "
+        "The pallet may weigh no more than {words.kg(choices.terms.max_pallet_grams())}, so a layer is limited by "
         <b>{words.limit_names(cases)}</b> ". It holds " <b>"{cases.count} cases"</b>
       } else {
         ", so a layer is limited by " <b>"floor space"</b> ". The best of five patterns holds "
@@ -64,7 +64,7 @@ pub view PalletChapter() {
       limit={:weight}
       capacity={yours.layers}
       used={yours.pallet_grams()}
-      allowed={1000 * yours.terms.weight_limit}
+      allowed={yours.terms.max_pallet_grams()}
     />
     <Advice stake={:layer}/>
   </section>
