@@ -1,13 +1,13 @@
 // Keeps the reader's choices in the page's address, so that a reload or a link brings them back.
-import browser
 import router
+import web
 import widgets/toasts
 import ./faults
 import ./rules/carton { Product, Resize, Side }
 import ./rules/cases { Cereal, Pack }
-import ./rules/limits { HeightLimit }
 import ./rules/drafts { Draft }
-import ./rules/shipment { Order, Pallet, Terms, TripCost, WeightLimit }
+import ./rules/numeric_terms { NumericTerm }
+import ./rules/shipment { Pallet, Terms }
 
 // A link's box is used whole or not at all. Its size was meant for that box, so it goes too.
 pub fn read_resize() -> Resize {
@@ -58,50 +58,41 @@ task report_refusal {
 // A link may have been cut short or mistyped, so each part that doesn't read gets its usual value.
 pub fn read_terms() -> Terms {
   usual = Terms {}
-  Terms {
+  var terms = Terms {
     pack: Pack.from_name(word("case")) else usual.pack,
     cereal: Cereal.from_name(word("cereal")) else usual.cereal,
     pallet: Pallet.from_name(word("pallet")) else usual.pallet,
-    height_limit: read_height_limit() else usual.height_limit,
-    weight_limit: read_weight_limit() else usual.weight_limit,
-    order: read_order() else usual.order,
-    trip: read_trip() else usual.trip,
   }
+
+  for term in NumericTerm.all {
+    number = word(term.query).to_int() else continue
+    terms = terms.changed(term, number) else continue
+  }
+
+  terms
 }
 
-fn read_height_limit() -> HeightLimit? { HeightLimit.of(try word("ceiling").to_int()) }
-fn read_weight_limit() -> WeightLimit? { WeightLimit.of(try word("maxkg").to_int()) }
-fn read_order() -> Order? { Order.of(try word("order").to_int()) }
-fn read_trip() -> TripCost? { TripCost.of(try word("trip").to_int()) }
 fn word(name: Str) -> Text { router.query(name) else "" }
 
-// A refused box stays in the address until something changes, so that it can be corrected there.
-pub fn write(resize: Resize, terms: Terms) {
-  if resize != read_resize() or terms != read_terms() { router.replace(href(resize, terms)) }
-}
-
-// The same, but it leaves no refused box behind.
-pub fn write_clean(resize: Resize, terms: Terms) {
-  if read_refusal() is none { write(resize, terms) } else { router.replace(href(resize, terms)) }
+// An address that already gives these choices is left alone. One with a refused box may give them
+// too, but it's written afresh unless the caller `keeps_refused_box`.
+pub fn write(resize: Resize, terms: Terms, keeps_refused_box: Bool = false) {
+  is_current = resize == read_resize() and terms == read_terms()
+  if is_current and (keeps_refused_box or read_refusal() is none) { return }
+  router.replace(href(resize, terms))
 }
 
 fn href(resize: Resize, terms: Terms) -> Href {
-  Terms { pack, cereal, pallet, height_limit, weight_limit, order, trip } = terms
   (side, size) = (resize.side.name, resize.size)
-  match resize.product {
-    :ours => "?side={side}&size={size}&case={pack.name}&cereal={cereal.name}&pallet={pallet.name}&ceiling={height_limit}&maxkg={weight_limit}&order={order}&trip={trip}"
-    :own(box) => "?name={box.name}&box={box.width}x{box.depth}x{box.height}&grams={box.grams}&pack={box.across}x{box.deep}&side={side}&size={size}&pallet={pallet.name}&ceiling={height_limit}&maxkg={weight_limit}&order={order}&trip={trip}"
+  var link: Href = match resize.product {
+    :ours => "?side={side}&size={size}&case={terms.pack.name}&cereal={terms.cereal.name}"
+    :own(box) => "?name={box.name}&box={box.width}x{box.depth}x{box.height}&grams={box.grams}&pack={box.across}x{box.deep}&side={side}&size={size}"
   }
-}
 
-pub fn copy_link(resize: Resize, terms: Terms) {
-  write_clean(resize, terms)
-  if await Clipboard.write(window.location.href) {
-    toasts.show("The link is copied.", kind: :success)
-  } else {
-    toasts.show(
-      "The browser wouldn’t copy the link. You can take it from the address bar.",
-      kind: :error,
-    )
+  link = "{link}&pallet={terms.pallet.name}"
+  for term in NumericTerm.all {
+    link = web.with_query_param(link, term.query, "{terms.number(term)}")
   }
+
+  link
 }

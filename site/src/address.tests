@@ -111,6 +111,15 @@ test "any one part of a box is enough for the notice, which stays until it's dis
   expect tab.count(notice) == 0
 }
 
+test "a refused box stays in the address until something changes" {
+  tab = open_tab("/?name=Oats")
+  wait(1s)
+  expect tab.address() == "/?name=Oats"
+  tab.type("Width in millimeters", "192")
+  wait(1s)
+  expect tab.address().starts_with("/?side=width&size=192&")
+}
+
 test "a refused box isn't passed on in a copied link, or kept after starting over" {
   tab = open_tab("/?name=Oats&cereal=muesli")
   tab.click(each("Copy a link to this box", "Start over"))

@@ -18,12 +18,13 @@ pub live stairs = Staircase(@side, @terms, product: @product)
 tested claim @stairs.steps[@resize.size - @resize.smallest()] == @yours
 tested claim @stairs.steps[@resize.size_today() - @resize.smallest()] == @todays
 
-// Browsers limit how often an address may change, so this waits for a pause in the dragging.
+// Browsers limit how often an address may change, so this waits for a pause in the dragging. A
+// link's refused box stays there until something changes, so that it can be corrected.
 task update_address {
   restart on @resize, @terms
 
   await sleep(300ms)
-  address.write(@resize, @terms)
+  address.write(@resize, @terms, keeps_refused_box: true)
 }
 
 pub fn set_size(size: Int) { @resize = Resize(@side, size, product: @product) }
@@ -37,7 +38,7 @@ pub fn use_box(box: OwnBox) { @resize = Resize.unchanged(@side, product: :own(bo
 pub fn start_over() {
   @resize = Resize.unchanged(:width)
   @terms = Terms {}
-  address.write_clean(@resize, @terms)
+  address.write(@resize, @terms)
 }
 
 // Each side starts over from today's carton, so that only one change is in play at a time.

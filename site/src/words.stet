@@ -1,6 +1,7 @@
 // How the page writes its numbers, and its words for the rules' terms.
 import ./rules/carton { Product }
 import ./rules/limits { Capacity }
+import ./rules/numeric_terms { Unit }
 
 // A no-break space keeps each number on the same line as its unit.
 pub fn mm(size: Int) -> Text { "{size.with_commas()}\u{a0}mm" }
@@ -34,6 +35,15 @@ pub fn layers(count: Int) -> Text { count.with_noun("layer", "layers") }
 pub fn trucks(count: Int) -> Text { count.with_noun("truck", "trucks") }
 
 pub fn dollars(amount: Int) -> Text { "${amount.with_commas()}" }
+
+pub fn amount(number: Int, unit: Unit) -> Text {
+  match unit {
+    :mm => mm(number)
+    :kg => "{number.with_commas()}\u{a0}kg"
+    :cartons => number.with_commas()
+    :dollars => dollars(number)
+  }
+}
 
 pub fn signed(number: Int) -> Text {
   if number < 0 { "−{number.abs().with_commas()}" } else { "+{number.with_commas()}" }

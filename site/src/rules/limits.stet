@@ -1,5 +1,6 @@
 // How many cases go in a layer, layers on a pallet and pallets on a truck, and what stops there
 // being more. Every weight here is in grams.
+import ./numeric_terms { HeightLimit }
 
 pub table Limit | label: Str {
   floor_space   | "floor space"
@@ -15,9 +16,6 @@ pub const deck_height = 150
 pub const deck_grams = 25_000
 
 pub const max_truck_grams = 20_000_000
-
-// The tallest that a loaded pallet may be, in millimeters.
-pub type HeightLimit = Int where 1600 <= it <= 2600
 
 // How many cases go on a pallet's floor, or pallets on a trailer's. Where it can't bear a piece in
 // every place, some stay empty. `floor_grams` is the floor's own weight, if the limit counts that.

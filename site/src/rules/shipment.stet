@@ -4,7 +4,8 @@ must not panic
 import ./carton { Resize, Side }
 import ./cases { Case, Cereal, Pack, Packing }
 import ./layout { Footprint, Layout, Length, Spot }
-import ./limits { Capacity, HeightLimit, deck_grams, deck_height }
+import ./limits { Capacity, deck_grams, deck_height }
+import ./numeric_terms { HeightLimit, NumericTerm, Order, TripCost, WeightLimit }
 import ./own_box { OwnBox }
 import ./patterns { Pattern }
 
@@ -21,15 +22,6 @@ pub const trailer_floor = Footprint { length: 13_500, width: 2450 }
 
 const orders_per_year = 52
 
-// The most that a loaded pallet may weigh, in kilograms, with the pallet itself.
-pub type WeightLimit = Int where 250 <= it <= 1500
-
-// A week's order, in cartons.
-pub type Order = Int where 10_000 <= it <= 150_000
-
-// What one truck's trip costs, in dollars.
-pub type TripCost = Int where 100 <= it <= 20_000
-
 // Everything that the reader can choose, apart from the carton. The pack and the cereal only
 // apply to our own box.
 pub data Terms {
@@ -40,6 +32,32 @@ pub data Terms {
   weight_limit: WeightLimit = 1000,
   order: Order = 80_000,
   trip: TripCost = 1400,
+}
+
+pub fn Terms.number(self, term: NumericTerm) -> Int {
+  match term {
+    :height_limit => @height_limit
+    :weight_limit => @weight_limit
+    :order => @order
+    :trip => @trip
+  }
+}
+
+// These terms with one number changed, or none if that number is out of its range.
+pub fn Terms.changed(self, term: NumericTerm, number: Int) -> Terms? {
+  claim (result is not none) == (term.least <= number <= term.most)
+  claim if result is some(terms) {
+    every other: NumericTerm {
+      terms.number(other) == (if other == term { number } else { @number(other) })
+    }
+  }
+
+  match term {
+    :height_limit => Terms { ..self, height_limit: try HeightLimit.of(number) }
+    :weight_limit => Terms { ..self, weight_limit: try WeightLimit.of(number) }
+    :order => Terms { ..self, order: try Order.of(number) }
+    :trip => Terms { ..self, trip: try TripCost.of(number) }
+  }
 }
 
 // The reader gives this limit in whole kilograms, but everything is weighed in grams.

@@ -1,4 +1,5 @@
 // The last chapter, where the reader sets her own terms.
+import browser
 import widgets/toasts
 import ../address
 import ../box_form { OwnBoxButton }
@@ -9,9 +10,18 @@ import ./settings { Settings }
 
 const complaints = ".term [role=alert]"
 
-// A refused entry isn't in the link, so she's told of it here if its complaint is out of sight.
 fn copy_link() {
-  await address.copy_link(choices.resize, choices.terms)
+  address.write(choices.resize, choices.terms)
+  if await Clipboard.write(window.location.href) {
+    toasts.show("The link is copied.", kind: :success)
+  } else {
+    toasts.show(
+      "The browser wouldn’t copy the link. You can take it from the address bar.",
+      kind: :error,
+    )
+  }
+
+  // A refused entry isn't in the link, so she's told of it here if its complaint is out of sight.
   if reading.has_passed(complaints) {
     for (complaint, _) in Window.find(complaints, "") { toasts.show(complaint, kind: :warning) }
   }

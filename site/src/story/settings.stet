@@ -3,6 +3,7 @@ import page
 import ../choices
 import ../reading
 import ../rules/cases { Cereal, Pack }
+import ../rules/numeric_terms { NumericTerm }
 import ../rules/shipment { Pallet, Terms }
 import ./term { Term }
 
@@ -56,39 +57,6 @@ pub view Settings() {
         for pallet in Pallet.all { <option value={pallet.name}>{pallet.label}</option> }
       </select>
     </label>
-    <Term
-      name="Height limit"
-      unit={:millimeters}
-      number={terms.height_limit}
-      least={1600}
-      most={2600}
-      notch={10}
-      on.choose={choices.set_terms(Terms { ..choices.terms, height_limit: value })}
-    />
-    <Term
-      name="Pallet weight limit"
-      unit={:kilograms}
-      number={terms.weight_limit}
-      least={250}
-      most={1500}
-      on.choose={choices.set_terms(Terms { ..choices.terms, weight_limit: value })}
-    />
-    <Term
-      name="Weekly cartons"
-      unit={:cartons}
-      number={terms.order}
-      least={10_000}
-      most={150_000}
-      notch={1000}
-      on.choose={choices.set_terms(Terms { ..choices.terms, order: value })}
-    />
-    <Term
-      name="Cost of a trip"
-      unit={:dollars}
-      number={terms.trip}
-      least={100}
-      most={20_000}
-      on.choose={choices.set_terms(Terms { ..choices.terms, trip: value })}
-    />
+    for term in NumericTerm.all { <Term term={term}/> }
   </div>
 }

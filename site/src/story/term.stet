@@ -1,39 +1,23 @@
 // One of the reader's terms, which she can type as any whole number in its range.
+import ../choices
+import ../rules/numeric_terms { NumericTerm }
 import ../rules/typing
 import ../words
 import ./term_slider { TermSlider }
 
-pub type Unit = millimeters | kilograms | cartons | dollars
-
-fn Unit.write(self, number: Int) -> Text {
-  match self {
-    :millimeters => words.mm(number)
-    :kilograms => words.kg(1000 * number)
-    :cartons => number.with_commas()
-    :dollars => words.dollars(number)
-  }
-}
-
-// A term that has a `notch` has a slider too, which moves by that much.
-pub view Term(
-  name: Str,
-  unit: Unit,
-  number: Int,
-  least: Int,
-  most: Int,
-  notch: Int? = none,
-  on.choose: Int,
-) {
+pub view Term(term: NumericTerm) {
   var refused: Text? = none
+
+  (name, unit, number) = (term.label, term.unit, choices.terms.number(term))
 
   fn choose(chosen: Int) {
     @refused = none
-    on.choose(chosen)
+    choices.set_terms(choices.terms.changed(term, chosen) else panic("a slider stays in range"))
   }
 
   fn enter(typed: Str) {
-    digits = if unit == :dollars { typed.trim().strip_prefix("$") else typed } else { typed }
-    if typing.whole_number(digits) is some(chosen) and least <= chosen <= most {
+    digits = if term.unit == :dollars { typed.trim().strip_prefix("$") else typed } else { typed }
+    if typing.whole_number(digits) is some(chosen) and term.least <= chosen <= term.most {
       choose(chosen)
     } else {
       @refused = typed.trim()
@@ -42,7 +26,7 @@ pub view Term(
 
   <div class="term">
     <label>
-      <span>"{name} " <b>{unit.write(number)}</b></span>
+      <span>"{name} " <b>{words.amount(number, unit)}</b></span>
       <input
         class="typed"
         inputmode="numeric"
@@ -52,20 +36,13 @@ pub view Term(
         on.change={enter(value)}
       />
     </label>
-    if notch is some(step) {
-      <TermSlider
-        name={name}
-        number={number}
-        least={least}
-        most={most}
-        notch={step}
-        on.choose={choose(value)}
-      />
+    if term.notch is some(notch) {
+      <TermSlider term={term} number={number} notch={notch} on.choose={choose(value)}/>
     }
     if @refused is some(typed) {
       <small class="danger" role="alert">
         if typed.is_empty() { "A blank" } else { "“{typed}”" }
-        " wasn’t used. {name} must be a whole number from {unit.write(least)} to {unit.write(most)}."
+        " wasn’t used. {name} must be a whole number from {words.amount(term.least, unit)} to {words.amount(term.most, unit)}."
       </small>
     }
   </div>

@@ -1,6 +1,7 @@
 // A term's slider. The browser moves a slider as soon as a finger lands on it, though the finger
 // may only be there to scroll or to pinch. So this one waits to see a tap or a sideways drag.
 import browser
+import ../rules/numeric_terms { NumericTerm }
 import ./entries
 
 // A tap may slip by this many pixels.
@@ -11,7 +12,7 @@ type Gesture = undecided | drag | abandoned
 // `aim` is the number that the finger is on, and `undo_to` the number in force when it landed.
 data Finger { x: F64, y: F64, undo_to: Int, aim: Int? = none, gesture: Gesture = :undecided }
 
-pub view TermSlider(name: Str, number: Int, least: Int, most: Int, notch: Int, on.choose: Int) {
+pub view TermSlider(term: NumericTerm, number: Int, notch: Int, on.choose: Int) {
   var finger: Finger? = none
 
   fn slide(to: Int) {
@@ -68,9 +69,9 @@ pub view TermSlider(name: Str, number: Int, least: Int, most: Int, notch: Int, o
   // A slider would show a typed number at the nearest notch, so between them it has none.
   <input
     type="range"
-    aria-label={name}
-    min={least}
-    max={most}
+    aria-label={term.label}
+    min={term.least}
+    max={term.most}
     step={if number % notch == 0 { notch } else { 1 }}
     value={number}
     on.mount={listen(element)}
