@@ -1,4 +1,4 @@
-// Which chapter the reader has scrolled to.
+// Where the reader has scrolled to: which chapter she's in, and what has gone out of her sight.
 import page
 
 pub type Chapter = carton | case | layer | pallet | truck | order | stairs | terms
@@ -8,22 +8,6 @@ pub var chapter = Chapter.carton
 pub fn go_to(chosen: Chapter) {
   @chapter = chosen
   Window.scroll_to(chosen.name)
-}
-
-// Scrolls as the browser does for a paging key, where a control would take that key for itself.
-pub fn turn_page(event: KeyEvent) {
-  story = page.rect("main") else panic("the story is always drawn")
-  stride = 0.875 * F64(Window.size().1)
-  top = match event.key {
-    "PageUp" => -story.y - stride
-    "PageDown" => -story.y + stride
-    "Home" => 0.0
-    "End" => story.height
-    else => return
-  }
-
-  event.prevent_default()
-  Window.scroll("html", 0, top.round().to_int() else panic("the story has an end"))
 }
 
 task follow_scrolling {

@@ -67,8 +67,8 @@ pub view Scrubber(surface: Surface, children: view()) {
     }
   }
 
-  // The surface takes the focus, so that the arrow keys can finish the job. The size's slider would
-  // also take the keys that scroll the story.
+  // The surface takes the focus, so that the arrow keys can finish the job. paging.stet says why it
+  // doesn't go to the size's slider.
   fn finish(event: PointerEvent) {
     if @grip?.pointer != event.id { return }
     @grip = none

@@ -58,5 +58,5 @@
    being filled in. It waits before it comes back, so as not to land on the tap that ended that. */
 @media (width < 56rem) and (orientation: portrait) {
   .stage { transition: top 0s 0.3s; }
-  :global(main:has(.typed:focus)) .on-terms { top: calc(-1 * var(--stage-height)); transition: none; }
+  .stage.on-terms.typing { top: calc(-1 * var(--stage-height)); transition: none; }
 }

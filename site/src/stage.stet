@@ -6,6 +6,7 @@ import ./picture { Picture }
 import ./reading
 import ./scrubber { Scrubber }
 import ./size_controls { SizeControls }
+import ./story/entries
 import ./verdict { Verdict }
 
 pub view Stage() {
@@ -18,6 +19,7 @@ pub view Stage() {
     class="stage"
     class.on-stairs={reading.chapter == :stairs}
     class.on-terms={reading.chapter == :terms}
+    class.typing={entries.is_typing}
     class.unfolded={@is_unfolded}
     aria-label="The shipment"
   >

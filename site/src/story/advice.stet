@@ -110,6 +110,7 @@ pub view Win(plan: Shipment, if_free: Str = ".", children: view()) {
   if costs.is_empty() { {if_free} } else { ", but {words.listed(costs)}." }
 }
 
+// entries.stet knows an offered size by its mark.
 pub view SizeLink(resize: Resize) {
-  <button class="link" on.click={choices.go_to(resize)}>{words.mm(resize.size)}</button>
+  <button class="link" data-offered-size on.click={choices.go_to(resize)}>{words.mm(resize.size)}</button>
 }

@@ -4,11 +4,10 @@ import widgets/toasts
 import ../address
 import ../box_form { OwnBoxButton }
 import ../choices
-import ../reading
+import ../paging
+import ./entries
 import ./ledger { Ledger }
 import ./settings { Settings }
-
-const complaints = ".term [role=alert]"
 
 fn copy_link() {
   address.write(choices.resize, choices.terms)
@@ -21,27 +20,22 @@ fn copy_link() {
     )
   }
 
-  // A refused entry isn't in the link, so she's told of it here if its complaint is out of sight.
-  if reading.has_passed(complaints) {
-    for (complaint, _) in Window.find(complaints, "") { toasts.show(complaint, kind: :warning) }
-  }
+  entries.repeat_hidden_complaints()
+}
+
+fn start_over() {
+  choices.start_over()
+  entries.clear_complaints()
+  paging.forget_press()
 }
 
 pub view TermsChapter() {
-  // Each fresh start gets new settings, with no complaints left over from the old ones.
-  var fresh_starts = 0
-
-  fn start_over() {
-    choices.start_over()
-    @fresh_starts += 1
-  }
-
   <section id="terms">
     <h2>"Now move the edges"</h2>
     <p>
       "Another {if choices.product == :ours { "case, pallet" } else { "pallet" }} or ceiling builds a different staircase. Can you get your box onto fewer trucks?"
     </p>
-    <Settings key={@fresh_starts}/>
+    <Settings/>
     <Ledger/>
     <div class="row">
       <button class="primary" on.click={await copy_link()}>"Copy a link to this box"</button>

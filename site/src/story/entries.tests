@@ -7,7 +7,7 @@ with test_tabs
 const weight_limit = "Pallet weight limit"
 const copy_link = "Copy a link to this box"
 const own_box = css("#terms button", text: "Use your own box")
-const complaints = css(".term [role=alert]")
+const alerts = css(".term [role=alert]")
 
 fn open_on(device: Device, link: Str) -> BrowserTab {
   open_with(device, link, if device == :mouse { (1360, 800) } else { (375, 667) })
@@ -23,7 +23,7 @@ test "the first press after a corrected term copies a link that has it" {
   enter(tab, weight_limit, "2000")
   tab.type("{weight_limit}, typed", "700")
   press(tab, device, copy_link)
-  expect has_copied(tab, "maxkg=700") and tab.count(complaints) == 0
+  expect has_copied(tab, "maxkg=700") and tab.count(alerts) == 0
 }
 
 test "the first press after a bad entry works, with the number in force" {
@@ -33,12 +33,12 @@ test "the first press after a bad entry works, with the number in force" {
   tab.type("{weight_limit}, typed", "2000")
   press(tab, device, button)
   if button == "Start over" {
-    expect tab.value("{weight_limit}, typed") == "1000" and tab.count(complaints) == 0
+    expect tab.value("{weight_limit}, typed") == "1000" and tab.count(alerts) == 0
     return
   }
 
   if button == own_box { tab.click("Cancel") } else { expect has_copied(tab, "maxkg=750") }
-  expect tab.has_text(complaints, "“2000” wasn’t used.")
+  expect tab.has_text(alerts, "“2000” wasn’t used.")
 }
 
 test "copying a link repeats a complaint that the stage hides, and no other" {
@@ -111,10 +111,10 @@ test "an entry waits while it's being typed, and Tab uses it or names it" {
   tab.type(field, "381")
   expect tab.texts(layers_and_trucks) == ["7", "4"]
   tab.press("tab")
-  expect tab.texts(layers_and_trucks) == ["6", "5"] and tab.count(complaints) == 0
+  expect tab.texts(layers_and_trucks) == ["6", "5"] and tab.count(alerts) == 0
   tab.type(field, "2000")
   tab.press("tab")
-  expect tab.has_text(complaints, "“2000” wasn’t used.") and tab.value(field) == "381"
+  expect tab.has_text(alerts, "“2000” wasn’t used.") and tab.value(field) == "381"
 }
 
 test "a slider clears its own term's complaint, and no other" {
@@ -123,7 +123,7 @@ test "a slider clears its own term's complaint, and no other" {
   tab = open_on(:mouse, "/")
   enter(tab, "Cost of a trip", "7")
   enter(tab, "Height limit", "9")
-  expect tab.texts(complaints) == [ceiling, trip]
+  expect tab.texts(alerts) == [ceiling, trip]
   press(tab, :mouse, "Height limit")
-  expect tab.texts(css(".settings b"))[0] == "2,100 mm" and tab.texts(complaints) == [trip]
+  expect tab.texts(css(".settings b"))[0] == "2,100 mm" and tab.texts(alerts) == [trip]
 }

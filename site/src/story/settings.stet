@@ -1,7 +1,6 @@
 // The controls for everything but the carton's size.
-import page
 import ../choices
-import ../reading
+import ../paging { PagingGuard }
 import ../rules/cases { Cereal, Pack }
 import ../rules/numeric_terms { NumericTerm }
 import ../rules/shipment { Pallet, Terms }
@@ -22,18 +21,9 @@ pub view CerealChoice() {
 }
 
 pub view Settings() {
-  // A slider or a select keeps the focus after a press, and would take the keys with which she
-  // scrolls on. So it only has those if she reached it by Tab.
-  var was_pressed = false
-
   terms = choices.terms
 
-  <div
-    class="settings"
-    on.pointerdown={@was_pressed = true}
-    on.keyup={if event.key == "Tab" { @was_pressed = false }}
-    on.keydown={if @was_pressed and not page.exists(".typed:focus") { reading.turn_page(event) }}
-  >
+  <PagingGuard class="settings">
     if choices.product == :ours {
       <label>
         "Cereal"
@@ -58,5 +48,5 @@ pub view Settings() {
       </select>
     </label>
     for term in NumericTerm.all { <Term term={term}/> }
-  </div>
+  </PagingGuard>
 }

@@ -5,6 +5,6 @@ label { display: contents; font-size: 0.82rem; }
 span { align-self: center; }
 b { color: var(--primary-text); }
 .term :global(input) { width: 100%; min-width: 0; }
-.typed { grid-area: 1 / 2 / span 2; align-self: center; text-align: end; }
+.term :global(.typed) { grid-area: 1 / 2 / span 2; align-self: center; text-align: end; }
 .term:not(:has(:global([type="range"]))) span { grid-row: span 2; }
-small { grid-column: 1 / -1; overflow-wrap: anywhere; }
+.term :global(small) { grid-column: 1 / -1; overflow-wrap: anywhere; }

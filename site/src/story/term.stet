@@ -1,49 +1,26 @@
-// One of the reader's terms, which she can type as any whole number in its range.
+// The controls for one numeric term: a field to type it in, and perhaps a slider.
 import ../choices
 import ../rules/numeric_terms { NumericTerm }
-import ../rules/typing
 import ../words
+import ./entries { Complaint, EntryField }
 import ./term_slider { TermSlider }
 
 pub view Term(term: NumericTerm) {
-  var refused: Text? = none
-
-  (name, unit, number) = (term.label, term.unit, choices.terms.number(term))
-
-  fn choose(chosen: Int) {
-    @refused = none
-    choices.set_terms(choices.terms.changed(term, chosen) else panic("a slider stays in range"))
-  }
-
-  fn enter(typed: Str) {
-    digits = if term.unit == :dollars { typed.trim().strip_prefix("$") else typed } else { typed }
-    if typing.whole_number(digits) is some(chosen) and term.least <= chosen <= term.most {
-      choose(chosen)
-    } else {
-      @refused = typed.trim()
-    }
-  }
+  number = choices.terms.number(term)
 
   <div class="term">
     <label>
-      <span>"{name} " <b>{words.amount(number, unit)}</b></span>
-      <input
-        class="typed"
-        inputmode="numeric"
-        autocomplete="off"
-        aria-label="{name}, typed"
-        value={"{number}"}
-        on.change={enter(value)}
-      />
+      <span>"{term.label} " <b>{words.amount(number, term.unit)}</b></span>
+      <EntryField term={term}/>
     </label>
     if term.notch is some(notch) {
-      <TermSlider term={term} number={number} notch={notch} on.choose={choose(value)}/>
+      <TermSlider
+        term={term}
+        number={number}
+        notch={notch}
+        on.choose={entries.set_number(term, value)}
+      />
     }
-    if @refused is some(typed) {
-      <small class="danger" role="alert">
-        if typed.is_empty() { "A blank" } else { "“{typed}”" }
-        " wasn’t used. {name} must be a whole number from {words.amount(term.least, unit)} to {words.amount(term.most, unit)}."
-      </small>
-    }
+    <Complaint term={term}/>
   </div>
 }

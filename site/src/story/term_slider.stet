@@ -46,8 +46,7 @@ pub view TermSlider(term: NumericTerm, number: Int, notch: Int, on.choose: Int) 
     if held.gesture != :abandoned and held.aim is some(aim) { on.choose(aim) }
   }
 
-  // An entry that's still being typed would undo the slider later. So it's used just before a mouse
-  // sets the slider, or a finger lifts.
+  // A mouse sets the slider as it's pressed, and a finger as it lifts.
   fn finish_entry() {
     if @finger?.gesture != :abandoned { entries.finish() }
   }

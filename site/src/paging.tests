@@ -74,3 +74,11 @@ test "a slider that's reached by Tab keeps its keys, and so does a typed field" 
   tab.press("end")
   expect tab.texts(css("#size b")) == ["230 mm"]
 }
+
+test "starting over forgets that a slider was pressed" {
+  tab = open_with(:mouse, "/", (1360, 800))
+  reader.press(tab, :mouse, "Height limit")
+  tab.click("Start over")
+  tab.press_in("Height limit", "end")
+  expect tab.value("Height limit, typed") == "2600"
+}
