@@ -73,7 +73,7 @@ fn link_part(product: Product) -> Text {
 }
 
 // Opens the page on a chapter with the camera at rest, and drags it to each shipment in turn. In
-// the chapters whose pictures can be stamped, it leaves the crowded ones to stamps.tests.
+// the chapters whose pictures can be stamped, it leaves the crowded ones to repeats.tests.
 pub fn show_samples(chapter: Str, look: fn(BrowserTab, Shipment)) {
   owns = match chapter {
     "carton" | "case" | "layer" => own_samples.size

@@ -22,6 +22,8 @@ const gap = 18.0
 // The camera leaves room for every size on the chart. If it framed only the reader's, it would zoom
 // away her change of size.
 pub fn carton_camera(stairs: Staircase) -> Camera {
+  // A client's box may have any shape, so its frame is worked out, with room for labels all around.
+  // Ours is known, so it has a closer frame, set by hand, which holds still when the side changes.
   if stairs.product == :ours {
     return framing(Solid { z: -40.0, length: 200.0, width: 50.0, height: 385.0 }, 28.0, 14.0)
   }
@@ -82,6 +84,9 @@ view Handle(camera: Camera, solid: Solid, side: Side) {
 
 pub fn case_camera(stairs: Staircase) -> Camera {
   room = room_for(stairs.steps.map(step => outside_of(step.case)))
+
+  // Our cases are narrow enough to leave their labels room, so the camera can come closer than it
+  // does for a client's, which may be wide and low.
   if stairs.product == :ours { return framing(Solid { ..room, z: -25.0 }, 34.0, 27.0) }
   framing_with_labels(with_dimension_lines(room), 34.0, 27.0)
 }

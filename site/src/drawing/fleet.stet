@@ -1,22 +1,12 @@
 // The picture of all the trucks that an order needs.
 import ../rules/shipment { Shipment }
 import ./camera { Camera, Point, Solid, framing }
+import ./methods { method_for }
+import ./repeats { Ink, Original, Repeat }
 import ./shapes { Arriving, Label }
-import ./stamps { Copy, Ink, Original, Print, Stamp }
 import ./trucks { Truck, whole_truck }
 
 const room_for_labels = 1500.0
-
-// How the trucks before the last are put in the picture.
-type Method = drawn | copied | stamped
-
-// Our box only needs more than 17 trucks under a low weight limit.
-table method_for(is_ours: Bool, fleet: Int) -> Method {
-  true  | 0..=17 => :drawn
-  false | 0..=5  => :drawn
-  false | 6..=12 => :copied
-  _     | _      => :stamped
-}
 
 // A truck's shadow reaches a little past it.
 const bounds = Solid {
@@ -53,37 +43,31 @@ pub fn fleet_camera(fleet: Int) -> Camera {
   framing(Solid { ..whole_truck, length: length + room_for_labels, width }, 48.0, 33.0)
 }
 
-// Trucks beyond the `usual` number are painted red.
+// Trucks beyond the `usual` number are painted red. The last has a load of its own, so it's always
+// drawn.
 pub view FleetScene(camera: Camera, zoom: F64, shipment: Shipment, usual: Int) {
   live loads = shipment.loads()
 
-  method = method_for(shipment.resize.product == :ours, @loads.size)
+  method = method_for(:truck, shipment)
 
   <g class="fleet">
-    if method != :drawn {
-      for is_extra in [false, true] if not is_extra or usual + 1 < @loads.size {
-        if method == :stamped {
-          <Stamp ink={ink_of(is_extra)} camera={camera} bounds={bounds}>
-            <Truck camera={camera} shipment={shipment} load={@loads[0]} is_extra={is_extra}/>
-          </Stamp>
-        } else {
-          <Original ink={ink_of(is_extra)} camera={camera} zoom={zoom}>
-            <Truck camera={camera} shipment={shipment} load={@loads[0]} is_extra={is_extra}/>
-          </Original>
-        }
-      }
+    for is_extra in [false, true] if not is_extra or usual + 1 < @loads.size {
+      <Original method={method} ink={ink_of(is_extra)} camera={camera} bounds={bounds} zoom={zoom}>
+        <Truck camera={camera} shipment={shipment} load={@loads[0]} is_extra={is_extra}/>
+      </Original>
     }
     for i, load in @loads key i {
       parked = camera.relative_to(parking_place(i, @loads.size))
       <Arriving index={i} count={@loads.size}>
         <g class="truck" class.extra={i >= usual}>
-          if method == :drawn or i + 1 == @loads.size {
+          <Repeat
+            method={if i + 1 == @loads.size { :drawn } else { method }}
+            ink={ink_of(i >= usual)}
+            camera={parked}
+            bounds={bounds}
+          >
             <Truck camera={parked} shipment={shipment} load={load} is_extra={i >= usual}/>
-          } else if method == :stamped {
-            <Print ink={ink_of(i >= usual)} camera={parked} bounds={bounds}/>
-          } else {
-            <Copy ink={ink_of(i >= usual)} camera={parked}/>
-          }
+          </Repeat>
         </g>
         if @loads.size == trucks_abreast(@loads.size) {
           <Label

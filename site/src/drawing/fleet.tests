@@ -1,8 +1,5 @@
 import test_tabs { BrowserTab, css }
-import ../rules/carton { Resize, Side }
-import ../rules/cases { Cereal, Pack }
-import ../rules/shipment { Pallet, Terms }
-import ../rules/staircase { Staircase }
+import ../rules/carton { Resize }
 import ../samples
 import ./survey { Survey }
 
@@ -49,14 +46,4 @@ fn expect_true_fleet(tab: BrowserTab, plan: Shipment) {
 test "the order is drawn with every truck and pallet, and none overlaps or overhangs" {
   set_time_limit(120s)
   samples.show_samples("order", expect_true_fleet)
-}
-
-test "at 1,000 kg, even our box's largest fleets are drawn truck by truck" (
-  side: Side,
-  pack: Pack,
-  cereal: Cereal,
-  pallet: Pallet,
-) {
-  terms = Terms { pack, cereal, pallet, height_limit: 1600, order: 150_000 }
-  for step in Staircase(side, terms).steps { expect method_for(true, step.trucks()) == :drawn }
 }

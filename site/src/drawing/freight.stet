@@ -3,24 +3,14 @@ import ../rules/layout { Footprint, Spot }
 import ../rules/limits { deck_height }
 import ../rules/shipment { Shipment }
 import ./camera { Camera, Point, Solid }
+import ./methods { method_for }
 import ./ordering { back_to_front }
 import ./pallets { over, standing_on }
+import ./repeats { Ink, Original, Repeat }
 import ./shapes { Cuboid, Paint }
-import ./stamps { Ink, Print, Stamp, is_crowded }
 
 // Pallets are drawn a little narrow, so that neighbors can be told apart and counted.
 const shrinkage = 0.88
-
-// A truck with more columns of cases than this has its pallets stamped.
-const most_columns_drawn = 160
-
-fn is_stamped(shipment: Shipment) -> Bool {
-  is_crowded(
-    shipment,
-    shipment.pallets_per_truck.count * shipment.cases_per_layer.count,
-    most_columns_drawn,
-  )
-}
 
 fn ink_of(is_turned: Bool) -> Ink {
   if is_turned { :turned_pallet } else { :straight_pallet }
@@ -34,13 +24,17 @@ fn bounds_of(shipment: Shipment, is_turned: Bool) -> Solid {
 }
 
 // A scene of full pallets has to draw these too.
-pub view PalletStamps(camera: Camera, shipment: Shipment) {
-  if not is_stamped(shipment) { return }
+pub view PalletOriginals(camera: Camera, shipment: Shipment) {
   for is_turned in [false, true]
       if shipment.trailer.blocks.any(block => block.is_turned == is_turned) {
-    <Stamp ink={ink_of(is_turned)} camera={camera} bounds={bounds_of(shipment, is_turned)}>
+    <Original
+      method={method_for(:pallet, shipment)}
+      ink={ink_of(is_turned)}
+      camera={camera}
+      bounds={bounds_of(shipment, is_turned)}
+    >
       <Columns camera={camera} shipment={shipment} is_turned={is_turned}/>
-    </Stamp>
+    </Original>
   }
 }
 
@@ -48,15 +42,14 @@ pub view FullPallet(camera: Camera, shipment: Shipment, place: Spot) {
   local = camera.relative_to(Point { x: F64(place.x), y: F64(place.y) })
 
   <g class="load">
-    if is_stamped(shipment) {
-      <Print
-        ink={ink_of(place.is_turned)}
-        camera={local}
-        bounds={bounds_of(shipment, place.is_turned)}
-      />
-    } else {
+    <Repeat
+      method={method_for(:pallet, shipment)}
+      ink={ink_of(place.is_turned)}
+      camera={local}
+      bounds={bounds_of(shipment, place.is_turned)}
+    >
       <Columns camera={local} shipment={shipment} is_turned={place.is_turned}/>
-    }
+    </Repeat>
   </g>
 }
 

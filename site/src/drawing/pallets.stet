@@ -4,12 +4,10 @@ import ../rules/limits { deck_height }
 import ../rules/shipment { Shipment, Terms }
 import ../words
 import ./camera { Camera, Point, Solid, framing }
+import ./methods { method_for }
 import ./ordering { back_to_front }
+import ./repeats { Ink, Original, Repeat }
 import ./shapes { Arriving, Cuboid, Label, Measure, Outline }
-import ./stamps { Ink, Print, Stamp, is_crowded }
-
-// A stack with more cases than this has its layers stamped.
-const most_cases_drawn = 150
 
 pub fn standing_on(spot: Spot, height: Int) -> Solid {
   Solid { ..over(spot.size, height), x: F64(spot.x), y: F64(spot.y) }
@@ -145,27 +143,20 @@ view Stack(camera: Camera, shipment: Shipment, ink: Ink = :layer) {
   live spots = back_to_front(shipment.case_spots())
 
   (height, layers) = (shipment.case.height, shipment.layers.count)
-  (is_stamped, bounds) = (
-    is_crowded(shipment, shipment.cases_per_pallet(), most_cases_drawn),
-    over(shipment.layer.floor, height),
-  )
+  (method, bounds) = (method_for(:layer, shipment), over(shipment.layer.floor, height))
   room = allowance(shipment.terms)
 
   <Deck camera={camera} deck={room}/>
-  if is_stamped {
-    <Stamp ink={ink} camera={camera} bounds={bounds}>
-      <Tier camera={camera} spots={@spots} height={height}/>
-    </Stamp>
-  }
+  <Original method={method} ink={ink} camera={camera} bounds={bounds}>
+    <Tier camera={camera} spots={@spots} height={height}/>
+  </Original>
   for layer in 0..layers {
     raised = camera.relative_to(Point { z: F64(layer * height) })
     <Arriving index={layer} count={layers}>
       <g class="tier">
-        if is_stamped {
-          <Print ink={ink} camera={raised} bounds={bounds}/>
-        } else {
+        <Repeat method={method} ink={ink} camera={raised} bounds={bounds}>
           <Tier camera={raised} spots={@spots} height={height}/>
-        }
+        </Repeat>
       </g>
     </Arriving>
   }

@@ -2,7 +2,7 @@
 import ../rules/limits { deck_height }
 import ../rules/shipment { Shipment, trailer_floor }
 import ./camera { Camera, Solid, framing }
-import ./freight { DistantPallet, FullPallet, PalletStamps }
+import ./freight { DistantPallet, FullPallet, PalletOriginals }
 import ./ordering { back_to_front }
 import ./pallets { over, standing_on }
 import ./shapes { Arriving, Cuboid, Outline }
@@ -34,7 +34,7 @@ pub view TruckScene(camera: Camera, shipment: Shipment) {
   full_load = List.filled(shipment.pallets_per_truck.count, shipment.cases_per_pallet())
 
   <g class="truck">
-    <PalletStamps camera={camera} shipment={shipment}/>
+    <PalletOriginals camera={camera} shipment={shipment}/>
     <Truck camera={camera} shipment={shipment} load={full_load} is_close_up={true}/>
   </g>
 }
