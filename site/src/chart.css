@@ -8,7 +8,7 @@
 
 .legend, .lanes {
   display: grid;
-  grid-template-rows: var(--plot-height, 11vh) 1.6rem repeat(3, var(--lane-height));
+  grid-template-rows: var(--plot-height) 1.6rem repeat(3, var(--lane-height));
   grid-template-columns: 100%;
   row-gap: 2px;
   transition: grid-template-rows 0.6s;

@@ -16,7 +16,8 @@ fn on_a_short_phone(link: Str) -> BrowserTab {
 fn expect_room(tab: BrowserTab) {
   expect tab.bounding_box(css("#picture")).height >= 130.0
 
-  // The stage has always had 60% of the window and 0.8 rem, and the story the rest.
+  // The picture's room mustn't come out of the story's. So the stage keeps to the 60% of the window
+  // and 0.8 rem that style.css gives it.
   expect tab.bounding_box(stage).height < 344.7
 }
 

@@ -33,7 +33,6 @@ fn face_size(solid: Solid, face: Face) -> (F64, F64) {
 
 // Where a label sits, from the point that it names.
 pub table Placement | x: F64 | y: F64 {
-  above             | 0.0    | -10.0
   below             | 0.0    | 12.0
   left              | -10.0  | 0.0
   right             | 12.0   | 0.0

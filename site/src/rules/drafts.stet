@@ -131,7 +131,7 @@ fn total(count: Int?, each_one: Int?, case: Int) -> Int? {
   (try (try count).checked_mul(try each_one)).checked_add(case)
 }
 
-// The form's rules, in the ticket's own figures.
+// The form's rules, with their figures written out again so that a slip in the code's can't hide.
 spec fn has_fault(draft: Draft, fault: Fault) -> Bool {
   (across, deep) = (draft.number(:across), draft.number(:deep))
   match fault {

@@ -112,5 +112,7 @@ pub view Win(plan: Shipment, if_free: Str = ".", children: view()) {
 
 // entries.stet knows an offered size by its mark.
 pub view SizeLink(resize: Resize) {
-  <button class="link" data-offered-size on.click={choices.go_to(resize)}>{words.mm(resize.size)}</button>
+  <button class="link" data-offered-size on.click={choices.go_to(resize)}>
+    {words.mm(resize.size)}
+  </button>
 }
