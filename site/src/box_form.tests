@@ -1,5 +1,5 @@
 import test_tabs { BrowserTab, css, open_tab, role, wait }
-import ./reader { Device, open_with, scrolled }
+import ./reader { Device, open_page, phone, scrolled }
 import ./samples { oat_crunch }
 import ./story/term
 
@@ -58,7 +58,7 @@ test "a canceled form changes nothing" {
 }
 
 test "a click outside leaves the form open, and Escape closes it and drops her typing" {
-  tab = open_with(:mouse, "/?size=196", (1360, 800))
+  tab = open_page("/?size=196")
   open_form(tab)
   tab.type(field("Width"), "200")
   tab.point_at(role(:dialog), -100.0, 20.0)
@@ -118,8 +118,7 @@ fn seen_in(tab: BrowserTab) -> List<Text> {
 
 test "a copied link shows what its sender saw, and starting over brings back our box for good" {
   set_time_limit(120s)
-  tab = open_tab("/?cereal=muesli&case=eight")
-  tab.set_reduced_motion(true)
+  tab = open_page("/?cereal=muesli&case=eight")
   name = each("Jo & Al's <Oats> #1", "100% + x=é?/ 茶")
   apply_box(tab, [name, "196", "72", "295", "540", "2", "6"])
   term.enter(tab, "Cost of a trip", "950")
@@ -146,7 +145,7 @@ test "a copied link shows what its sender saw, and starting over brings back our
 
 test "a double click on Apply or Cancel doesn't reach the chart under the form" {
   (button, names) = each(("Apply", 1), ("Cancel", 0))
-  tab = open_with(:mouse, "/", each((1366, 625), (1280, 600)))
+  tab = open_page("/", window: each((1366, 625), (1280, 600)))
   open_form(tab)
   tab.double_click(button)
   expect tab.texts(css("#size")) == ["193 mm today"] and tab.texts(css("#to-order b")) == ["4"]
@@ -161,10 +160,10 @@ test "whatever is under the form, two quick presses on Apply or Cancel do just w
     (Device.mouse, (1280, 720)),
     (Device.mouse, (600, 880)),
     (Device.touch, (1024, 600)),
-    (Device.touch, (375, 667)),
+    (Device.touch, phone),
   )
   chapter = each("carton", "terms")
-  tab = open_with(device, "/", window)
+  tab = open_page("/", device: device, window: window)
   for button in ["Apply", "Cancel"] {
     outcomes = [1, 2].map(presses => {
       tab.visit("/?size=196&order=83400")
@@ -188,7 +187,7 @@ test "whatever is under the form, two quick presses on Apply or Cancel do just w
 
 test "once the form has closed, the chart takes a press elsewhere at once, and anywhere soon after" {
   (aside, pause) = each((200.0, 0s), (0.0, 600ms))
-  tab = open_with(:mouse, "/", (1366, 625))
+  tab = open_page("/", window: (1366, 625))
   open_form(tab)
   box = tab.bounding_box("Cancel")
   tab.click("Cancel")

@@ -1,5 +1,5 @@
 import test_tabs { BrowserTab, css, role, wait }
-import ./reader { open_with, scrolled }
+import ./reader { desk, open_page, scrolled, short_phone }
 
 with test_tabs
 
@@ -15,7 +15,7 @@ fn scrolled_by(tab: BrowserTab, key: Str) -> F64 {
 fn foot(tab: BrowserTab) -> F64 { tab.bounding_box(css("main")).height - 800.0 }
 
 test "after a click on the picture, the paging keys scroll and the arrows resize" {
-  tab = open_with(:mouse, "/", (1360, 800))
+  tab = open_page("/")
   tab.click(css(".on-picture"))
   expect scrolled_by(tab, "pagedown") > 400.0 and tab.texts(size_and_trucks) == ["4", "193 mm"]
   expect scrolled_by(tab, "end") > foot(tab) - 1.0 and tab.texts(size_and_trucks) == ["4", "193 mm"]
@@ -37,7 +37,7 @@ test "whichever control she has pressed, the paging keys scroll and change no si
     role(:field, "Case of"),
     role(:field, "Pallet type"),
   )
-  tab = open_with(:mouse, "/?size=200&order=83400", (1360, 800))
+  tab = open_page("/?size=200&order=83400")
   reader.press(tab, :mouse, control)
 
   // This closes a select's list.
@@ -52,9 +52,8 @@ test "whichever control she has pressed, the paging keys scroll and change no si
 
 test "after a press on the picture or the chart, each arrow moves a millimeter and doesn't scroll" {
   // The short window has its chart folded away.
-  (surface, window) =
-    each((".on-picture", (1360, 800)), (".on-chart", (1360, 800)), (".on-picture", (375, 553)))
-  tab = open_with(:mouse, "/", window)
+  (surface, window) = each((".on-picture", desk), (".on-chart", desk), (".on-picture", short_phone))
+  tab = open_page("/", window: window)
   reader.press(tab, :mouse, css(surface))
   start = tab.texts(css("#size b"))[0].cut(' ').0.to_int() else panic("a size is a number")
   for (key, change) in [("right", 1), ("up", 2), ("left", 1), ("down", 0)] {
@@ -63,7 +62,7 @@ test "after a press on the picture or the chart, each arrow moves a millimeter a
 }
 
 test "a slider that's reached by Tab keeps its keys, and so does a typed field" {
-  tab = open_with(:mouse, "/", (1360, 800))
+  tab = open_page("/")
   tab.click("Height limit, typed")
   before = scrolled(tab)
   expect scrolled_by(tab, "home") == before
@@ -76,7 +75,7 @@ test "a slider that's reached by Tab keeps its keys, and so does a typed field" 
 }
 
 test "starting over forgets that a slider was pressed" {
-  tab = open_with(:mouse, "/", (1360, 800))
+  tab = open_page("/")
   reader.press(tab, :mouse, "Height limit")
   tab.click("Start over")
   tab.press_in("Height limit", "end")

@@ -1,4 +1,5 @@
 import test_tabs { BoundingBox, css, open_tab, wait }
+import ./reader { go_to, open_page }
 import ./samples { big, tea }
 
 with test_tabs
@@ -64,8 +65,7 @@ test "every pallet and every truck is drawn, and the extra truck is marked" {
 
 test "the most stretched cartons and cases stay inside the picture" {
   set_time_limit(120s)
-  tab = open_tab(each("/?side=depth&size=62&case=eight", "/?side=depth&size=36", "/?size=230"))
-  tab.set_reduced_motion(true)
+  tab = open_page(each("/?side=depth&size=62&case=eight", "/?side=depth&size=36", "/?size=230"))
   for level in ["carton", "case"] {
     tab.click(css("#to-{level}"))
     frame = tab.bounding_box(css("#picture"))
@@ -76,8 +76,7 @@ test "the most stretched cartons and cases stay inside the picture" {
 }
 
 test "cartons stand in six rows, with the second of each to the right of the first" {
-  tab = open_tab("/")
-  tab.set_reduced_motion(true)
+  tab = open_page("/")
   tab.click(css("#to-case"))
   tops = tab.bounding_boxes(css("#picture .carton .top"))
   for i in 0..12 by 2 { expect tops[i + 1].x > tops[i].x }
@@ -85,8 +84,7 @@ test "cartons stand in six rows, with the second of each to the right of the fir
 }
 
 test "the stack is drawn under the line of its height limit" {
-  tab = open_tab("/")
-  tab.set_reduced_motion(true)
+  tab = open_page("/")
   tab.click(css("#to-pallet"))
   ceiling = tab.bounding_boxes(css("#picture .outline"))[0].y
 
@@ -116,7 +114,7 @@ fn expect_inside(part: BoundingBox, frame: BoundingBox) {
 
 test "every picture of a client's box fits its frame, on a desk or a phone" {
   set_time_limit(120s)
-  tab = open_tab(
+  tab = open_page(
     each(
       tea,
       big,
@@ -124,18 +122,17 @@ test "every picture of a client's box fits its frame, on a desk or a phone" {
       "/?name=Flat&box=295x59x150&grams=100&pack=2x10&size=354&ceiling=1600",
       "/?name=Deep&box=100x49x150&grams=100&pack=2x12&side=height&size=120&order=10000",
       "/?name=Wide&box=300x40x150&grams=100&pack=1x4&size=360",
-    )
+    ),
+    window: (each(1360, 375), 800),
   )
-  tab.set_reduced_motion(true)
-  tab.resize(each(1360, 375), 800)
   for chapter in reading.Chapter.all[..7] {
-    tab.click(css("#to-{if chapter == :stairs { "order" } else { chapter.name }}"))
     if chapter == :stairs {
-      tab.scroll_by(css("#order h2"), 0.0, tab.bounding_box(css("#order")).height)
-      wait(1s)
+      go_to(tab, chapter)
       expect tab.name_of(css("#picture")) == "Today’s pallet beside yours"
       labels = tab.bounding_boxes(css("#picture .label"))
       expect labels[0].x + labels[0].width < labels[1].x
+    } else {
+      tab.click(css("#to-{chapter.name}"))
     }
 
     frame = tab.bounding_box(css("#picture"))

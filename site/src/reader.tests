@@ -1,14 +1,28 @@
 // What a reader does, for the page tests that depend on where things are in her window.
 import test_tabs { BrowserTab, css, open_blank_tab, wait }
+import ./reading { Chapter }
 
 pub type Device = mouse | touch
 
-pub fn open_with(device: Device, link: Str, window: (Int, Int)) -> BrowserTab {
+pub const desk = (1360, 800)
+pub const phone = (375, 667)
+pub const short_phone = (375, 553)
+
+// Opens the page with the camera at rest. Unless a window is given, a mouse has the desk's and a
+// finger has the phone's.
+pub fn open_page(
+  link: Str,
+  device: Device = :mouse,
+  window: (Int, Int)? = none,
+  chapter: Chapter? = none,
+) -> BrowserTab {
+  (width, height) = window else if device == :mouse { desk } else { phone }
   tab = open_blank_tab()
   if device == :touch { tab.add_touch_screen() }
   tab.set_reduced_motion(true)
-  tab.resize(window.0, window.1)
+  tab.resize(width, height)
   tab.visit(link)
+  if chapter is some(chosen) { go_to(tab, chosen) }
   tab
 }
 
@@ -19,6 +33,12 @@ pub fn scrolled(tab: BrowserTab) -> F64 { -tab.bounding_box(css("main")).y }
 pub fn scroll_to(tab: BrowserTab, target: Str, top: F64) {
   tab.scroll_by(css("nav"), 0.0, tab.bounding_box(target).y - top)
   wait(1s)
+}
+
+// Scrolls until the chapter starts at the top of the story, which on a phone is under the stage.
+pub fn go_to(tab: BrowserTab, chapter: Chapter) {
+  stage = tab.bounding_box(css(".stage"))
+  scroll_to(tab, css("#{chapter.name}"), if stage.x < 1.0 { stage.height } else { 0.0 })
 }
 
 // Presses slowly, and lets go at the same place on the screen, whatever has moved there in between.

@@ -1,54 +1,105 @@
 // A spread of shipments for the page tests to look at.
-import test_tabs { BrowserTab, css, open_tab }
+import test_tabs { BrowserTab }
+import ./reader { open_page }
+import ./reading { Chapter }
 import ./rules/carton { Product, Side }
 import ./rules/own_box { OwnBox }
 import ./rules/shipment { Shipment, Terms }
 import ./rules/staircase { Staircase }
 import ./words
 
-const samples: List<(Side, Terms)> = [
-  (:width, Terms {}),
-  (:width, Terms { pack: :eight, cereal: :granola, order: 10_000 }),
-  (:depth, Terms { pack: :eight, pallet: :euro, height_limit: 2600, order: 30_000 }),
-  (:depth, Terms { pack: :sixteen, pallet: :euro, height_limit: 1600, order: 150_000 }),
-  (:height, Terms { cereal: :muesli, pallet: :american, order: 50_000 }),
-  (:depth, Terms { cereal: :granola, order: 39_000 }),
+// One chart: a box, the side that's dragged, and the terms.
+pub data Sample { side: Side, terms: Terms, product: Product = :ours }
+
+const ours: List<Sample> = [
+  Sample { side: :width, terms: Terms {} },
+  Sample { side: :width, terms: Terms { pack: :eight, cereal: :granola, order: 10_000 } },
+  Sample {
+    side: :depth,
+    terms: Terms { pack: :eight, pallet: :euro, height_limit: 2600, order: 30_000 },
+  },
+  Sample {
+    side: :depth,
+    terms: Terms { pack: :sixteen, pallet: :euro, height_limit: 1600, order: 150_000 },
+  },
+  Sample { side: :height, terms: Terms { cereal: :muesli, pallet: :american, order: 50_000 } },
+  Sample { side: :depth, terms: Terms { cereal: :granola, order: 39_000 } },
 ]
 
-// The first of a client's boxes has so few pieces that no picture of it is stamped. The second is
-// too heavy for a whole layer at some sizes, and has too many pieces on its trucks.
-const own_samples: List<(Side, Terms, OwnBox)> = [
-  (
-    :width,
-    Terms { order: 20_000 },
-    OwnBox { name: "Oats", width: 240, depth: 72, height: 295, grams: 540, across: 2, deep: 6 },
-  ),
-  (
-    :width,
-    Terms { weight_limit: 250, order: 10_000 },
-    OwnBox { name: "Rice", width: 160, depth: 55, height: 230, grams: 1900, across: 2, deep: 6 },
-  ),
-  (
-    :depth,
-    Terms { pallet: :euro },
-    OwnBox { name: "Brim", width: 140, depth: 49, height: 150, grams: 500, across: 4, deep: 12 },
-  ),
-  (
-    :height,
-    Terms { pallet: :american, order: 150_000 },
-    OwnBox { name: "Tea", width: 140, depth: 70, height: 150, grams: 100, across: 1, deep: 2 },
-  ),
-]
+// It has so few pieces that no picture of it is stamped.
+const wide_oats = Sample {
+  side: :width,
+  terms: Terms { order: 20_000 },
+  product: :own(OwnBox {
+    name: "Oats",
+    width: 240,
+    depth: 72,
+    height: 295,
+    grams: 540,
+    across: 2,
+    deep: 6,
+  }),
+}
+
+// It's too heavy for a whole layer at some sizes, and has too many pieces on its trucks.
+const heavy_rice = Sample {
+  side: :width,
+  terms: Terms { weight_limit: 250, order: 10_000 },
+  product: :own(OwnBox {
+    name: "Rice",
+    width: 160,
+    depth: 55,
+    height: 230,
+    grams: 1900,
+    across: 2,
+    deep: 6,
+  }),
+}
+
+// These have the most cartons in a case, and the smallest case.
+const brim_full = Sample {
+  side: :depth,
+  terms: Terms { pallet: :euro },
+  product: :own(OwnBox {
+    name: "Brim",
+    width: 140,
+    depth: 49,
+    height: 150,
+    grams: 500,
+    across: 4,
+    deep: 12,
+  }),
+}
+
+const small_tea = Sample {
+  side: :height,
+  terms: Terms { pallet: :american, order: 150_000 },
+  product: :own(OwnBox {
+    name: "Tea",
+    width: 140,
+    depth: 70,
+    height: 150,
+    grams: 100,
+    across: 1,
+    deep: 2,
+  }),
+}
+
+pub const every_kind: List<Sample> = ours + [wide_oats, heavy_rice, brim_full, small_tea]
+
+// A test that measures each piece needs them all drawn. repeats.tests has the crowded pictures.
+pub const with_drawn_stacks: List<Sample> = ours + [wide_oats, heavy_rice]
+pub const with_drawn_trucks: List<Sample> = ours + [wide_oats]
 
 // Both ends of the chart, and the last size before each cliff, where the fit is tightest.
-fn tight_fits(side: Side, terms: Terms, product: Product = :ours) -> List<Shipment> {
-  stairs = Staircase(side, terms, product: product)
+fn Sample.tight_fits(self) -> List<Shipment> {
+  stairs = Staircase(@side, @terms, product: @product)
   sizes = stairs.cliffs().map(cliff => cliff.kept_at) + [stairs.smallest(), stairs.largest()]
   stairs.steps.filter(step => sizes.has(step.resize.size))
 }
 
 test "the samples have every pattern, every limit, a rider, and pallets that lie both ways" {
-  plans = samples.flat_map(((side, terms)) => tight_fits(side, terms))
+  plans = ours.flat_map(sample => sample.tight_fits())
   expect Set.of(plans.map(plan => plan.pattern)).size == 5
   expect Set.of(plans.map(plan => plan.layers.limits)).size == 3
   expect Set.of(plans.flat_map(plan => plan.pallets_per_truck.limits)).size == 2
@@ -57,8 +108,7 @@ test "the samples have every pattern, every limit, a rider, and pallets that lie
 }
 
 test "the heavy sample has layers that are limited by floor space, by weight and by both" {
-  (side, terms, box) = own_samples[1]
-  plans = tight_fits(side, terms, product: :own(box))
+  plans = heavy_rice.tight_fits()
   expect Set.of(plans.map(plan => plan.cases_per_layer.limits)).size == 3
 }
 
@@ -72,23 +122,12 @@ fn link_part(product: Product) -> Text {
   "&name={box.name}&box={box.width}x{box.depth}x{box.height}&grams={box.grams}&pack={box.across}x{box.deep}"
 }
 
-// Opens the page on a chapter with the camera at rest, and drags it to each shipment in turn. In
-// the chapters whose pictures can be stamped, it leaves the crowded ones to repeats.tests.
-pub fn show_samples(chapter: Str, look: fn(BrowserTab, Shipment)) {
-  owns = match chapter {
-    "carton" | "case" | "layer" => own_samples.size
-    "truck" | "order" => 1
-    else => 2
-  }
-
-  all = samples.map(((side, terms)) => (side, terms, Product.ours))
-    + own_samples[..owns].map(((side, terms, box)) => (side, terms, Product.own(box)))
-  (side, terms, product) = all[each(0..all.size)]
-  tab = open_tab(link_to(side, terms) + link_part(product))
-  tab.set_reduced_motion(true)
-  tab.scroll_by(css("h1"), 0.0, tab.bounding_box(css("#{chapter}")).y)
-  for plan in tight_fits(side, terms, product: product) {
-    tab.type("{words.capitalized(side.name)} in millimeters", "{plan.resize.size}")
+// Opens each sample on a chapter, and drags it to each of its tight fits in turn.
+pub fn show(samples: [Sample], chapter: Chapter, look: fn(BrowserTab, Shipment)) {
+  sample = samples[each(0..samples.size)]
+  tab = open_page(link_to(sample.side, sample.terms) + link_part(sample.product), chapter: chapter)
+  for plan in sample.tight_fits() {
+    tab.type("{words.capitalized(sample.side.name)} in millimeters", "{plan.resize.size}")
     look(tab, plan)
   }
 }

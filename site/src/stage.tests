@@ -1,17 +1,10 @@
-import test_tabs { BrowserTab, css, open_tab, wait }
-import ./reader { open_with, scroll_to }
+import test_tabs { BrowserTab, css, wait }
+import ./reader { desk, go_to, open_page, phone, short_phone }
 import ./samples { oat_crunch }
 
 with test_tabs
 
 const stage = css(".stage")
-
-fn on_a_short_phone(link: Str) -> BrowserTab {
-  tab = open_tab(link)
-  tab.set_reduced_motion(true)
-  tab.resize(375, 553)
-  tab
-}
 
 fn expect_room(tab: BrowserTab) {
   expect tab.bounding_box(css("#picture")).height >= 130.0
@@ -22,7 +15,7 @@ fn expect_room(tab: BrowserTab) {
 }
 
 test "on a short phone the picture has 130 pixels, with the chart folded or not" {
-  tab = on_a_short_phone(each("/", oat_crunch))
+  tab = open_page(each("/", oat_crunch), window: short_phone)
   expect_room(tab)
   expect not tab.is_visible(css(".chart")) and tab.is_visible(css("#verdict"))
   tab.click("Chart")
@@ -34,24 +27,19 @@ test "on a short phone the picture has 130 pixels, with the chart folded or not"
 }
 
 test "the chart comes out by itself for its own chapter" {
-  tab = on_a_short_phone("/")
-  tab.click(css("#to-order"))
-  tab.scroll_by(css("#order h2"), 0.0, tab.bounding_box(css("#order")).height)
-  wait(1s)
+  tab = open_page("/", window: short_phone, chapter: :stairs)
   expect tab.is_visible(css(".chart"))
   expect_room(tab)
 }
 
 test "a larger window keeps its chart, and has no button for it" {
-  tab = open_tab("/")
-  (width, height) = each((375, 667), (1360, 800))
-  tab.resize(width, height)
+  tab = open_page("/", window: each(phone, desk))
   expect tab.is_visible(css(".chart")) and not tab.is_visible(css(".fold"))
 }
 
 test "the stage leaves while a field is filled in, wherever that's scrolled to, and then returns" {
   set_time_limit(120s)
-  tab = on_a_short_phone("/")
+  tab = open_page("/", window: short_phone)
   field = "{each("Height limit", "Pallet weight limit", "Weekly cartons", "Cost of a trip")}, typed"
   tab.focus(field)
   expect not tab.bounding_box(field).overlaps(tab.bounding_box(stage))
@@ -66,7 +54,7 @@ test "the stage leaves while a field is filled in, wherever that's scrolled to, 
 }
 
 test "on a short phone, the form can be filled in and its faults are brought into view" {
-  tab = on_a_short_phone("/")
+  tab = open_page("/", window: short_phone)
   tab.click(css("#carton button", text: "Use your own box"))
   for name in ["Name", "Width", "Depth", "Weight"] {
     tab.type(css("dialog [aria-label={name}]"), "")
@@ -81,11 +69,6 @@ test "on a short phone, the form can be filled in and its faults are brought int
 
 const drawing = css("#picture")
 
-fn go_to(tab: BrowserTab, chapter: Str) {
-  cover = tab.bounding_box(stage)
-  scroll_to(tab, css("#{chapter}"), if cover.x < 1.0 { cover.height } else { 0.0 })
-}
-
 // These parts all show, and lie within the stage, apart from each other.
 fn expect_whole(tab: BrowserTab, parts: [Str]) {
   room = tab.bounding_box(stage)
@@ -99,8 +82,12 @@ fn expect_whole(tab: BrowserTab, parts: [Str]) {
 
 test "a sideways phone has room to count the layer, and its chart is one press away" {
   set_time_limit(120s)
-  tab = open_with(:touch, "/?size=196", each((844, 340), (667, 331), (844, 290), (568, 320)))
-  go_to(tab, "layer")
+  tab = open_page(
+    "/?size=196",
+    device: :touch,
+    window: each((844, 340), (667, 331), (844, 290), (568, 320)),
+  )
+  go_to(tab, :layer)
   expect tab.bounding_box(drawing).height >= 130.0
   expect tab.name_of(drawing) == "A layer of 9 cases, from above"
   expect tab.texts(css("nav b")) == ["2.49", "12", "9", "7", "26", "5"]
@@ -117,14 +104,14 @@ test "a sideways phone has room to count the layer, and its chart is one press a
   // Its own chapter has it, even after she has folded it away.
   tab.tap("Chart")
   expect tab.is_visible(drawing) and not tab.is_visible(css(".chart"))
-  go_to(tab, "stairs")
+  go_to(tab, :stairs)
   expect_whole(tab, ["nav", ".chart", "#verdict", ".size-controls"])
 }
 
 test "an upright tablet has room for the two pallets, the chart and its chapter" {
   (width, height) = each((768, 1024), (768, 954), (600, 880))
-  tab = open_with(:touch, "/?size=196", (width, height))
-  go_to(tab, "stairs")
+  tab = open_page("/?size=196", device: :touch, window: (width, height))
+  go_to(tab, :stairs)
   expect tab.name_of(drawing) == "Today’s pallet beside yours"
   expect tab.bounding_box(drawing).height >= 130.0
   expect_whole(tab, ["#picture", ".chart"])
@@ -140,13 +127,13 @@ test "in every chapter and window, the picture has 130 pixels, unless a sideways
   sideways = [568, 599, 600, 667, 932].flat_map(
     width => [290, 320, 407, 408, 447, 448].map(height => (width, height))
   )
-  upright = [(375, 553), (600, 880), (768, 954), (879, 880), (895, 1280), (896, 897), (1024, 1366)]
+  upright = [short_phone, (600, 880), (768, 954), (879, 880), (895, 1280), (896, 897), (1024, 1366)]
   chapter = reading.Chapter.all[each(0..reading.Chapter.all.size)]
-  tab = open_with(:touch, "/?size=196", (1360, 800))
+  tab = open_page("/?size=196", device: :touch, window: desk)
   for (width, height) in sideways + upright {
     if width < 667 and height < 320 { continue }
     tab.resize(width, height)
-    go_to(tab, chapter.name)
+    go_to(tab, chapter)
     if chapter == :stairs or 600 <= width < height or not tab.is_visible(css(".fold")) {
       expect_whole(tab, ["nav", ".chart", ".size-controls"])
     }

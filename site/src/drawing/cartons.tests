@@ -34,5 +34,5 @@ fn expect_true_case(tab: BrowserTab, plan: Shipment) {
 
 test "a case is drawn with every carton, and none overlaps another or goes through a wall" {
   set_time_limit(120s)
-  samples.show_samples("case", expect_true_case)
+  samples.show(samples.every_kind, :case, expect_true_case)
 }

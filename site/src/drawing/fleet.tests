@@ -45,5 +45,5 @@ fn expect_true_fleet(tab: BrowserTab, plan: Shipment) {
 
 test "the order is drawn with every truck and pallet, and none overlaps or overhangs" {
   set_time_limit(120s)
-  samples.show_samples("order", expect_true_fleet)
+  samples.show(samples.with_drawn_trucks, :order, expect_true_fleet)
 }

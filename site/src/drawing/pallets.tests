@@ -34,7 +34,7 @@ fn expect_true_layer(tab: BrowserTab, plan: Shipment) {
 
 test "a layer is drawn with every case, numbered, and none overlaps or overhangs" {
   set_time_limit(120s)
-  samples.show_samples("layer", expect_true_layer)
+  samples.show(samples.every_kind, :layer, expect_true_layer)
 }
 
 fn expect_true_stack(tab: BrowserTab, camera: Camera, within: Str, plan: Shipment) {
@@ -61,14 +61,14 @@ fn expect_true_stack(tab: BrowserTab, camera: Camera, within: Str, plan: Shipmen
 
 test "a stack is drawn with every case, and none overlaps, overhangs or passes the limit" {
   set_time_limit(120s)
-  samples.show_samples("pallet", (tab, plan) => {
+  samples.show(samples.with_drawn_stacks, :pallet, (tab, plan) => {
     expect_true_stack(tab, pallet_camera(plan.terms), "", plan)
   })
 }
 
 test "today's stack and the reader's are each drawn true, side by side" {
   set_time_limit(120s)
-  samples.show_samples("stairs", (tab, plan) => {
+  samples.show(samples.with_drawn_stacks, :stairs, (tab, plan) => {
     todays =
       shipment.plan(Resize.unchanged(plan.resize.side, product: plan.resize.product), plan.terms)
     expect_true_stack(tab, pair_camera(plan.terms), ".todays", todays)

@@ -1,4 +1,5 @@
 import test_tabs { BrowserTab, css, open_tab, wait }
+import ../reader { open_page }
 import ../rules/shipment { Terms }
 import ../samples { big, oat_crunch, salt, tea }
 import ./camera { Point }
@@ -8,13 +9,6 @@ import ./survey { Survey }
 import ./trucks
 
 with test_tabs
-
-fn open_at(link: Str, level: Str) -> BrowserTab {
-  tab = open_tab(link)
-  tab.set_reduced_motion(true)
-  tab.click(css("#to-{level}"))
-  tab
-}
 
 fn number(tab: BrowserTab, attribute: Str) -> F64 {
   lowest = tab.attribute(css("g:not(.arriving) > .tier > .print"), attribute) else ""
@@ -26,7 +20,7 @@ fn around(middle: Point, length: F64, width: F64) -> Solid {
 }
 
 test "a crowded stack has a print for each layer, and its stamp has every case of one" {
-  tab = open_at(tea, "pallet")
+  tab = open_page(tea, chapter: :pallet)
   expect tab.texts(css("#to-layer b, #to-pallet b, #to-order b")) == ["48", "15", "3"]
   expect tab.count(css("pattern .case")) == 48 and tab.count(css(".tier .print")) == 15
 
@@ -43,7 +37,7 @@ test "a crowded stack has a print for each layer, and its stamp has every case o
 }
 
 test "a crowded truck has a print for each pallet, and its stamp has every column of one" {
-  tab = open_at(tea, "truck")
+  tab = open_page(tea, chapter: :truck)
   expect tab.count(css(".load .print")) == 26
   expect tab.count(css("pattern .top:not(.paint-wood)")) == 48
 
@@ -54,13 +48,13 @@ test "a crowded truck has a print for each pallet, and its stamp has every colum
 }
 
 test "on a truck, a pallet that can't bear a whole layer has just the cases that are counted" {
-  tab = open_at(salt, "truck")
+  tab = open_page(salt, chapter: :truck)
   expect tab.count(css(".load .print")) == 26
   expect tab.count(css("pattern .top:not(.paint-wood)")) == 9
 }
 
 test "a crowded fleet has every truck and pallet, and the extra trucks are marked" {
-  tab = open_at(big, "order")
+  tab = open_page(big, chapter: :order)
   expect tab.texts(css("#to-layer b, #to-pallet b, #to-order b")) == ["6", "2", "127"]
   expect tab.count(css("#picture .truck")) == 127 and tab.count(css("#picture .extra")) == 127 - 85
   expect tab.count(css(".print[fill='url(#stamp-{Int(Ink.extra_truck)})']")) == 126 - 85
@@ -81,14 +75,13 @@ test "a crowded fleet has every truck and pallet, and the extra trucks are marke
 
 test "our own fleet is stamped too, where a low weight limit makes it a crowd" {
   // A pallet takes one layer of 10 cases, so 12,500 cases need 1,250 pallets.
-  tab = open_at("/?cereal=muesli&order=150000&maxkg=250", "order")
+  tab = open_page("/?cereal=muesli&order=150000&maxkg=250", chapter: :order)
   expect tab.count(css("#picture .truck")) == 49 and tab.count(css(".truck .print")) == 48
   expect tab.count(css("pattern .load")) == 26 and tab.count(css(".truck .load")) == 2
 }
 
 test "a client's eight trucks are all painted from shapes, each in its own place" {
-  tab = open_at("{oat_crunch}&size=195", "order")
-  tab.resize(1360, 800)
+  tab = open_page("{oat_crunch}&size=195", chapter: :order)
   tab.focus("Start over")
   wait(1s)
   expect tab.count(css(".stage.on-terms .truck")) == 8 and tab.count(css("pattern, .print")) == 0
@@ -112,13 +105,13 @@ test "a client's eight trucks are all painted from shapes, each in its own place
 test "up to a dozen trucks are copied, with the extra ones marked, and more are stamped" {
   // A truck takes 11,232 cartons at today's 195 mm, and 7,488 at 196 mm.
   link = "/?name=Oats&box=195x72x295&grams=540&pack=2x6&size=196"
-  tab = open_at("{link}&order=89856", "order")
+  tab = open_page("{link}&order=89856", chapter: :order)
   expect tab.count(css(".truck")) == 12 and tab.count(css("pattern, .print")) == 0
   expect tab.count(css(".copy")) == 11
   expect tab.count(css(".extra .copy[marker-start='url(#shapes-{Int(Ink.extra_truck)})']")) == 3
   expect tab.count(css("#shapes-{Int(Ink.extra_truck)} .paint-alarm.top")) == 2
 
-  larger = open_at("{link}&order=89857", "order")
+  larger = open_page("{link}&order=89857", chapter: :order)
   expect larger.count(css(".print")) == 12 and larger.count(css("marker, .copy")) == 0
 }
 
@@ -136,11 +129,11 @@ test "the copies' original changes with the zoom, until the camera lands" {
 const repeats = css("pattern, .print, marker, .copy")
 
 test "our own fleet is drawn up to 17 trucks, and stamped from 18" {
-  tab = open_at("/?cereal=muesli&maxkg=250&order=53040", "order")
+  tab = open_page("/?cereal=muesli&maxkg=250&order=53040", chapter: :order)
   expect tab.count(css(".truck")) == 17 and tab.count(css(".truck .load")) == 442
   expect tab.count(repeats) == 0
 
-  larger = open_at("/?cereal=muesli&maxkg=250&order=53041", "order")
+  larger = open_page("/?cereal=muesli&maxkg=250&order=53041", chapter: :order)
   expect larger.count(css(".truck")) == 18 and larger.count(css(".truck .print")) == 17
   expect larger.count(css(".truck .load")) == 1 and larger.count(css("marker, .copy")) == 0
   expect larger.count(css(".fleet > :last-child .load")) == 1
@@ -148,11 +141,11 @@ test "our own fleet is drawn up to 17 trucks, and stamped from 18" {
 
 test "a client's fleet is drawn up to five trucks, and copied from six" {
   link = "/?name=Oats&box=196x72x295&grams=540&pack=2x6"
-  tab = open_at("{link}&order=37440", "order")
+  tab = open_page("{link}&order=37440", chapter: :order)
   expect tab.count(css(".truck")) == 5 and tab.count(css(".truck .load")) == 130
   expect tab.count(repeats) == 0
 
-  larger = open_at("{link}&order=37441", "order")
+  larger = open_page("{link}&order=37441", chapter: :order)
   expect larger.count(css(".truck")) == 6 and larger.count(css(".truck .copy")) == 5
   expect larger.count(css(".truck .load")) == 1 and larger.count(css("pattern, .print")) == 0
   expect larger.count(css(".fleet > :last-child .load")) == 1
@@ -161,11 +154,11 @@ test "a client's fleet is drawn up to five trucks, and copied from six" {
 
 test "a client's stack is drawn up to 150 cases, and stamped past that" {
   link = "/?name=Low&box=193x46x150&grams=400&pack=1x8"
-  tab = open_at("{link}&ceiling=1909", "pallet")
+  tab = open_page("{link}&ceiling=1909", chapter: :pallet)
   expect tab.count(css(".tier")) == 10 and tab.count(css(".tier .case")) == 150
   expect tab.count(css(".tier .case:nth-child(15):last-child")) == 10 and tab.count(repeats) == 0
 
-  taller = open_at("{link}&ceiling=1910", "pallet")
+  taller = open_page("{link}&ceiling=1910", chapter: :pallet)
   expect taller.count(css(".tier .print")) == 11 and taller.count(css(".tier .case")) == 0
   expect taller.count(css("pattern .case")) == 15
 }

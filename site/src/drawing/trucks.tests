@@ -43,5 +43,5 @@ fn seam_at(drop: Int) -> Text { "[d*='M0 {drop}H']" }
 
 test "the close-up of a truck has every pallet, case and layer, and none overlaps or overhangs" {
   set_time_limit(120s)
-  samples.show_samples("truck", expect_true_close_up)
+  samples.show(samples.with_drawn_trucks, :truck, expect_true_close_up)
 }

@@ -112,7 +112,7 @@ const places_to_offer: List<Text> = [
 
 test "every size that's offered as a win names just what pressing it costs" {
   set_time_limit(120s)
-  samples.show_samples("carton", (tab, plan) => {
+  samples.show(samples.every_kind, :carton, (tab, plan) => {
     before = counts_shown(tab)
     offers = places_to_offer.filter(place => tab.count(css("{place} .link")) > 0)
 

@@ -1,5 +1,5 @@
 import test_tabs { BrowserTab, css }
-import ../reader { Device, open_with, press }
+import ../reader { Device, desk, open_page, phone, press }
 import ./term { enter }
 
 with test_tabs
@@ -9,17 +9,13 @@ const copy_link = "Copy a link to this box"
 const own_box = css("#terms button", text: "Use your own box")
 const alerts = css(".term [role=alert]")
 
-fn open_on(device: Device, link: Str) -> BrowserTab {
-  open_with(device, link, if device == :mouse { (1360, 800) } else { (375, 667) })
-}
-
 fn has_copied(tab: BrowserTab, part: Str) -> Bool {
   tab.is_visible("The link is copied.") and (tab.copied() else "").contains(part)
 }
 
 test "the first press after a corrected term copies a link that has it" {
   device = each(Device.mouse, Device.touch)
-  tab = open_on(device, "/?maxkg=750")
+  tab = open_page("/?maxkg=750", device: device)
   enter(tab, weight_limit, "2000")
   tab.type("{weight_limit}, typed", "700")
   press(tab, device, copy_link)
@@ -29,7 +25,7 @@ test "the first press after a corrected term copies a link that has it" {
 test "the first press after a bad entry works, with the number in force" {
   set_time_limit(120s)
   (device, button) = (each(Device.mouse, Device.touch), each(copy_link, own_box, "Start over"))
-  tab = open_on(device, "/?maxkg=750")
+  tab = open_page("/?maxkg=750", device: device)
   tab.type("{weight_limit}, typed", "2000")
   press(tab, device, button)
   if button == "Start over" {
@@ -43,7 +39,7 @@ test "the first press after a bad entry works, with the number in force" {
 
 test "copying a link repeats a complaint that the stage hides, and no other" {
   (device, is_hidden) = each((Device.mouse, false), (Device.touch, true))
-  tab = open_on(device, "/?maxkg=750")
+  tab = open_page("/?maxkg=750", device: device)
   tab.type("{weight_limit}, typed", "2000")
   press(tab, device, copy_link)
   expect tab.has_text(css(".toasts"), "“2000” wasn’t used.") == is_hidden
@@ -70,11 +66,10 @@ const controls: List<Text> = [
 
 test "a press that leaves an entry does just what Enter and then that press would" {
   set_time_limit(120s)
-  (device, window) =
-    each((Device.mouse, (1360, 800)), (Device.mouse, (375, 667)), (Device.touch, (375, 667)))
+  (device, window) = each((Device.mouse, desk), (Device.mouse, phone), (Device.touch, phone))
   term = each(0..terms.size)
   (name, good) = terms[term]
-  tab = open_with(device, "/", window)
+  tab = open_page("/", device: device, window: window)
   for i, control in controls {
     // Each control meets every kind of entry, and so does each term.
     entry = Entry.all[(term + i) % Entry.all.size]
@@ -98,7 +93,7 @@ test "a press that leaves an entry does just what Enter and then that press woul
 
 test "an offered size is taken, even if the entry that she leaves for it ends the offer" {
   device = each(Device.mouse, Device.touch)
-  tab = open_with(device, "/?size=191", (1360, 800))
+  tab = open_page("/?size=191", device: device, window: desk)
   ceiling = each("2300", "2180")
   tab.type("Height limit, typed", ceiling)
   press(tab, device, css("#verdict button", text: "192 mm"))
@@ -107,7 +102,7 @@ test "an offered size is taken, even if the entry that she leaves for it ends th
 
 test "an entry waits while it's being typed, and Tab uses it or names it" {
   (field, layers_and_trucks) = ("{weight_limit}, typed", css("#to-pallet b, #to-order b"))
-  tab = open_on(:mouse, "/?maxkg=750")
+  tab = open_page("/?maxkg=750")
   tab.type(field, "381")
   expect tab.texts(layers_and_trucks) == ["7", "4"]
   tab.press("tab")
@@ -120,7 +115,7 @@ test "an entry waits while it's being typed, and Tab uses it or names it" {
 test "a slider clears its own term's complaint, and no other" {
   trip = "“7” wasn’t used. Cost of a trip must be a whole number from $100 to $20,000."
   ceiling = "“9” wasn’t used. Height limit must be a whole number from 1,600 mm to 2,600 mm."
-  tab = open_on(:mouse, "/")
+  tab = open_page("/")
   enter(tab, "Cost of a trip", "7")
   enter(tab, "Height limit", "9")
   expect tab.texts(alerts) == [ceiling, trip]

@@ -33,7 +33,7 @@ fn expect_true_list(tab: BrowserTab, plan: Shipment) {
 
 test "each pattern is drawn with its count and no overlap, and the marked one holds the most" {
   set_time_limit(120s)
-  samples.show_samples("layer", expect_true_list)
+  samples.show(samples.every_kind, :layer, expect_true_list)
 }
 
 test "each pattern's name fits its place in the list, however narrow the story is" {

@@ -1,12 +1,12 @@
 import test_tabs { css, open_tab }
+import ../reader { go_to }
 
 with test_tabs
 
 test "the reader's step is set beside today's, with the way to the top" {
   tab = open_tab("/")
   tab.type("Width in millimeters", "200")
-  tab.click(css("#to-order"))
-  tab.scroll_by(css("#order h2"), 0.0, 800.0)
+  go_to(tab, :stairs)
   expect tab.texts(css("#stairs b")) == ["63 cases", "196 to 209 mm"]
   expect tab.count(css("#picture .todays .case")) == 70
     and tab.count(css("#picture .yours .case")) == 63

@@ -127,7 +127,7 @@ fn expect_true_chart(tab: BrowserTab, stairs: Staircase) {
 
 test "the page shows each count, limit, nearest size, step and flag that the rules give" {
   set_time_limit(120s)
-  samples.show_samples("carton", (tab, plan) => {
+  samples.show(samples.every_kind, :carton, (tab, plan) => {
     stairs = Staircase(plan.resize.side, plan.terms, product: plan.resize.product)
     expect_true_counts(tab, plan)
     expect_true_limits(tab, plan)

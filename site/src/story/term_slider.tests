@@ -1,5 +1,5 @@
 import test_tabs { BrowserTab, css, wait }
-import ../reader { open_with, scroll_to, scrolled }
+import ../reader { open_page, phone, scroll_to, scrolled }
 
 with test_tabs
 
@@ -7,16 +7,19 @@ const terms = css(".settings b")
 const order = css("#order > p b")
 
 // Her order lies between two notches.
-fn open_at(slider: Str, window: (Int, Int) = (375, 667), ceiling: Int = 2180) -> BrowserTab {
-  tab = open_with(:touch, "/?ceiling={ceiling}&order=83400", window)
+const link = "/?ceiling=2180&order=83400"
+
+// Scrolls until the slider is near the window's foot, clear of the stage.
+fn reach(tab: BrowserTab, slider: Str, window: (Int, Int) = phone) {
   scroll_to(tab, slider, F64(window.1) - 130.0)
-  tab
 }
 
 test "a swipe up from a slider scrolls the story, and leaves the terms as they were" {
   set_time_limit(120s)
   slider = each("Height limit", "Weekly cartons")
-  tab = open_at(slider, window: each((375, 667), (768, 1024)))
+  window = each(phone, (768, 1024))
+  tab = open_page(link, device: :touch, window: window)
+  reach(tab, slider, window: window)
   (x, before) = (tab.bounding_box(slider).width / 3.0, scrolled(tab))
   tab.finger_down(slider, x, 10.0)
   tab.finger_move(slider, x, -90.0)
@@ -32,7 +35,8 @@ test "a swipe up from a slider scrolls the story, and leaves the terms as they w
 
 test "a sideways drag sets a slider, which the counts follow before the finger lifts" {
   slider = "Weekly cartons"
-  tab = open_at(slider)
+  tab = open_page(link, device: :touch)
+  reach(tab, slider)
   width = tab.bounding_box(slider).width
   tab.finger_down(slider, width / 3.0, 10.0)
   tab.finger_move(slider, width, 10.0)
@@ -42,7 +46,8 @@ test "a sideways drag sets a slider, which the counts follow before the finger l
 }
 
 test "a tap sets a slider" {
-  tab = open_at("Height limit")
+  tab = open_page(link, device: :touch)
+  reach(tab, "Height limit")
   tab.tap("Height limit")
   expect tab.texts(terms)[0] == "2,100 mm" and tab.value("Height limit") == "2100"
 }
@@ -99,14 +104,15 @@ test "no touch but a tap or a drag changes a term, its slider or the address" {
   (slider, other, middle) =
     each(("Height limit", "Weekly cartons", "2100"), ("Weekly cartons", "Height limit", "80000"))
   stray = Stray.all[each(0..Stray.all.size)]
-  tab = open_at(slider, ceiling: 2175)
+  tab = open_page("/?ceiling=2175&order=83400", device: :touch)
+  reach(tab, slider)
   for x in [20.0, 200.0] {
     touch_astray(tab, stray, slider, other, x)
     wait(1s)
     expect tab.texts(terms) == ["2,175 mm", "1,000 kg", "83,400", "$1,400"]
     expect [tab.value("Height limit"), tab.value("Weekly cartons")] == ["2175", "83400"]
     expect tab.address().contains("ceiling=2175") and tab.address().contains("order=83400")
-    scroll_to(tab, slider, 537.0)
+    reach(tab, slider)
   }
 
   // Nothing is left holding the slider.
@@ -116,7 +122,8 @@ test "no touch but a tap or a drag changes a term, its slider or the address" {
 
 test "an interrupted drag goes back to the number in force, and a finished one outlasts an entry" {
   (slider, field) = ("Weekly cartons", "Weekly cartons, typed")
-  tab = open_at(slider)
+  tab = open_page(link, device: :touch)
+  reach(tab, slider)
   width = tab.bounding_box(slider).width
   tab.type(field, "91500")
   tab.press("enter")
