@@ -1,5 +1,6 @@
 import test_tabs { css, open_tab, role, wait }
-import ./samples { oat_crunch, oats }
+import ./reader { all_counts }
+import ./samples { oat_crunch, small_oats }
 
 with test_tabs
 
@@ -50,12 +51,11 @@ test "a link's trip sets the bill, and a bad or missing one gets the usual cost"
   expect open_tab("/?size=196{trip}").has_text(css("#order"), "costs an extra {extra} a year")
 }
 
-const counts = css("nav b")
 const notice = css(".toast")
 
 test "a link's box becomes today's box, with charts of its own" {
   tab = open_tab(oat_crunch)
-  expect tab.texts(counts) == ["4.16", "12", "4", "6", "26", "11"] and tab.count(notice) == 0
+  expect tab.texts(all_counts) == ["4.16", "12", "4", "6", "26", "11"] and tab.count(notice) == 0
   expect tab.texts(css("#size")) == ["196 mm today"]
   expect tab.texts(css("#case b")) == ["12 cartons", "402 × 442 × 305 mm"]
   expect tab.texts(css("#order > p b")) == ["6,667 cases", "278 pallets", "11 trucks"]
@@ -67,8 +67,8 @@ test "a link's box becomes today's box, with charts of its own" {
 }
 
 test "a link's box outranks its cereal and case, and goes under its other terms" {
-  tab = open_tab("{oats}&cereal=muesli&case=eight")
-  expect tab.texts(counts)[1..] == ["10", "8", "8", "27", "5"]
+  tab = open_tab("{small_oats}&cereal=muesli&case=eight")
+  expect tab.texts(all_counts)[1..] == ["10", "8", "8", "27", "5"]
   expect tab.texts(css("#order > p b")) == ["8,340 cases", "131 pallets", "5 trucks"]
   expect tab.texts(css("tbody tr"))[1..] == [
     "Layers a pallet 8 8 height",
@@ -97,7 +97,7 @@ test "a box that can't be used gives way to ours at today's size, and a notice s
   )
   tab = open_tab("/?{box}&size=200&pallet=euro")
   expect tab.texts(css("#size")) == ["193 mm today"]
-  expect tab.texts(counts) == ["2.49", "12", "8", "7", "33", "4"]
+  expect tab.texts(all_counts) == ["2.49", "12", "8", "7", "33", "4"]
   expect tab.texts(notice)
     == ["The box in the link couldn’t be used, so the page opened with ours. {reasons} ×"]
 }
@@ -123,9 +123,9 @@ test "a refused box stays in the address until something changes" {
 test "a refused box isn't passed on in a copied link, or kept after starting over" {
   tab = open_tab("/?name=Oats&cereal=muesli")
   tab.click(each("Copy a link to this box", "Start over"))
-  seen = tab.texts(counts)
+  seen = tab.texts(all_counts)
   tab.reload()
-  expect tab.count(notice) == 0 and tab.texts(counts) == seen
+  expect tab.count(notice) == 0 and tab.texts(all_counts) == seen
 }
 
 test "a name comes back from a link as it went in, whatever is in it" {

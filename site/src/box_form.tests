@@ -1,5 +1,5 @@
 import test_tabs { BrowserTab, css, open_tab, role, wait }
-import ./reader { Device, open_page, phone, scrolled }
+import ./reader { Device, all_counts, open_page, phone, scrolled }
 import ./samples { oat_crunch }
 import ./story/term
 
@@ -9,7 +9,9 @@ const fields: List<Text> = [
   "Name", "Width", "Depth", "Height", "Weight", "Cartons across", "Cartons deep",
 ]
 
-const counts = css("nav b")
+// Oat Crunch, as it's typed into the fields after the name.
+const oat_figures: List<Text> = ["196", "72", "295", "540", "2", "6"]
+
 const complaints = css("#box-faults li")
 
 fn field(name: Str) -> Text { css("dialog input[aria-label='{name}']") }
@@ -35,17 +37,18 @@ test "the form starts with today's figures, from either chapter" {
   expect typing_in(tab) == ["My box", "193", "46", "280", "950", "2", "8"]
   tab.visit("{oat_crunch}&size=200")
   open_form(tab)
-  expect typing_in(tab) == ["Oat Crunch", "196", "72", "295", "540", "2", "6"]
+  expect typing_in(tab) == ["Oat Crunch"] + oat_figures
 }
 
 test "nothing changes until the form is applied" {
   tab = open_tab("/")
   open_form(tab)
-  fill(tab, ["Oat Crunch", "196", "72", "295", "540", "2", "6"])
+  fill(tab, ["Oat Crunch"] + oat_figures)
   wait(1s)
-  expect tab.texts(counts) == ["2.49", "12", "10", "7", "26", "4"] and tab.address() == "/"
+  expect tab.texts(all_counts) == ["2.49", "12", "10", "7", "26", "4"] and tab.address() == "/"
   tab.click("Apply")
-  expect tab.texts(counts) == ["4.16", "12", "4", "6", "26", "11"] and tab.count(role(:dialog)) == 0
+  expect tab.texts(all_counts) == ["4.16", "12", "4", "6", "26", "11"]
+    and tab.count(role(:dialog)) == 0
   expect tab.texts(css("#case b")) == ["12 cartons", "402 × 442 × 305 mm"]
 }
 
@@ -74,7 +77,7 @@ test "a click outside leaves the form open, and Escape closes it and drops her t
 
 test "the reader starts at her box's size, with the same side and terms" {
   tab = open_tab("/?side=depth&size=60&pallet=euro&ceiling=1800&maxkg=750&order=20000&trip=950")
-  apply_box(tab, ["Oat Crunch", "196", "72", "295", "540", "2", "6"])
+  apply_box(tab, ["Oat Crunch"] + oat_figures)
   expect tab.texts(css("#size")) == ["72 mm today"] and tab.value("Depth in millimeters") == "72"
   expect tab.value("Pallet type") == "euro"
   expect tab.texts(css(".settings b")) == ["1,800 mm", "750 kg", "20,000", "$950"]
@@ -84,7 +87,7 @@ test "a box with any fault is refused whole, with every fault named and her typi
   tab = open_tab("/")
   apply_box(tab, ["Brim", "295", "59", "300", "1,235", "2", "10"])
   expect tab.texts(css("#case b")) == ["20 cartons", "600 × 600 × 310 mm"]
-  expect tab.texts(counts) == ["5.22", "20", "2", "6", "26", "13"]
+  expect tab.texts(all_counts) == ["5.22", "20", "2", "6", "26", "13"]
 
   apply_box(tab, ["Brim", "296", "60", "300", "1,236", "2", "10"])
   expect tab.texts(complaints) == [
@@ -120,7 +123,7 @@ test "a copied link shows what its sender saw, and starting over brings back our
   set_time_limit(120s)
   tab = open_page("/?cereal=muesli&case=eight")
   name = each("Jo & Al's <Oats> #1", "100% + x=é?/ 茶")
-  apply_box(tab, [name, "196", "72", "295", "540", "2", "6"])
+  apply_box(tab, [name] + oat_figures)
   term.enter(tab, "Cost of a trip", "950")
   term.enter(tab, "Weekly cartons", "83,400")
   term.enter(tab, "Height limit", "2,175")
@@ -133,11 +136,11 @@ test "a copied link shows what its sender saw, and starting over brings back our
   expect seen_in(other) == seen_in(tab)
   expect seen_in(other).ends_with(["65", "industrial", "2175", "83400", "950"])
   open_form(other)
-  expect typing_in(other) == [name, "196", "72", "295", "540", "2", "6"]
+  expect typing_in(other) == [name] + oat_figures
 
   tab.click("Start over")
   for _ in 0..2 {
-    expect tab.texts(counts) == ["2.49", "12", "10", "7", "26", "4"]
+    expect tab.texts(all_counts) == ["2.49", "12", "10", "7", "26", "4"]
     expect tab.texts(css("tbody tr"))[4] == "Freight a year $291,200 $291,200"
     tab.reload()
   }

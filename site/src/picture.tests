@@ -1,5 +1,6 @@
 import test_tabs { BoundingBox, css, open_tab, wait }
-import ./reader { go_to, open_page }
+import ./measures { expect_apart_inside, expect_inside }
+import ./reader { all_counts, go_to, open_page }
 import ./samples { big, tea }
 
 with test_tabs
@@ -19,21 +20,20 @@ test "on the screen, no case overlaps another or hangs over the pallet" {
   wait(2s)
   boards = tab.bounding_boxes(css(".paint-wood.top"))[3..]
   (first, last) = (boards[0], boards[6])
+  deck = BoundingBox {
+    ..first,
+    width: last.x + last.width - first.x,
+    height: last.y + last.height - first.y,
+  }
+
   for (width, count) in [(160, 12), (173, 11), (195, 10), (196, 9), (210, 8)] {
     tab.type("Width in millimeters", "{width}")
-    cases = tab.bounding_boxes(css("#picture .case .top")).map(inside_outline)
+    cases = tab.bounding_boxes(css("#picture .case .top"))
     expect cases.size == count and tab.texts(css("#to-layer b")) == ["{count}"]
-    for i, case in cases {
-      expect not cases[..i].any(other => other.overlaps(case))
-      expect first.x <= case.x and case.x + case.width <= last.x + last.width
-      expect first.y <= case.y and case.y + case.height <= last.y + last.height
-    }
-  }
-}
 
-// Neighbors share the line between them, which is a pixel wide.
-fn inside_outline(box: BoundingBox) -> BoundingBox {
-  BoundingBox { x: box.x + 0.5, y: box.y + 0.5, width: box.width - 1.0, height: box.height - 1.0 }
+    // Neighbors share the line between them, which is a pixel wide.
+    expect_apart_inside(cases, deck, rim: 0.5)
+  }
 }
 
 test "every case of the stack is drawn" {
@@ -60,7 +60,7 @@ test "every pallet and every truck is drawn, and the extra truck is marked" {
   expect tab.count(css("#picture .extra .load")) == 2
   expect tab.texts(css("#picture .label"))
     == ["26 pallets", "26 pallets", "26 pallets", "26 pallets", "2 pallets"]
-  expect tab.texts(css("nav b")) == ["2.49", "12", "9", "7", "26", "5"]
+  expect tab.texts(all_counts) == ["2.49", "12", "9", "7", "26", "5"]
 }
 
 test "the most stretched cartons and cases stay inside the picture" {
@@ -105,11 +105,6 @@ test "the order's last pallet is only as tall as its 17 cases make it" {
   tab.click(css("#to-order"))
   expect tab.count(css(`#picture .paint-kraft.front[height="2030"]`)) == 95
   expect tab.count(css(`#picture .paint-kraft.front[height="580"]`)) == 1
-}
-
-fn expect_inside(part: BoundingBox, frame: BoundingBox) {
-  expect frame.x <= part.x and part.x + part.width <= frame.x + frame.width
-  expect frame.y <= part.y and part.y + part.height <= frame.y + frame.height
 }
 
 test "every picture of a client's box fits its frame, on a desk or a phone" {

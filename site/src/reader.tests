@@ -1,4 +1,4 @@
-// What a reader does, for the page tests that depend on where things are in her window.
+// What a reader does and reads, for the page tests.
 import test_tabs { BrowserTab, css, open_blank_tab, wait }
 import ./reading { Chapter }
 
@@ -7,6 +7,13 @@ pub type Device = mouse | touch
 pub const desk = (1360, 800)
 pub const phone = (375, 667)
 pub const short_phone = (375, 553)
+
+// The figures at the top of the stage: the carton's liters, cartons in a case, cases in a layer,
+// layers on a pallet, pallets on a truck, and trucks.
+pub const all_counts = css("nav b")
+
+// The three of those that a change of size can win or lose.
+pub const cases_layers_trucks = css("#to-layer b, #to-pallet b, #to-order b")
 
 // Opens the page with the camera at rest. Unless a window is given, a mouse has the desk's and a
 // finger has the phone's.

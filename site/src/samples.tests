@@ -134,7 +134,8 @@ pub fn show(samples: [Sample], chapter: Chapter, look: fn(BrowserTab, Shipment))
 
 pub const oat_crunch = "/?name=Oat%20Crunch&box=196x72x295&grams=540&pack=2x6"
 
-pub const oats = "/?name=Oats&box=160x55x230&grams=1050&pack=2x5&pallet=euro&order=83400&trip=950"
+pub const small_oats =
+  "/?name=Oats&box=160x55x230&grams=1050&pack=2x5&pallet=euro&order=83400&trip=950"
 
 // A layer has places for 21 of these cases, and this pallet bears 9.
 pub const salt = "/?name=Salt&box=100x40x150&grams=2000&pack=3x4&maxkg=250"

@@ -1,5 +1,6 @@
-import test_tabs { BrowserTab, css, wait }
-import ./reader { desk, go_to, open_page, phone, short_phone }
+import test_tabs { BoundingBox, BrowserTab, css, wait }
+import ./measures { expect_apart_inside }
+import ./reader { all_counts, desk, go_to, open_page, phone, short_phone }
 import ./samples { oat_crunch }
 
 with test_tabs
@@ -69,15 +70,10 @@ test "on a short phone, the form can be filled in and its faults are brought int
 
 const drawing = css("#picture")
 
-// These parts all show, and lie within the stage, apart from each other.
+// These parts all show, and lie within the stage at the top of the window, apart from each other.
 fn expect_whole(tab: BrowserTab, parts: [Str]) {
-  room = tab.bounding_box(stage)
-  boxes = parts.map(part => tab.bounding_box(css(part)))
-  for i, box in boxes {
-    expect 0.0 <= box.y and box.y + box.height <= room.height
-    expect room.x <= box.x and box.x + box.width <= room.x + room.width
-    expect not boxes[..i].any(other => other.overlaps(box))
-  }
+  room = BoundingBox { ..tab.bounding_box(stage), y: 0.0 }
+  expect_apart_inside(parts.map(part => tab.bounding_box(css(part))), room)
 }
 
 test "a sideways phone has room to count the layer, and its chart is one press away" {
@@ -90,7 +86,7 @@ test "a sideways phone has room to count the layer, and its chart is one press a
   go_to(tab, :layer)
   expect tab.bounding_box(drawing).height >= 130.0
   expect tab.name_of(drawing) == "A layer of 9 cases, from above"
-  expect tab.texts(css("nav b")) == ["2.49", "12", "9", "7", "26", "5"]
+  expect tab.texts(all_counts) == ["2.49", "12", "9", "7", "26", "5"]
   expect_whole(tab, ["nav", "#picture", ".fold", "#verdict", ".size-controls"])
 
   tab.tap("Chart")

@@ -1,11 +1,9 @@
 import ../rules/carton { Side }
-import ../rules/cases { Pack }
+import ../rules/cases { CaseSide, Pack }
 import ../rules/layout { Footprint }
 import ../rules/patterns { Pattern }
 import ../rules/shipment { Pallet, Terms }
 import ../rules/staircase { Staircase }
-
-type CaseSide = Int where 120 <= it <= 750
 
 test "no piece is painted over one that stands in front of it" (
   pattern: Pattern,

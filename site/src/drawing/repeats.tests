@@ -1,5 +1,5 @@
 import test_tabs { BrowserTab, css, open_tab, wait }
-import ../reader { open_page }
+import ../reader { cases_layers_trucks, open_page }
 import ../rules/shipment { Terms }
 import ../samples { big, oat_crunch, salt, tea }
 import ./camera { Point }
@@ -21,7 +21,7 @@ fn around(middle: Point, length: F64, width: F64) -> Solid {
 
 test "a crowded stack has a print for each layer, and its stamp has every case of one" {
   tab = open_page(tea, chapter: :pallet)
-  expect tab.texts(css("#to-layer b, #to-pallet b, #to-order b")) == ["48", "15", "3"]
+  expect tab.texts(cases_layers_trucks) == ["48", "15", "3"]
   expect tab.count(css("pattern .case")) == 48 and tab.count(css(".tier .print")) == 15
 
   // Each layer is 160 mm above the last, over the middle of the pallet.
@@ -55,7 +55,7 @@ test "on a truck, a pallet that can't bear a whole layer has just the cases that
 
 test "a crowded fleet has every truck and pallet, and the extra trucks are marked" {
   tab = open_page(big, chapter: :order)
-  expect tab.texts(css("#to-layer b, #to-pallet b, #to-order b")) == ["6", "2", "127"]
+  expect tab.texts(cases_layers_trucks) == ["6", "2", "127"]
   expect tab.count(css("#picture .truck")) == 127 and tab.count(css("#picture .extra")) == 127 - 85
   expect tab.count(css(".print[fill='url(#stamp-{Int(Ink.extra_truck)})']")) == 126 - 85
 

@@ -1,3 +1,5 @@
+import ./sample_boxes { oat_crunch_box }
+
 test "a side that hasn't been dragged gives today's carton" (side: Side) {
   expect Resize.unchanged(side).carton() == Product.ours.today()
   expect Resize.unchanged(side).change() == 0
@@ -16,20 +18,11 @@ test "a drag stops at the ends of the range" {
 }
 
 test "a client's charts run a fifth of today's size, rounded down, either way" {
-  oats = Product.own(OwnBox {
-    name: "Oats",
-    width: 196,
-    depth: 72,
-    height: 295,
-    grams: 540,
-    across: 2,
-    deep: 6,
-  })
-
-  expect Side.all.map(side => (oats.smallest(side), oats.largest(side)))
+  oat_crunch = Product.own(oat_crunch_box)
+  expect Side.all.map(side => (oat_crunch.smallest(side), oat_crunch.largest(side)))
     == [(157, 235), (58, 86), (236, 354)]
 
   // 196 × 295 / 157 is 368.28.
-  expect Resize(:width, 0, product: oats).carton()
+  expect Resize(:width, 0, product: oat_crunch).carton()
     == Carton { width: 1570, depth: 720, height: 3683 }
 }

@@ -1,4 +1,5 @@
 import ./patterns
+import ./sample_boxes { OurCaseSide }
 
 fn line_for(length: layout.Length, width: layout.Length) -> Line? {
   ten = patterns.choose(
@@ -22,12 +23,11 @@ test "a line across the pallet can be the one" {
 
 test "no line is blamed while the layout still fits" { expect line_for(400, 300) is none }
 
-type CaseSide = Int where 170 <= it <= 510
 type Growth = Int where 0 <= it <= 40
 
 test "no line, at any millimeter, sticks out farther than the one that's blamed" (
-  length: CaseSide,
-  width: CaseSide,
+  length: OurCaseSide,
+  width: OurCaseSide,
   longer: Growth,
   wider: Growth,
 ) {

@@ -1,10 +1,9 @@
 import ./carton { Resize, Side }
 import ./cases { Pack }
+import ./sample_boxes { OurCaseSide }
 import ./shipment { Pallet }
 
 const pallet = Footprint { length: 1200, width: 1000 }
-
-type CaseSide = Int where 170 <= it <= 510
 
 fn counts(length: Length, width: Length) -> List<Int?> {
   Pattern.all.map(pattern => fullest(pattern, pallet, Footprint { length, width })?.count())
@@ -48,8 +47,8 @@ test "a mixed pattern isn't tried unless each of its blocks holds something" {
 }
 
 test "no straight cut of the pallet, at any millimeter, beats the choice" (
-  length: CaseSide,
-  width: CaseSide,
+  length: OurCaseSide,
+  width: OurCaseSide,
 ) {
   best = chosen(length, width).1
   for x in 0..=1200 {
@@ -62,8 +61,8 @@ test "no straight cut of the pallet, at any millimeter, beats the choice" (
 }
 
 test "it doesn't matter which side of a case is called its length" (
-  length: CaseSide,
-  width: CaseSide,
+  length: OurCaseSide,
+  width: OurCaseSide,
 ) {
   expect chosen(length, width).1 == chosen(width, length).1
 }
@@ -106,8 +105,8 @@ fn edge_pairs(room: Int, a: Int, b: Int, must_be_flush: Bool) -> List<(Int, Int)
 }
 
 test "the pinwheel that's listed holds as many as a plain search finds" (
-  length: CaseSide,
-  width: CaseSide,
+  length: OurCaseSide,
+  width: OurCaseSide,
 ) {
   piece = Footprint { length, width }
   expect fullest(:pinwheel, pallet, piece)?.count() == most_around_a_hole(pallet, piece, true)
@@ -149,15 +148,15 @@ fn most_in_three_blocks(floor: Footprint, piece: Footprint) -> Int? {
   most
 }
 
-test "no three blocks beat the choice" (length: CaseSide, width: CaseSide, kind: Pallet) {
+test "no three blocks beat the choice" (length: OurCaseSide, width: OurCaseSide, kind: Pallet) {
   piece = Footprint { length, width }
   expect (most_in_three_blocks(kind.deck(), piece) else 0)
     <= choose(kind.deck(), piece).layout.count()
 }
 
 test "the three blocks that are listed hold as many as a plain search finds" (
-  length: CaseSide,
-  width: CaseSide,
+  length: OurCaseSide,
+  width: OurCaseSide,
 ) {
   piece = Footprint { length, width }
   expect fullest(:three_blocks, pallet, piece)?.count() == most_in_three_blocks(pallet, piece)

@@ -1,4 +1,5 @@
 import ./carton { Product }
+import ./sample_boxes { oat_crunch_box }
 
 // Cases in a layer, layers on a pallet, pallets on a truck, and trucks.
 fn counts(resize: Resize, terms: Terms = Terms {}) -> (Int, Int, Int, Int) {
@@ -122,8 +123,7 @@ test "a client's box is shipped in its own case, whichever of our cereals and ca
   pack: Pack,
   cereal: Cereal,
 ) {
-  oats = OwnBox { name: "Oats", width: 196, depth: 72, height: 295, grams: 540, across: 2, deep: 6 }
-  (today, terms) = (Resize.unchanged(:width, product: :own(oats)), Terms { pack, cereal })
+  (today, terms) = (Resize.unchanged(:width, product: :own(oat_crunch_box)), Terms { pack, cereal })
   expect plan(today, terms).case == Case { length: 402, width: 442, height: 305, grams: 6780 }
   expect counts(today, terms: terms) == (4, 6, 26, 11) and plan(today, terms).pallets() == 278
 }

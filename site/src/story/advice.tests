@@ -1,4 +1,5 @@
 import test_tabs { BrowserTab, css, open_tab }
+import ../reader { cases_layers_trucks }
 import ../samples
 import ../words
 
@@ -73,9 +74,8 @@ test "the way onto the top step says what it costs too" {
     .ends_with("The top step holds 72, and the nearest way onto it is 40 mm, but loses a layer.")
 }
 
-// The cases in a layer, the layers and the trucks, from the top of the stage.
 fn counts_shown(tab: BrowserTab) -> List<Int> {
-  tab.texts(css("#to-layer b, #to-pallet b, #to-order b")).filter_map(count => count.to_int())
+  tab.texts(cases_layers_trucks).filter_map(count => count.to_int())
 }
 
 // How an offer has to end, if pressing it changes the counts like this.

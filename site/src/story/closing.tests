@@ -1,4 +1,5 @@
 import test_tabs { css, open_tab }
+import ../reader { all_counts }
 import ../samples
 
 with test_tabs
@@ -45,9 +46,9 @@ test "every setting reaches the counts, and starting over undoes them all" {
   tab.type("Width in millimeters", "190")
 
   // Cases of 200 × 378 × 295 mm lie six by two, and four layers fit in 1,450 mm.
-  expect tab.texts(css("nav b")) == ["2.49", "8", "12", "4", "33", "1"]
+  expect tab.texts(all_counts) == ["2.49", "8", "12", "4", "33", "1"]
   tab.click("Start over")
-  expect tab.texts(css("nav b")) == ["2.49", "12", "10", "7", "26", "4"]
+  expect tab.texts(all_counts) == ["2.49", "12", "10", "7", "26", "4"]
   expect tab.value("Height limit") == "2200" and tab.texts(css("#size")) == ["193 mm today"]
 }
 

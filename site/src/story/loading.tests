@@ -1,4 +1,5 @@
 import test_tabs { css, open_tab }
+import ../reader { all_counts }
 import ../samples { salt }
 
 with test_tabs
@@ -74,7 +75,7 @@ test "the ninth case is lost at 210 mm, which has a flag too" {
 
 test "a pallet that can't bear a whole layer takes part of one, and the page says why" {
   tab = open_tab(salt)
-  expect tab.texts(css("nav b"))[1..] == ["12", "9", "1", "26", "29"]
+  expect tab.texts(all_counts)[1..] == ["12", "9", "1", "26", "29"]
   expect tab.texts(css("#layer > p"))[0].contains(
     "has places for 21 cases, all turned sideways. The pallet may weigh no more than 250 kg, so"
   )

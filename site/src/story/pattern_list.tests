@@ -1,12 +1,8 @@
-import test_tabs { BoundingBox, BrowserTab, css, open_tab }
+import test_tabs { BrowserTab, css, open_tab }
+import ../measures { expect_apart_inside }
 import ../samples
 
 with test_tabs
-
-// Neighbors touch, so this leaves out a tenth of a pixel all around.
-fn core_of(box: BoundingBox) -> BoundingBox {
-  BoundingBox { x: box.x + 0.1, y: box.y + 0.1, width: box.width - 0.2, height: box.height - 0.2 }
-}
 
 fn count_in(text: Text) -> Int {
   if text == "No room" { 0 } else { text.to_int() else panic("{text} isn't a count") }
@@ -22,12 +18,7 @@ fn expect_true_list(tab: BrowserTab, plan: Shipment) {
     rectangles = css(".pattern-{pattern.name} rect")
     expect tab.count(rectangles) == counts[i]
     if counts[i] == 0 { continue }
-    (cases, deck) = (tab.bounding_boxes(rectangles).map(core_of), decks[i])
-    for done, case in cases {
-      expect not cases[..done].any(other => other.overlaps(case))
-      expect deck.x <= case.x and case.x + case.width <= deck.x + deck.width
-      expect deck.y <= case.y and case.y + case.height <= deck.y + deck.height
-    }
+    expect_apart_inside(tab.bounding_boxes(rectangles), decks[i], rim: 0.1)
   }
 }
 

@@ -1,14 +1,12 @@
 import test_tabs { css, open_tab, role }
-import ../samples { oats }
+import ../reader { cases_layers_trucks }
+import ../samples { small_oats }
 import ./term { enter }
 
 with test_tabs
 
 const weight_limit = "Pallet weight limit"
 const weight_field = "Pallet weight limit, typed"
-
-// Cases in a layer, layers on a pallet, and trucks.
-const counts = css("#to-layer b, #to-pallet b, #to-order b")
 
 const stack = css("#pallet > p b")
 const order = css("#order > p b")
@@ -17,7 +15,8 @@ test "a pallet may weigh just the typed limit, and a kilogram less takes a layer
   tab = open_tab("/")
   expect tab.value(weight_field) == "1000"
   enter(tab, weight_limit, "382")
-  expect tab.texts(counts) == ["10", "7", "4"] and tab.texts(stack)[2] == "height and weight"
+  expect tab.texts(cases_layers_trucks) == ["10", "7", "4"]
+    and tab.texts(stack)[2] == "height and weight"
   expect tab.texts(css("#pallet .gauge"))[1] == "Weight the limit 382 kg of 382 kg"
   enter(tab, weight_limit, "381")
   expect tab.texts(stack) == ["6 layers", "60 cases", "weight"]
@@ -40,7 +39,7 @@ test "a higher weight limit gives muesli another layer, but the trailer still ca
 
 test "the weight limit holds for today's box too, so a lighter layer can save a truck" {
   tab = open_tab("/?cereal=granola&maxkg=700")
-  expect tab.texts(counts) == ["10", "5", "6"]
+  expect tab.texts(cases_layers_trucks) == ["10", "5", "6"]
   tab.type("Width in millimeters", "196")
   expect tab.texts(css("#verdict strong"))
     == ["This box loses a row, gains a layer and saves a truck."]
@@ -51,16 +50,16 @@ test "the weight limit holds for today's box too, so a lighter layer can save a 
 }
 
 test "the opening's offers follow the weight limit" {
-  tab = open_tab("{oats}&maxkg=500")
+  tab = open_tab("{small_oats}&maxkg=500")
   expect tab.texts(stack) == ["5 layers", "40 cases", "weight"]
-  expect tab.texts(counts) == ["8", "5", "7"] and tab.texts(order)[1] == "209 pallets"
+  expect tab.texts(cases_layers_trucks) == ["8", "5", "7"] and tab.texts(order)[1] == "209 pallets"
   expect tab.texts(css("tbody tr"))[4] == "Freight a year $345,800 $345,800"
   expect tab.texts(css(".offers p")) == [
     "A depth of 45 mm adds a truck and $49,400 a year.",
     "No change on any side’s chart saves a truck.",
   ]
   tab.click(css("#adding button"))
-  expect tab.texts(counts) == ["11", "3", "8"]
+  expect tab.texts(cases_layers_trucks) == ["11", "3", "8"]
   expect tab.texts(css("#pallet > p"))[0].ends_with("With one more it would weigh 500.2 kg.")
 }
 
@@ -79,7 +78,7 @@ test "a bad weight limit is refused with the range, and the limit stays" {
 
 test "a link with a bad weight limit, or none, gets 1,000 kg" {
   tab = open_tab("/?{each("maxkg=99", "maxkg=heavy", "maxkg=1501", "maxkg=750.5", "maxkg=", "")}")
-  expect tab.value(weight_field) == "1000" and tab.texts(counts) == ["10", "7", "4"]
+  expect tab.value(weight_field) == "1000" and tab.texts(cases_layers_trucks) == ["10", "7", "4"]
 }
 
 test "the weight limit stays through a change of side, size or box" {
@@ -90,17 +89,17 @@ test "the weight limit stays through a change of side, size or box" {
   tab.type(css("dialog [aria-label=Name]"), "Mine")
   tab.press("enter")
   expect tab.texts(css("bdi")) == ["Mine"]
-  expect tab.value(weight_field) == "381" and tab.texts(counts) == ["10", "6", "5"]
+  expect tab.value(weight_field) == "381" and tab.texts(cases_layers_trucks) == ["10", "6", "5"]
 }
 
 test "a copied link has the weight limit and every other term, and starting over undoes them" {
-  tab = open_tab("{oats}&maxkg=500")
+  tab = open_tab("{small_oats}&maxkg=500")
   tab.type("Pallet type", "48 × 40 in")
   enter(tab, "Height limit", "2,175")
   enter(tab, weight_limit, "625")
   tab.click("Depth")
   tab.type("Depth in millimeters", "58")
-  expect tab.texts(counts) == ["12", "4", "7"]
+  expect tab.texts(cases_layers_trucks) == ["12", "4", "7"]
   tab.click("Copy a link to this box")
 
   theirs = open_tab("/?{(tab.copied() else "").cut('?').1 else ""}", browser: "theirs")
@@ -110,6 +109,6 @@ test "a copied link has the weight limit and every other term, and starting over
   expect theirs.value("Depth in millimeters") == "58" and theirs.texts(css("bdi")) == ["Oats"]
 
   tab.click("Start over")
-  expect tab.value(weight_field) == "1000" and tab.texts(counts) == ["10", "7", "4"]
+  expect tab.value(weight_field) == "1000" and tab.texts(cases_layers_trucks) == ["10", "7", "4"]
   expect tab.count(css("bdi")) == 0
 }

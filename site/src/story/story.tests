@@ -1,6 +1,7 @@
 // Reads the story and the chart back under many settings. The proofs say that the rules' answers
 // are right, and these say that the page shows those answers, each in its own place.
 import test_tabs { BrowserTab, css }
+import ../reader { all_counts }
 import ../rules/carton { Resize }
 import ../rules/shipment { Shipment }
 import ../rules/staircase { Stake, Staircase }
@@ -13,7 +14,7 @@ fn expect_true_counts(tab: BrowserTab, plan: Shipment) {
   (cases, layers, pallets) =
     (plan.cases_per_layer.count, plan.layers.count, plan.pallets_per_truck.count)
   counts = [plan.packing().count(), cases, layers, pallets, plan.trucks()]
-  expect tab.texts(css("nav b"))[1..] == counts.map(count => "{count}")
+  expect tab.texts(all_counts)[1..] == counts.map(count => "{count}")
   expect tab.texts(css("#layer > p b"))[1] == "{cases} cases"
   expect tab.texts(css("#pallet > p b"))[..2]
     == [layers.with_noun("layer", "layers"), "{cases * layers} cases"]
