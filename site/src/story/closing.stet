@@ -40,7 +40,7 @@ pub view TermsChapter() {
     <div class="row">
       <button class="primary" on.click={await copy_link()}>"Copy a link to this box"</button>
       <OwnBoxButton/>
-      <button on.click={start_over()}>"Start over"</button>
+      <button class="start-over" on.click={start_over()}>"Start over"</button>
     </div>
     <footer>
       if choices.product == :ours { "The brand and the figures are made up. " }

@@ -1,5 +1,5 @@
-import test_tabs { BrowserTab, css }
-import ../reader { Device, desk, open_page, phone, press }
+import test_tabs { BrowserTab, css, wait }
+import ../reader { Device, desk, open_page, phone, press, scroll_to }
 import ./term { enter }
 
 with test_tabs
@@ -121,4 +121,14 @@ test "a slider clears its own term's complaint, and no other" {
   expect tab.texts(alerts) == [ceiling, trip]
   press(tab, :mouse, "Height limit")
   expect tab.texts(css(".settings b"))[0] == "2,100 mm" and tab.texts(alerts) == [trip]
+}
+
+test "on a phone, Start over stays under her finger as the complaints go" {
+  tab = open_page("/", device: :touch)
+  for name in ["Height limit", "Cost of a trip"] { enter(tab, name, "7") }
+  tab.focus(copy_link)
+  scroll_to(tab, "Start over", 600.0)
+  press(tab, :touch, "Start over")
+  wait(1s)
+  expect tab.count(alerts) == 0 and (tab.bounding_box("Start over").y - 600.0).abs() < 2.0
 }
