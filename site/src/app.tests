@@ -1,4 +1,5 @@
 import test_tabs { css, open_tab, wait }
+import ./reader { all_counts }
 import ./samples { big, oat_crunch }
 
 with test_tabs
@@ -100,4 +101,22 @@ test "a box so heavy that a pallet bears one layer says so" {
   tab = open_tab("/?name=Salt&box=100x40x150&grams=2000&pack=3x4")
   expect tab.texts(css("#pallet > p b")) == ["1 layer", "21 cases", "weight"]
   expect tab.texts(css("#to-pallet")) == ["Pallet 1 layer"]
+}
+
+test "README.md's examples run as shown" {
+  tab = open_tab("/")
+  expect tab.texts(all_counts) == ["2.49", "12", "10", "7", "26", "4"]
+  if each(true, false) { tab.click("Add 3 mm") } else { tab.visit("/?size=196") }
+  expect tab.texts(all_counts) == ["2.49", "12", "9", "7", "26", "5"]
+  expect tab.texts(css("#verdict"))
+    == ["This box loses a row and adds a truck. 195 mm wins a row back."]
+  expect tab.texts(css("#layer"))[0].contains("1,206 mm")
+    and tab.has_text(css("#order"), "$72,800 a year")
+  tab.click(css("#verdict button"))
+  expect tab.texts(all_counts)[5] == "4"
+
+  tab.visit("/?name=Oats&box=196x72x295&grams=540&pack=2x6")
+  expect tab.texts(all_counts)[5] == "11"
+  expect tab.texts(css(".offers p"))[1]
+    == "A width of 195 mm saves 3 trucks and $218,400 a year, at no cost."
 }
